@@ -1,0 +1,27 @@
+# Notes
+
+## Open questions
+SPEC.md is silent on these. Each says what the service does until the owner decides.
+
+- **Is the required margin an amount or a percentage?** It's an amount for each pack, which the
+  operator sets.
+- **Whose price of data counts?** The one that the phone reports, or else the operator's default.
+- **Do uploads count as data?** No. The spec speaks of downloads, so the phone's report and its
+  answers count toward neither the allowance nor the cost.
+- **May a requester refuse a bad answer?** No, since work that's on time is "always paid". Anyone
+  can join, so nothing yet stops someone from being paid for nonsense.
+- **What does "paid" mean?** The worker's balance goes up. Real money moves outside the service, and
+  the operator records each deposit and payout.
+- **What if the service is down at a deadline?** Work counts as returned when it reaches the
+  service. An outage doesn't extend a deadline.
+
+## Rules that must always hold
+1. A pack never makes me download more than the free space or the allowance that my phone stated.
+   A file that several tasks share counts once, and one that I already have doesn't count.
+2. I'm never offered a pack that pays less than its data costs me plus the required margin.
+3. Work that I return before its deadline is paid, and only once, however often my phone sends it.
+4. A task in my pack is mine alone until its deadline, whatever its requester does.
+5. The money for a task is set aside before it's offered, and nobody spends more than they have.
+6. Nobody else sees my packs, my jobs or their answers. My files go only to workers on my tasks.
+
+## Other rules
