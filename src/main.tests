@@ -1,0 +1,19 @@
+// Tests that find every route by themselves. Each feature's own scenes are beside its module.
+import server/access_test { Customer }
+import server/request_search
+import server/scenarios
+import ./scenes { log_in, sign_up, with_server }
+
+fn set_up_customer(name: Str) -> Customer {
+  (member, spare) = (sign_up(name), log_in(name))
+  Customer { people: [member], leavers: [(spare, spare.new_request("POST", "/logout", ""))] }
+}
+
+test "each route keeps customers apart" with scenarios {
+  set_time_limit(5m)
+  access_test.run(with_server, set_up_customer)
+}
+
+test "no sequence of requests breaks a rule" (seed: request_search.Seed) with scenarios {
+  request_search.run(with_server, seed, set_up_customer)
+}
