@@ -1,0 +1,105 @@
+// What a set of tasks would cost a phone, and whether it may be offered. Only `make` creates an
+// Offer, so no mistake in choosing tasks can lead to a pack that's too large or pays too little.
+import ./units { ByteCount, FileSize, Kobo, KoboPerMb, Pay, bytes_per_mb }
+
+// A phone pays for more than the files' contents. These cover the HTTP headers and fixed fields of
+// the pack's own response, and for each file, its headers and its line in that response.
+pub const pack_overhead = 1_000
+pub const file_overhead = 1_000
+
+pub data FileRef { sha256: Text, bytes: FileSize }
+
+pub fn FileRef.download_bytes(self) -> Int { @bytes + file_overhead }
+
+// A task that could go in a pack. `text_bytes` is the room that it takes in the pack's response.
+pub data Candidate { id: Text, pay: Pay, text_bytes: FileSize, files: List<FileRef> }
+
+// What the phone stated, and the margin that the service requires.
+pub data Terms {
+  free_bytes: ByteCount,
+  allowance_bytes: ByteCount,
+  kobo_per_mb: KoboPerMb,
+  margin: Kobo,
+}
+
+pub fn Terms.budget(self) -> Int { min(@free_bytes, @allowance_bytes) }
+
+// `stored` has the hashes of the files that are already on the phone.
+pub data Phone { terms: Terms, stored: Set<Text> }
+
+pub type Offer {
+  pub readonly terms: Terms,
+  pub readonly task_ids: List<Text>,
+  pub readonly downloads: List<FileRef>,
+  pub readonly download_bytes: ByteCount,
+  pub readonly pay: Kobo,
+  pub readonly data_cost: Kobo,
+}
+  claim not @task_ids.is_empty()
+  claim @download_bytes <= @terms.free_bytes and @download_bytes <= @terms.allowance_bytes
+  claim @data_cost * 1_000_000 >= @download_bytes * @terms.kobo_per_mb
+  claim @pay >= @data_cost + @terms.margin
+
+// What the worker keeps if they finish every task.
+pub fn Offer.net(self) -> Int { @pay - @data_cost }
+
+// Returns none if there are no tasks, if they don't fit the phone or if they pay too little.
+pub fn make(tasks: [Candidate], phone: Phone) -> Offer? {
+  spec files = missing_files(tasks, phone.stored)
+  spec total = pack_overhead
+    + tasks.sum(task => task.text_bytes)
+    + files.sum(file => file.bytes + file_overhead)
+  spec spare_pay = tasks.sum(task => task.pay) - phone.terms.margin
+  claim (result is not none)
+    == (not tasks.is_empty()
+      and total <= phone.terms.free_bytes
+      and total <= phone.terms.allowance_bytes
+      and spare_pay * 1_000_000 >= total * phone.terms.kobo_per_mb)
+  claim if result is some(offer) {
+    offer.terms == phone.terms
+      and offer.task_ids == tasks.map(task => task.id)
+      and offer.downloads == files
+      and offer.download_bytes == total
+      and offer.pay == tasks.sum(task => task.pay)
+  }
+
+  terms = phone.terms
+  downloads = missing_files(tasks, phone.stored)
+  download_bytes = pack_overhead
+    + tasks.sum(task => task.text_bytes)
+    + downloads.sum(file => file.download_bytes())
+  if tasks.is_empty() or download_bytes > terms.budget() { return none }
+
+  pay = tasks.sum(task => task.pay)
+  data_cost = cost_of(download_bytes, terms.kobo_per_mb)
+  if pay - data_cost < terms.margin { return none }
+
+  Offer { terms, task_ids: tasks.map(task => task.id), downloads, download_bytes, pay, data_cost }
+}
+
+// The files that the tasks need and the phone lacks, each listed once.
+fn missing_files(tasks: [Candidate], stored: Set<Text>) -> List<FileRef> {
+  claim every file: FileRef {
+    result.has(file) == (not stored.has(file.sha256) and tasks.any(task => task.files.has(file)))
+  }
+
+  claim every i in 0..result.size {
+    every j in 0..i { result[i] != result[j] }
+  }
+
+  var missing = Set<FileRef>()
+  for task in tasks {
+    for file in task.files {
+      if not stored.has(file.sha256) { missing.add(file) }
+    }
+  }
+
+  missing.keys()
+}
+
+// Rounds up to a whole kobo, so that rounding never eats into the margin.
+fn cost_of(bytes: ByteCount, kobo_per_mb: KoboPerMb) -> Kobo {
+  claim (result - 1) * 1_000_000 < bytes * kobo_per_mb <= result * 1_000_000
+
+  (bytes * kobo_per_mb).ceil_div(bytes_per_mb)
+}
