@@ -1,13 +1,15 @@
-// Signing up, logging in, and a member's view of their own money.
+// Signing up, logging in, and views of members' money.
 import json { Json }
-import server/http { Anyone, NoLimit, Request, Response, SignedIn }
+import server/http { Anyone, NoLimit, Request, Response, SignedIn, Staff }
 import server/members
 import server/verbs { Verbs }
-import ./state { Account, database }
+import ./paging { Page, Wanted }
+import ./state { State, database }
 import ./units { Kobo }
 
 pub fn add_routes(edit router: http.Router<Text>) {
   router.read("GET /account", show)
+  router.read("GET /accounts", list)
   router.write("POST /logout", log_out)
 
   // These hash a password, so they get a longer time limit.
@@ -32,6 +34,7 @@ fn log_out(caller: SignedIn<Text>, request: Request) -> Response {
 
 data AccountView is Json {
   member: Text,
+  name: Text,
   balance_kobo: Int,
   deposited_kobo: Kobo,
   earned_kobo: Kobo,
@@ -39,9 +42,11 @@ data AccountView is Json {
   paid_out_kobo: Kobo,
 }
 
-fn view(member: Str, account: Account) -> AccountView {
+fn view(state: State, everyone: members.Members, member: Str) -> AccountView {
+  account = state.account(member)
   AccountView {
     member,
+    name: everyone.get(member)?.name else panic("members are never removed"),
     balance_kobo: account.balance(),
     deposited_kobo: account.deposited,
     earned_kobo: account.earned,
@@ -50,6 +55,15 @@ fn view(member: Str, account: Account) -> AccountView {
   }
 }
 
-fn show(caller: SignedIn<Text>, request: Request) -> AccountView {
-  database.read(request, state => view(caller.id, state.account(caller.id)))
+fn show(caller: SignedIn<Text>) -> AccountView {
+  view(database.state(), database.members(), caller.id)
+}
+
+// Shows the operator who is owed what.
+fn list(_: Staff<Text>, wanted: Wanted) -> Page<AccountView> {
+  state = database.state()
+  everyone = database.members()  // This is read second, so that it has each account's member.
+  page = state.accounts.all()
+    .page(wanted.from, wanted.limit, (member, _) => view(state, everyone, member))
+  Page { items: page.items, next: page.next }
 }

@@ -6,7 +6,13 @@ import ./scenes { log_in, sign_up, with_server }
 
 fn set_up_customer(name: Str) -> Customer {
   (member, spare) = (sign_up(name), log_in(name))
-  Customer { people: [member], leavers: [(spare, spare.new_request("POST", "/logout", ""))] }
+  _ = scenes.transfer(name, member, "deposit", 100_000)
+  Customer {
+    people: [member],
+    staff: [scenes.operator()],
+    staff_only: ["/transfers", "/accounts"],
+    leavers: [(spare, spare.new_request("POST", "/logout", ""))],
+  }
 }
 
 test "each route keeps customers apart" with scenarios {

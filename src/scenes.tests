@@ -1,8 +1,12 @@
 // Steps for the tests that run the whole server, on a simulated network, disk and clock.
-import server/scenarios { TestClient, anonymous, as_user }
+import json
+import server/scenarios { Reply, TestClient, anonymous, as_user }
 import ./main
 
-pub fn with_server(scene: fn()) { scenarios.run(main.main, scene) }
+pub fn with_server(scene: fn()) {
+  settings = ["OPERATOR_NAME=operator", "OPERATOR_PASSWORD=operator password"]
+  scenarios.run(main.main, settings: settings, scene)
+}
 
 fn enter(path: Str, name: Str) -> TestClient {
   as_user(name).with_login(anonymous().post(path, "name={name}&password={name}+password", :form))
@@ -11,3 +15,18 @@ fn enter(path: Str, name: Str) -> TestClient {
 pub fn sign_up(name: Str) -> TestClient { enter("/join", name) }
 
 pub fn log_in(name: Str) -> TestClient { enter("/login", name) }
+
+pub fn operator() -> TestClient { log_in("operator") }
+
+pub fn balance(member: TestClient) -> Int { member.get("/account").int_at("balance_kobo") }
+
+pub fn transfer(reference: Str, member: TestClient, direction: Str, kobo: Int) -> Reply {
+  id = member.get("/account").text_at("member")
+  body = json.object()
+    .put("reference", reference)
+    .put("member", id)
+    .put("direction", direction)
+    .put("kobo", kobo)
+    .finish()
+  operator().post("/transfers", body)
+}

@@ -1,4 +1,5 @@
 // The stored data. Each change is synced to disk before its response is sent.
+import error
 import server/saved_state { Tx }
 import server/store
 import ./units { Kobo }
@@ -13,8 +14,25 @@ pub data Account {
 
 pub fn Account.balance(self) -> Int { @deposited + @earned - @committed - @paid_out }
 
+pub fn Account.check_covers(self, kobo: Int) {
+  if kobo > @balance() {
+    fail error.new(402, "The balance doesn't cover that.", code: "low_balance")
+  }
+}
+
+pub const operator_role = 1
+
+pub type Direction = deposit | payout
+pub type Amount = Int where 1 <= it <= 1_000_000_000_000
+pub data Transfer { member: Text, direction: Direction, kobo: Amount }
+
+fn Transfer.kobo_if(self, direction: Direction) -> Kobo {
+  if @direction == direction { @kobo } else { 0 }
+}
+
 pub data State {
-  accounts: store.Table<Text, Account> = store.Table(),  // by member
+  accounts: store.Table<Text, Account> = store.Table(),    // by member
+  transfers: store.Table<Text, Transfer> = store.Table(),  // by reference
 }
 
 pub State is store.Tables
@@ -27,13 +45,37 @@ pub State is saved_state.Stored {
   // This runs after every change. If a rule is broken, nothing is saved.
   fn rules(before: State, after: State, edit tx: Tx) {
     // A new table won't compile until it's listed here.
-    State { accounts } = after
+    State { accounts, transfers } = after
 
     is_solvent = accounts.all_changes(
       before.accounts,
       (_, _, row) => row is some(account) and account.balance() >= 0,
     )
     tx.guard_rule("nobody spends more than they have", is_solvent)
+
+    by_operator = transfers.all_changes(
+      before.transfers,
+      (_, was, _) => was is none and tx.role >= operator_role,
+    )
+    tx.guard_rule("only the operator adds a transfer, and it's final", by_operator)
+
+    transfers_add_up = transfers.totals_match(
+      before.transfers,
+      it => it.member,
+      it => it.kobo_if(:deposit),
+      accounts,
+      before.accounts,
+      it => it.deposited,
+    )
+      and transfers.totals_match(
+        before.transfers,
+        it => it.member,
+        it => it.kobo_if(:payout),
+        accounts,
+        before.accounts,
+        it => it.paid_out,
+      )
+    tx.guard_rule("deposits and payouts match the transfers", transfers_add_up)
   }
 }
 

@@ -1,0 +1,39 @@
+// These break each rule on purpose. The routes never do, so nothing else would notice if a rule
+// were weakened.
+
+const noon = Moment.from_seconds(1_800_000_000)
+
+// The shop has deposited 1,000 kobo.
+fn sample() -> State {
+  var state = State {}
+  state.transfers.put("in", Transfer { member: "shop", direction: :deposit, kobo: 1_000 })
+  state.accounts.put("shop", Account { deposited: 1_000 })
+  state
+}
+
+// Returns the name of the first rule that a member's edit of the sample breaks.
+fn broken_by(member: Str, make_edit: fn(edit State), now: Moment = noon) -> Text? {
+  before = sample()
+  var after = copy before
+  var tx = saved_state.fake_tx(member, now, if member == "operator" { operator_role } else { 0 })
+  make_edit(edit after)
+  saved_state.run_rules(before, after, edit tx)
+  tx.broken_rule.map(broken => "{broken.text()}")
+}
+
+fn pay_out(edit state: State, kobo: Amount) {
+  state.transfers.put("out", Transfer { member: "shop", direction: :payout, kobo })
+  state.accounts.put("shop", Account { ..state.account("shop"), paid_out: kobo })
+}
+
+test "money comes and goes only by the operator's transfers" {
+  expect broken_by("operator", state => pay_out(edit state, 100)) is none
+  expect broken_by("operator", state => pay_out(edit state, 1_001))
+    == "nobody spends more than they have"
+  expect broken_by("shop", state => pay_out(edit state, 100))
+    == "only the operator adds a transfer, and it's final"
+  expect broken_by("operator", state => state.transfers.remove("in"))
+    == "only the operator adds a transfer, and it's final"
+  expect broken_by("amina", state => state.accounts.put("amina", Account { deposited: 1 }))
+    == "deposits and payouts match the transfers"
+}
