@@ -10,12 +10,14 @@ import server/http
 import server/members
 import server/saved_state
 import ./accounts
+import ./files
 import ./state { database, operator_role }
 import ./transfers
 
 fn add_routes(edit router: http.Router<Text>) {
   accounts.add_routes(edit router)
   transfers.add_routes(edit router)
+  files.add_routes(edit router)
   router.health("/healthz", () => true)
 }
 

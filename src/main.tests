@@ -7,6 +7,8 @@ import ./scenes { log_in, sign_up, with_server }
 fn set_up_customer(name: Str) -> Customer {
   (member, spare) = (sign_up(name), log_in(name))
   _ = scenes.transfer(name, member, "deposit", 100_000)
+  _ = scenes.transfer("{name} refund", member, "payout", 1)
+  _ = scenes.add_file(member, "a photo of {name}")
   Customer {
     people: [member],
     staff: [scenes.operator()],

@@ -30,3 +30,14 @@ pub fn transfer(reference: Str, member: TestClient, direction: Str, kobo: Int) -
     .finish()
   operator().post("/transfers", body)
 }
+
+pub fn requester(name: Str, deposit: Int) -> TestClient {
+  member = sign_up(name)
+  expect transfer(name, member, "deposit", deposit).status() == 201
+  member
+}
+
+// Returns the file's hash.
+pub fn add_file(owner: TestClient, contents: Str) -> Text {
+  owner.post("/files", contents, :text).text_at("sha256")
+}

@@ -1,5 +1,6 @@
 // The stored data. Each change is synced to disk before its response is sent.
 import error
+import server/attachments
 import server/saved_state { Tx }
 import server/store
 import ./units { Kobo }
@@ -31,8 +32,9 @@ fn Transfer.kobo_if(self, direction: Direction) -> Kobo {
 }
 
 pub data State {
-  accounts: store.Table<Text, Account> = store.Table(),    // by member
-  transfers: store.Table<Text, Transfer> = store.Table(),  // by reference
+  accounts: store.Table<Text, Account> = store.Table(),                // by member
+  transfers: store.Table<Text, Transfer> = store.Table(),              // by reference
+  files: store.Table<(Text, Text), attachments.File> = store.Table(),  // by requester and hash
 }
 
 pub State is store.Tables
@@ -41,11 +43,12 @@ pub const database = saved_state.Database<State>.new()
 
 pub State is saved_state.Stored {
   keeps_members = true
+  keeps_files = true
 
   // This runs after every change. If a rule is broken, nothing is saved.
   fn rules(before: State, after: State, edit tx: Tx) {
     // A new table won't compile until it's listed here.
-    State { accounts, transfers } = after
+    State { accounts, transfers, files } = after
 
     is_solvent = accounts.all_changes(
       before.accounts,
@@ -76,6 +79,10 @@ pub State is saved_state.Stored {
         it => it.paid_out,
       )
     tx.guard_rule("deposits and payouts match the transfers", transfers_add_up)
+
+    files_stay =
+      files.all_changes(before.files, ((owner, _), was, _) => was is none and owner == tx.user_id)
+    tx.guard_rule("only its owner adds a file, and it never changes", files_stay)
   }
 }
 

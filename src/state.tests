@@ -3,11 +3,12 @@
 
 const noon = Moment.from_seconds(1_800_000_000)
 
-// The shop has deposited 1,000 kobo.
+// The shop has deposited 1,000 kobo, and uploaded a photo.
 fn sample() -> State {
   var state = State {}
   state.transfers.put("in", Transfer { member: "shop", direction: :deposit, kobo: 1_000 })
   state.accounts.put("shop", Account { deposited: 1_000 })
+  state.files.put(("shop", "photo"), attachments.fake_file("photo"))
   state
 }
 
@@ -36,4 +37,11 @@ test "money comes and goes only by the operator's transfers" {
     == "only the operator adds a transfer, and it's final"
   expect broken_by("amina", state => state.accounts.put("amina", Account { deposited: 1 }))
     == "deposits and payouts match the transfers"
+}
+
+test "a file stays as its owner uploaded it" {
+  rule = "only its owner adds a file, and it never changes"
+  expect broken_by("shop", state => state.files.remove(("shop", "photo"))) == rule
+  expect broken_by("amina", state => state.files.put(("shop", "new"), attachments.fake_file()))
+    == rule
 }
