@@ -1,7 +1,7 @@
 // Who may see and do what. Another member's row gets 404, as if it didn't exist.
 import error
 import server/attachments
-import ./state { State }
+import ./state { Job, State }
 
 // Anyone can join, so a member may store files only once the operator has had money from them.
 pub fn check_may_upload(state: State, member: Str) {
@@ -13,3 +13,5 @@ pub fn check_may_upload(state: State, member: Str) {
 pub fn file(state: State, member: Str, sha256: Str) -> attachments.File {
   error.found(state.files.get((member, sha256)))
 }
+
+pub fn job(state: State, member: Str, id: Str) -> Job { error.found(state.jobs.get((member, id))) }

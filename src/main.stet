@@ -11,6 +11,7 @@ import server/members
 import server/saved_state
 import ./accounts
 import ./files
+import ./requests
 import ./state { database, operator_role }
 import ./transfers
 
@@ -18,6 +19,7 @@ fn add_routes(edit router: http.Router<Text>) {
   accounts.add_routes(edit router)
   transfers.add_routes(edit router)
   files.add_routes(edit router)
+  requests.add_routes(edit router)
   router.health("/healthz", () => true)
 }
 

@@ -8,7 +8,7 @@ fn set_up_customer(name: Str) -> Customer {
   (member, spare) = (sign_up(name), log_in(name))
   _ = scenes.transfer(name, member, "deposit", 100_000)
   _ = scenes.transfer("{name} refund", member, "payout", 1)
-  _ = scenes.add_file(member, "a photo of {name}")
+  _ = scenes.post_job(member, 3, 5_000, [scenes.add_file(member, "a photo of {name}")])
   Customer {
     people: [member],
     staff: [scenes.operator()],

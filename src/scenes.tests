@@ -41,3 +41,28 @@ pub fn requester(name: Str, deposit: Int) -> TestClient {
 pub fn add_file(owner: TestClient, contents: Str) -> Text {
   owner.post("/files", contents, :text).text_at("sha256")
 }
+
+data NewTask is json.Json { prompt: Text, files: List<Text> }
+
+// Posts a job with a task for each list of files.
+pub fn post_tasks(
+  owner: TestClient,
+  pay: Int,
+  needs: [List<Text>],
+  prompt: Str = "Is it clear?",
+) -> Reply {
+  listed = needs.map(files => NewTask { prompt, files })
+  owner.post(
+    "/jobs",
+    json.object()
+      .put("title", "{owner.name}'s photos")
+      .put("pay_kobo", pay)
+      .put("tasks", listed)
+      .finish(),
+  )
+}
+
+// Posts a job whose tasks all need the same files.
+pub fn post_job(owner: TestClient, count: Size, pay: Int, files: [Text] = []) -> Reply {
+  post_tasks(owner, pay, List.filled(count, copy files))
+}

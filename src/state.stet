@@ -3,7 +3,8 @@ import error
 import server/attachments
 import server/saved_state { Tx }
 import server/store
-import ./units { Kobo }
+import ./task { Task, TaskIndexes }
+import ./units { Kobo, Pay }
 
 // A member's money. Any member may work, and one who has a deposit may request work too.
 pub data Account {
@@ -31,10 +32,15 @@ fn Transfer.kobo_if(self, direction: Direction) -> Kobo {
   if @direction == direction { @kobo } else { 0 }
 }
 
+// Tasks that were posted together, each for the same pay.
+pub data Job { title: Text, pay: Pay }
+
 pub data State {
   accounts: store.Table<Text, Account> = store.Table(),                // by member
   transfers: store.Table<Text, Transfer> = store.Table(),              // by reference
   files: store.Table<(Text, Text), attachments.File> = store.Table(),  // by requester and hash
+  jobs: store.Table<(Text, Text), Job> = store.Table(),                // by requester and id
+  tasks: store.Table<Text, Task, store.InMemory, TaskIndexes> = store.Table(),
 }
 
 pub State is store.Tables
@@ -48,7 +54,7 @@ pub State is saved_state.Stored {
   // This runs after every change. If a rule is broken, nothing is saved.
   fn rules(before: State, after: State, edit tx: Tx) {
     // A new table won't compile until it's listed here.
-    State { accounts, transfers, files } = after
+    State { accounts, transfers, files, jobs, tasks } = after
 
     is_solvent = accounts.all_changes(
       before.accounts,
@@ -83,6 +89,20 @@ pub State is saved_state.Stored {
     files_stay =
       files.all_changes(before.files, ((owner, _), was, _) => was is none and owner == tx.user_id)
     tx.guard_rule("only its owner adds a file, and it never changes", files_stay)
+
+    own_jobs =
+      jobs.all_changes(before.jobs, ((owner, _), _, job) => job is not none and owner == tx.user_id)
+    tx.guard_rule("only its requester changes a job, and it's never removed", own_jobs)
+
+    is_funded = tasks.totals_match(
+      before.tasks,
+      it => it.requester,
+      it => it.pay,
+      accounts,
+      before.accounts,
+      it => it.committed,
+    )
+    tx.guard_rule("each task's pay is set aside by its requester", is_funded)
   }
 }
 

@@ -3,13 +3,19 @@
 
 const noon = Moment.from_seconds(1_800_000_000)
 
-// The shop has deposited 1,000 kobo, and uploaded a photo.
+// The shop has deposited 1,000 kobo, uploaded a photo, and posted tasks for 100 kobo each.
 fn sample() -> State {
   var state = State {}
   state.transfers.put("in", Transfer { member: "shop", direction: :deposit, kobo: 1_000 })
   state.accounts.put("shop", Account { deposited: 1_000 })
   state.files.put(("shop", "photo"), attachments.fake_file("photo"))
+  add_task(edit state, "waiting")
   state
+}
+
+fn add_task(edit state: State, id: Str) {
+  state.tasks.put(id, Task { job: "job", requester: "shop", pay: 100, prompt: "Clear?", files: [] })
+  _ = state.accounts.update("shop", account => { account.committed += 100 })
 }
 
 // Returns the name of the first rule that a member's edit of the sample breaks.
@@ -44,4 +50,12 @@ test "a file stays as its owner uploaded it" {
   expect broken_by("shop", state => state.files.remove(("shop", "photo"))) == rule
   expect broken_by("amina", state => state.files.put(("shop", "new"), attachments.fake_file()))
     == rule
+}
+
+test "a task is paid for by its requester" {
+  expect broken_by("shop", state => add_task(edit state, "new")) is none
+  expect broken_by("shop", state => state.accounts.put("shop", Account { deposited: 1_000 }))
+    == "each task's pay is set aside by its requester"
+  expect broken_by("amina", state => state.jobs.put(("shop", "job"), Job { title: "", pay: 1 }))
+    == "only its requester changes a job, and it's never removed"
 }

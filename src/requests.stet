@@ -1,0 +1,73 @@
+// A requester's side of the work: posting jobs, and following their progress.
+import error
+import json { Json }
+import server/http { Request, Response, SignedIn }
+import server/saved_state { Tx }
+import server/verbs { Verbs }
+import ./access
+import ./offer { FileRef }
+import ./paging { Page, Wanted }
+import ./state { Job, State, database }
+import ./task { Prompt, Task }
+import ./units { FileSize, Pay, Sha256 }
+
+pub fn add_routes(edit router: http.Router<Text>) {
+  router.read("GET /jobs", list)
+  router.read("GET /jobs/:id", show)
+  router.with(http.Options { max_body: 8_000_000 }, group => group.write("POST /jobs", create))
+}
+
+type Title = Text where not it.is_blank() and it.size <= 200
+type FileList = List<Sha256> where it.size <= 16
+data NewTask { prompt: Prompt, files: FileList = [] }
+type TaskList = List<NewTask> where 1 <= it.size <= 1_000
+
+// `pay_kobo` is for each task.
+data NewJob is Json { title: Title, pay_kobo: Pay, tasks: TaskList }
+
+fn create(caller: SignedIn<Text>, request: Request, new: NewJob) -> Response {
+  database.write(request, caller, (state, tx) => {
+    (id, job) = (tx.new_id(), Job { title: new.title, pay: new.pay_kobo })
+    state.jobs.insert((tx.user_id, id), job)
+    for wanted in new.tasks { add_task(edit state, edit tx, id, job.pay, wanted) }
+    http.json_of(201, view(state, id, job))
+  })
+}
+
+// Adds a task, and sets its pay aside.
+fn add_task(edit state: State, edit tx: Tx, job: Str, pay: Pay, new: NewTask) {
+  id = tx.new_id()
+  requester = tx.user_id
+  files = Set.of(new.files).map(sha256 => uploaded_file(state, requester, sha256))
+
+  var account = state.account(requester)
+  account.check_covers(pay)
+  account.committed += pay
+  state.accounts.put(requester, account)
+  state.tasks.insert(id, Task { job, requester, pay, prompt: new.prompt, files })
+}
+
+// The size comes from the upload, so a requester can't understate it.
+fn uploaded_file(state: State, requester: Str, sha256: Str) -> FileRef {
+  file = state.files.get((requester, sha256))
+    else fail error.bad_request("Upload each file before a task names it.", code: "unknown_file")
+  FileRef { sha256, bytes: FileSize.of(file.blob.size) else panic("a larger upload is refused") }
+}
+
+data JobView is Json { id: Text, title: Text, pay_kobo: Pay, tasks: Int }
+
+fn view(state: State, id: Str, job: Job) -> JobView {
+  JobView { id, title: job.title, pay_kobo: job.pay, tasks: state.tasks.count_by(it => it.job, id) }
+}
+
+fn show(caller: SignedIn<Text>, request: Request, id: Str) -> JobView {
+  database.read(request, state => view(state, id, access.job(state, caller.id, id)))
+}
+
+fn list(caller: SignedIn<Text>, request: Request, wanted: Wanted) -> Page<JobView> {
+  database.read(request, state => {
+    newest_first = state.jobs.all().under(caller.id).reversed()
+    page = newest_first.page(wanted.from, wanted.limit, ((_, id), job) => view(state, id, job))
+    Page { items: page.items, next: page.next }
+  })
+}
