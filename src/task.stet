@@ -1,9 +1,15 @@
 // One question for one worker, such as whether a photo shows the right product.
+import json { Json }
 import server/store
-import ./offer { FileRef }
+import ./offer { Candidate, FileRef }
 import ./units { Pay }
 
 pub type Prompt = Text where not it.is_blank() and it.size <= 1_000
+
+// A task's place in a worker's pack.
+pub data Hold { worker: Text, pack: Text, deadline: Moment }
+
+pub type Status = waiting | held(Hold)
 
 pub data Task {
   job: Text,
@@ -11,10 +17,45 @@ pub data Task {
   pay: Pay,
   prompt: Prompt,
   files: List<FileRef>,  // with no repeats
+  status: Status = :waiting,
 }
 
-pub data TaskIndexes { job: store.Index<Text> }
+// A Status without its details, for counting and for showing to a requester.
+pub type Stage = waiting | held
+
+pub fn Task.stage(self) -> Stage {
+  match @status {
+    :waiting => :waiting
+    :held(_) => :held
+  }
+}
+
+pub data TaskIndexes {
+  job: store.Index<Text>,
+  stage: store.Index<(Text, Text)>,  // by the stage's name, and then by job
+  waiting_with: store.Index<Text>,   // waiting tasks, by each of their files
+  holder: store.Index<Text>,         // held tasks, by worker
+}
 
 pub TaskIndexes is store.Indexes<Text, Task> {
-  fn add_keys(edit self, _id: Text, task: Task) { @job.add(task.job) }
+  fn add_keys(edit self, _id: Text, task: Task) {
+    @job.add(task.job)
+    @stage.add((task.stage().name, task.job))
+    match task.status {
+      :waiting => for file in task.files { @waiting_with.add(file.sha256) }
+      :held(hold) => @holder.add(hold.worker)
+    }
+  }
+}
+
+// A task as a phone receives it.
+pub data Listing is Json { id: Text, prompt: Text, pay_kobo: Pay, files: List<Text> }
+
+pub fn Task.listing(self, id: Str) -> Listing {
+  Listing { id, prompt: @prompt, pay_kobo: @pay, files: @files.map(file => file.sha256) }
+}
+
+pub fn Task.candidate(self, id: Str) -> Candidate {
+  text_bytes = json.encode(@listing(id)).size + ",".size
+  Candidate { id, pay: @pay, text_bytes, files: @files }
 }

@@ -1,0 +1,45 @@
+import ./offer { FileRef, Terms }
+import ./task { Task }
+import ./units { FileSize, Pay }
+
+const terms = Terms {
+  free_bytes: 5_000_000,
+  allowance_bytes: 5_000_000,
+  kobo_per_mb: 100,
+  margin: 0,
+}
+
+// Adds a task that needs one file, and returns its id.
+fn add(edit state: State, pay: Pay, sha256: Str, bytes: FileSize) -> Text {
+  id = state.tasks.size().zero_pad(5)
+  state.tasks.put(id, Task {
+    job: "job",
+    requester: "shop",
+    pay,
+    prompt: "?",
+    files: [FileRef { sha256, bytes }],
+  })
+
+  id
+}
+
+test "a long queue of unsuitable tasks doesn't hide a good one" {
+  var state = State {}
+  for i in 0..1_000 {
+    _ = add(edit state, 9_000, "too large {i}", 6_000_000)
+    _ = add(edit state, 10, "pays too little {i}", 1_000_000)
+  }
+
+  good = add(edit state, 10, "stored", 9_000_000)
+  phone = Phone { terms, stored: Set.of<Text>(["stored"]) }
+  expect for_phone(state, "amina", phone, 5) == [good]
+  expect for_phone(state, "shop", phone, 5).is_empty()
+}
+
+test "tasks that share a file are listed together, however far apart they were posted" {
+  var state = State {}
+  for i in 0..2_500 { _ = add(edit state, 100, "catalog {i % 500}", 4_000_000) }
+
+  ids = for_phone(state, "amina", Phone { terms, stored: Set() }, 5)
+  expect ids.size < 500 and ["00000", "00500", "01000", "01500", "02000"].all(id => ids.has(id))
+}
