@@ -1,7 +1,8 @@
 // Who may see and do what. Another member's row gets 404, as if it didn't exist.
 import error
 import server/attachments
-import ./state { Job, State }
+import ./state { Job, Pack, State }
+import ./task { Task }
 
 // Anyone can join, so a member may store files only once the operator has had money from them.
 pub fn check_may_upload(state: State, member: Str) {
@@ -10,8 +11,19 @@ pub fn check_may_upload(state: State, member: Str) {
   }
 }
 
+// A file is for the member who uploaded it, and for a worker while they hold a task that needs it.
 pub fn file(state: State, member: Str, sha256: Str) -> attachments.File {
-  error.found(state.files.get((member, sha256)))
+  held = state.tasks.all_with_key(it => it.holder, member).values()
+  needing = held.first_where(task => task.files.any(needed => needed.sha256 == sha256))
+  error.found(state.files.get((needing?.requester else member, sha256)))
 }
 
 pub fn job(state: State, member: Str, id: Str) -> Job { error.found(state.jobs.get((member, id))) }
+
+pub fn pack(state: State, member: Str, id: Str) -> Pack {
+  error.found(state.packs.get((member, id)))
+}
+
+pub fn may_take(worker: Str, task: Task) -> Bool {
+  task.status is :waiting and task.requester != worker
+}

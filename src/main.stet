@@ -11,6 +11,8 @@ import server/members
 import server/saved_state
 import ./accounts
 import ./files
+import ./packs
+import ./policy
 import ./requests
 import ./state { database, operator_role }
 import ./transfers
@@ -20,6 +22,7 @@ fn add_routes(edit router: http.Router<Text>) {
   transfers.add_routes(edit router)
   files.add_routes(edit router)
   requests.add_routes(edit router)
+  packs.add_routes(edit router)
   router.health("/healthz", () => true)
 }
 
@@ -31,11 +34,12 @@ fn main() {
   system.private_file_modes()  // so that this machine's other users can't read what it saves
   host = settings.host("HOST") else "127.0.0.1"
   port = settings.port("PORT") else 8080
+  pack_policy = policy.from_settings()
   http_config = http.Config { max_body: 65_536, staff_role: operator_role }
 
   // Check the settings first, since opening the data may upgrade it, and that can't be undone.
   http_config.validate(host)
-  with saved_state.Store = database.open() {
+  with saved_state.Store = database.open(), settings.Given = settings.give(pack_policy) {
     members.add_admin_from_env("OPERATOR_NAME", "OPERATOR_PASSWORD", database, operator_role)
     cores.each(config.core_count(port), _ => {
       http.serve(

@@ -1,5 +1,6 @@
 // What a set of tasks would cost a phone, and whether it may be offered. Only `make` creates an
 // Offer, so no mistake in choosing tasks can lead to a pack that's too large or pays too little.
+import server/store
 import ./units { ByteCount, FileSize, Kobo, KoboPerMb, Pay, bytes_per_mb }
 
 // A phone pays for more than the files' contents. These cover the HTTP headers and fixed fields of
@@ -39,6 +40,8 @@ pub type Offer {
   claim @download_bytes <= @terms.free_bytes and @download_bytes <= @terms.allowance_bytes
   claim @data_cost * 1_000_000 >= @download_bytes * @terms.kobo_per_mb
   claim @pay >= @data_cost + @terms.margin
+
+pub Offer is store.Row
 
 // What the worker keeps if they finish every task.
 pub fn Offer.net(self) -> Int { @pay - @data_cost }

@@ -8,7 +8,7 @@ import ./access
 import ./offer { FileRef }
 import ./paging { Page, Wanted }
 import ./state { Job, State, database }
-import ./task { Prompt, Task }
+import ./task { Prompt, Stage, Task }
 import ./units { FileSize, Pay, Sha256 }
 
 pub fn add_routes(edit router: http.Router<Text>) {
@@ -54,10 +54,21 @@ fn uploaded_file(state: State, requester: Str, sha256: Str) -> FileRef {
   FileRef { sha256, bytes: FileSize.of(file.blob.size) else panic("a larger upload is refused") }
 }
 
-data JobView is Json { id: Text, title: Text, pay_kobo: Pay, tasks: Int }
+data JobView is Json { id: Text, title: Text, pay_kobo: Pay, tasks: Int, waiting: Int, held: Int }
+
+fn count(state: State, job: Str, stage: Stage) -> Int {
+  state.tasks.count_by(it => it.stage, (stage.name, job))
+}
 
 fn view(state: State, id: Str, job: Job) -> JobView {
-  JobView { id, title: job.title, pay_kobo: job.pay, tasks: state.tasks.count_by(it => it.job, id) }
+  JobView {
+    id,
+    title: job.title,
+    pay_kobo: job.pay,
+    tasks: state.tasks.count_by(it => it.job, id),
+    waiting: count(state, id, :waiting),
+    held: count(state, id, :held),
+  }
 }
 
 fn show(caller: SignedIn<Text>, request: Request, id: Str) -> JobView {

@@ -66,3 +66,32 @@ pub fn post_tasks(
 pub fn post_job(owner: TestClient, count: Size, pay: Int, files: [Text] = []) -> Reply {
   post_tasks(owner, pay, List.filled(count, copy files))
 }
+
+data Report is json.Json {
+  free_bytes: Int,
+  allowance_bytes: Int,
+  stored_files: List<Text>,
+  kobo_per_mb: Int?,
+}
+
+// Asks for a pack.
+pub fn ask(
+  worker: TestClient,
+  free: Int = 1_000_000,
+  allowance: Int = 1_000_000,
+  stored: [Text] = [],
+  kobo_per_mb: Int? = none,
+) -> Reply {
+  report = Report {
+    free_bytes: free,
+    allowance_bytes: allowance,
+    stored_files: stored,
+    kobo_per_mb,
+  }
+
+  worker.post("/packs", json.encode(report))
+}
+
+pub fn task_ids(pack: Reply) -> List<Text> {
+  List.filled_by(pack.int_at("tasks.size"), i => pack.text_at("tasks.{i}.id"))
+}

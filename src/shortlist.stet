@@ -1,5 +1,6 @@
 // Narrows all the waiting tasks down to those that are worth planning with. This is the slow part
 // of making a pack, so it only reads, and other workers' answers don't have to wait for it.
+import ./access
 import ./offer { Phone }
 import ./planner { Prospect, Ranking, Room, Score }
 import ./state { State }
@@ -14,7 +15,7 @@ pub fn for_phone(state: State, worker: Str, phone: Phone, task_limit: Size) -> L
   var boards = Ranking.all.map(ranking => Leaders { ranking, wanted })
   for row in state.tasks.all_by(it => it.stage).under(Stage.waiting.name) {
     task = row.value()
-    if task.requester == worker { continue }
+    if not access.may_take(worker, task) { continue }
     candidate = task.candidate(row.key())
     prospect =
       Prospect(candidate, phone.stored, file => state.tasks.count_by(it => it.waiting_with, file))
@@ -32,7 +33,7 @@ pub fn for_phone(state: State, worker: Str, phone: Phone, task_limit: Size) -> L
     ids.add_all(sharers(state, best, phone, task_limit, wanted))
   }
 
-  ids.into_list().sorted()
+  ids.into_list().filter(id => access.may_take(worker, state.task(id))).sorted()
 }
 
 data Entry { id: Text, score: Score }

@@ -3,6 +3,7 @@ import error
 import server/attachments
 import server/saved_state { Tx }
 import server/store
+import ./offer { Offer }
 import ./task { Task, TaskIndexes }
 import ./units { Kobo, Pay }
 
@@ -35,12 +36,16 @@ fn Transfer.kobo_if(self, direction: Direction) -> Kobo {
 // Tasks that were posted together, each for the same pay.
 pub data Job { title: Text, pay: Pay }
 
+// An offer that a worker was given. It never changes, and its tasks say how far the work has got.
+pub data Pack { offer: Offer, deadline: Moment }
+
 pub data State {
   accounts: store.Table<Text, Account> = store.Table(),                // by member
   transfers: store.Table<Text, Transfer> = store.Table(),              // by reference
   files: store.Table<(Text, Text), attachments.File> = store.Table(),  // by requester and hash
   jobs: store.Table<(Text, Text), Job> = store.Table(),                // by requester and id
   tasks: store.Table<Text, Task, store.InMemory, TaskIndexes> = store.Table(),
+  packs: store.Table<(Text, Text), Pack> = store.Table(),  // by worker and id
 }
 
 pub State is store.Tables
@@ -54,7 +59,7 @@ pub State is saved_state.Stored {
   // This runs after every change. If a rule is broken, nothing is saved.
   fn rules(before: State, after: State, edit tx: Tx) {
     // A new table won't compile until it's listed here.
-    State { accounts, transfers, files, jobs, tasks } = after
+    State { accounts, transfers, files, jobs, tasks, packs } = after
 
     is_solvent = accounts.all_changes(
       before.accounts,
@@ -103,8 +108,15 @@ pub State is saved_state.Stored {
       it => it.committed,
     )
     tx.guard_rule("each task's pay is set aside by its requester", is_funded)
+
+    packs_stay =
+      packs.all_changes(before.packs, ((worker, _), was, _) => was is none and worker == tx.user_id)
+    tx.guard_rule("only its worker takes a pack, and it never changes", packs_stay)
   }
 }
 
 // A member has no row until their money first moves.
 pub fn State.account(self, member: Str) -> Account { @accounts.get(member) else Account {} }
+
+// For an id that came from the store, and not from a caller.
+pub fn State.task(self, id: Str) -> Task { @tasks.get(id) else panic("tasks are never removed") }

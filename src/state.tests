@@ -1,5 +1,6 @@
 // These break each rule on purpose. The routes never do, so nothing else would notice if a rule
 // were weakened.
+import ./offer { Phone, Terms }
 
 const noon = Moment.from_seconds(1_800_000_000)
 
@@ -58,4 +59,13 @@ test "a task is paid for by its requester" {
     == "each task's pay is set aside by its requester"
   expect broken_by("amina", state => state.jobs.put(("shop", "job"), Job { title: "", pay: 1 }))
     == "only its requester changes a job, and it's never removed"
+}
+
+test "only its worker takes a pack" {
+  terms = Terms { free_bytes: 9_000, allowance_bytes: 9_000, kobo_per_mb: 0, margin: 0 }
+  made = offer.make([sample().task("waiting").candidate("waiting")], Phone { terms, stored: Set() })
+    else panic("it fits")
+  pack = Pack { offer: made, deadline: noon }
+  expect broken_by("bello", state => state.packs.put(("amina", "new"), pack))
+    == "only its worker takes a pack, and it never changes"
 }

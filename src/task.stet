@@ -20,6 +20,8 @@ pub data Task {
   status: Status = :waiting,
 }
 
+pub fn Task.is_held_in(self, pack: Str) -> Bool { @status is :held(hold) and hold.pack == pack }
+
 // A Status without its details, for counting and for showing to a requester.
 pub type Stage = waiting | held
 

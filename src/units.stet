@@ -7,7 +7,9 @@ pub type Pay = Int where 1 <= it <= 100_000_000
 // Carriers sell data by the decimal megabyte.
 pub const bytes_per_mb = 1_000_000
 
-pub type KoboPerMb = Int where 0 <= it <= 1_000_000
+pub const max_kobo_per_mb = 1_000_000
+
+pub type KoboPerMb = Int where 0 <= it <= max_kobo_per_mb
 
 pub type ByteCount = Int where 0 <= it
 

@@ -1,0 +1,122 @@
+// A phone reports what it has room for, and receives a pack of tasks to do offline.
+import error
+import json { Json }
+import settings
+import server/http { Request, Response, SignedIn }
+import server/rate
+import server/saved_state { Tx }
+import server/verbs { Verbs }
+import ./access
+import ./offer { FileRef, Offer, Phone, Terms }
+import ./planner
+import ./policy { Policy }
+import ./shortlist
+import ./state { Pack, State, database }
+import ./task { Hold, Listing }
+import ./units { ByteCount, Kobo, KoboPerMb, Sha256 }
+
+pub fn add_routes(edit router: http.Router<Text>) {
+  router.read("GET /packs/:id", show)
+  router.with(http.Options { max_body: 1_000_000 }, group => group.write("POST /packs", create))
+}
+
+data Report is Json {
+  free_bytes: ByteCount,
+  allowance_bytes: ByteCount,
+  stored_files: List<Sha256> = [],
+  kobo_per_mb: KoboPerMb?,
+}
+
+fn Report.phone(self, policy: Policy) -> Phone {
+  terms = Terms {
+    free_bytes: @free_bytes,
+    allowance_bytes: @allowance_bytes,
+    kobo_per_mb: @kobo_per_mb else policy.kobo_per_mb,
+    margin: policy.margin,
+  }
+
+  Phone { terms, stored: Set.of<Text>(@stored_files) }
+}
+
+// Each report leads to a search of every waiting task.
+const reports = rate.Rate { name: "reports", n: 30, per: 1m }
+
+const task_limit = 5
+
+fn create(caller: SignedIn<Text>, request: Request, report: Report) -> Response {
+  rate.enforce(reports, caller.id)
+  policy = settings.Given<Policy>.get()
+  phone = report.phone(policy)
+  shortlisted =
+    database.read(request, state => shortlist.for_phone(state, caller.id, phone, task_limit))
+
+  database.write(request, caller, (state, tx) => {
+    if state.tasks.count_by(it => it.holder, tx.user_id) > 0 {
+      fail error.conflict("Finish the pack that you have first.", code: "pack_open")
+    }
+
+    id = tx.new_id()
+    pack = Pack {
+      offer: choose(state, tx.user_id, shortlisted, phone, task_limit),
+      deadline: tx.now + policy.time_allowed,
+    }
+
+    hand_out(edit state, tx, id, pack)
+    http.json_of(201, view(state, id, pack))
+  })
+}
+
+// Plans with those of the shortlisted tasks that nobody has taken since the list was made.
+fn choose(state: State, worker: Str, shortlisted: [Text], phone: Phone, limit: Size) -> Offer {
+  available = state.tasks.get_all(shortlisted).filter(((_, task)) => access.may_take(worker, task))
+  candidates = available.map(((id, task)) => task.candidate(id))
+  if planner.plan(candidates, phone, limit) is some(made) { return made }
+  if available.size < shortlisted.size {
+    fail error.conflict("Others have just taken those tasks. Ask again.", code: "try_again")
+  }
+
+  fail error.conflict("No waiting work both fits this phone and pays enough.", code: "no_pack")
+}
+
+fn hand_out(edit state: State, tx: Tx, id: Str, pack: Pack) {
+  hold = Hold { worker: tx.user_id, pack: id, deadline: pack.deadline }
+  for task_id in pack.offer.task_ids {
+    var task = state.task(task_id)
+    if task.status is not :waiting {
+      panic("a plan has only waiting tasks, and each of them once")
+    }
+
+    task.status = :held(hold)
+    state.tasks.put(task_id, task)
+  }
+
+  state.packs.insert((tx.user_id, id), pack)
+}
+
+// offer.stet's overheads have to cover all of this but the tasks.
+data PackView is Json {
+  id: Text,
+  deadline: Moment,
+  pay_kobo: Kobo,
+  data_cost_kobo: Kobo,
+  download_bytes: ByteCount,
+  downloads: List<FileRef>,
+  tasks: List<Listing>,  // those that are still to do
+}
+
+fn view(state: State, id: Str, pack: Pack) -> PackView {
+  to_do = state.tasks.get_all(pack.offer.task_ids).filter(((_, task)) => task.is_held_in(id))
+  PackView {
+    id,
+    deadline: pack.deadline,
+    pay_kobo: pack.offer.pay,
+    data_cost_kobo: pack.offer.data_cost,
+    download_bytes: pack.offer.download_bytes,
+    downloads: pack.offer.downloads,
+    tasks: to_do.map(((task_id, task)) => task.listing(task_id)),
+  }
+}
+
+fn show(caller: SignedIn<Text>, request: Request, id: Str) -> PackView {
+  database.read(request, state => view(state, id, access.pack(state, caller.id, id)))
+}

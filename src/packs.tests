@@ -1,0 +1,87 @@
+import tasks
+import server/scenarios { Reply, kill, start }
+import ./scenes { add_file, ask, post_job, post_tasks, requester, sign_up, task_ids, with_server }
+
+fn size_on_wire(reply: Reply) -> Int {
+  "HTTP/1.1 201 Created\r\n\r\n".size + reply.header_text.size + reply.body.size
+}
+
+test "all that a phone receives fits in the bytes that it stated" with scenarios {
+  (free, allowance) = each((35_000, 1_000_000), (1_000_000, 35_000))
+  with_server(() => {
+    (shop, amina) = (requester("shop", 100_000), sign_up("amina"))
+    catalog = add_file(shop, "c".repeat(10_000))
+    needs: List<List<Text>> =
+      ["1", "2", "3", "4"].map(n => [catalog, add_file(shop, n.repeat(3_000))])
+
+    // JSON makes this six times as long.
+    _ = post_tasks(shop, 2_000, needs, prompt: "?" + "\u{1}".repeat(999))
+
+    pack = ask(amina, free, allowance)
+    expect task_ids(pack).size == 2 and pack.int_at("downloads.size") == 3
+    files = List.filled_by(3, i => amina.get("/files/{pack.text_at("downloads.{i}.sha256")}"))
+    expect files.sum(file => file.body.size) == 16_000
+    expect size_on_wire(pack) + files.sum(size_on_wire) <= pack.int_at("download_bytes") <= 35_000
+    expect amina.get("/files/{needs[3][1]}").status() == 404
+  })
+}
+
+test "a phone gets the tasks whose file it has, and downloads nothing" with scenarios {
+  with_server(() => {
+    shop = requester("shop", 100_000)
+    (rice, soap) = (add_file(shop, "rice"), add_file(shop, "soap"))
+    for catalog in [rice, soap] { _ = post_job(shop, 5, 1_000, [catalog]) }
+
+    pack = ask(sign_up("amina"), stored: [soap])
+    expect task_ids(pack).size == 5
+      and pack.json_at("downloads") == "[]"
+      and not pack.contains(rice)
+  })
+}
+
+test "a pack has to pay the margin on top of the phone's own price of data" with scenarios {
+  with_server(() => {
+    (shop, amina) = (requester("shop", 100_000), sign_up("amina"))
+    _ = post_job(shop, 2, 1_000)
+    expect ask(amina).text_at("error") == "no_pack"  // Its data costs 1 kobo.
+
+    kill()
+    start(["MARGIN_KOBO=1999"])
+    expect ask(amina, kobo_per_mb: 1_000).text_at("error") == "no_pack"
+    expect ask(amina).int_at("data_cost_kobo") == 1
+  })
+}
+
+test "a worker has one pack at a time, and can fetch it again" with scenarios {
+  with_server(() => {
+    (shop, amina) = (requester("shop", 100_000), sign_up("amina"))
+    job = post_job(shop, 12, 1_000).text_at("id")
+    pack = ask(amina.with_header("idempotency-key", "k"))
+    expect pack.is_time_near("deadline", 24h)
+    expect ask(amina.with_header("idempotency-key", "k")).body == pack.body
+    expect ask(amina).text_at("error") == "pack_open"
+    expect amina.get("/packs/{pack.text_at("id")}").body == pack.body
+    expect shop.get("/jobs/{job}").contains(`"waiting":7,"held":5`)
+    expect ask(shop).text_at("error") == "no_pack"  // Nobody is given their own tasks.
+  })
+}
+
+test "the smallest and largest reports are handled" with scenarios {
+  with_server(() => {
+    _ = post_job(requester("shop", 100_000), 5, 1_000)
+    amina = sign_up("amina")
+    expect ask(amina, -1).status() == 400 and ask(amina, stored: ["catalog"]).status() == 400
+    expect ask(amina, 0, 0).text_at("error") == "no_pack"
+    expect ask(amina, Int.max_value(), Int.max_value(), kobo_per_mb: 1_000_000).status() == 201
+  })
+}
+
+test "phones that ask at once get different tasks, and one pack each" with scenarios {
+  with_server(() => {
+    _ = post_job(requester("shop", 100_000), 15, 1_000)
+    workers = [sign_up("amina"), sign_up("bello")]
+    replies = simulate(only: [], () => tasks.map_index(4, i => ask(workers[i % 2])))
+    given = replies.filter(reply => reply.status() == 201).flat_map(task_ids)
+    expect given.size == 10 and Set.of(given).size == 10
+  })
+}
