@@ -10,6 +10,7 @@ import server/http
 import server/members
 import server/saved_state
 import ./accounts
+import ./answers
 import ./files
 import ./packs
 import ./policy
@@ -23,6 +24,7 @@ fn add_routes(edit router: http.Router<Text>) {
   files.add_routes(edit router)
   requests.add_routes(edit router)
   packs.add_routes(edit router)
+  answers.add_routes(edit router)
   router.health("/healthz", () => true)
 }
 

@@ -14,6 +14,7 @@ import ./units { FileSize, Pay, Sha256 }
 pub fn add_routes(edit router: http.Router<Text>) {
   router.read("GET /jobs", list)
   router.read("GET /jobs/:id", show)
+  router.read("GET /jobs/:id/tasks", list_tasks)
   router.with(http.Options { max_body: 8_000_000 }, group => group.write("POST /jobs", create))
 }
 
@@ -54,7 +55,15 @@ fn uploaded_file(state: State, requester: Str, sha256: Str) -> FileRef {
   FileRef { sha256, bytes: FileSize.of(file.blob.size) else panic("a larger upload is refused") }
 }
 
-data JobView is Json { id: Text, title: Text, pay_kobo: Pay, tasks: Int, waiting: Int, held: Int }
+data JobView is Json {
+  id: Text,
+  title: Text,
+  pay_kobo: Pay,
+  tasks: Int,
+  waiting: Int,
+  held: Int,
+  answered: Int,
+}
 
 fn count(state: State, job: Str, stage: Stage) -> Int {
   state.tasks.count_by(it => it.stage, (stage.name, job))
@@ -68,6 +77,7 @@ fn view(state: State, id: Str, job: Job) -> JobView {
     tasks: state.tasks.count_by(it => it.job, id),
     waiting: count(state, id, :waiting),
     held: count(state, id, :held),
+    answered: count(state, id, :answered),
   }
 }
 
@@ -79,6 +89,37 @@ fn list(caller: SignedIn<Text>, request: Request, wanted: Wanted) -> Page<JobVie
   database.read(request, state => {
     newest_first = state.jobs.all().under(caller.id).reversed()
     page = newest_first.page(wanted.from, wanted.limit, ((_, id), job) => view(state, id, job))
+    Page { items: page.items, next: page.next }
+  })
+}
+
+data TaskView is Json {
+  id: Text,
+  prompt: Text,
+  files: List<Text>,
+  stage: Stage,
+  answer: Text?,
+  answered_at: Moment?,
+}
+
+fn task_view(id: Str, task: Task) -> TaskView {
+  TaskView {
+    id,
+    prompt: task.prompt,
+    files: task.files.map(file => file.sha256),
+    stage: task.stage(),
+    answer: task.answer()?.text,
+    answered_at: task.answer()?.at,
+  }
+}
+
+// Lists a job's tasks in the order that they were posted, with the answers so far.
+fn list_tasks(caller: SignedIn<Text>, request: Request, id: Str, wanted: Wanted) -> Page<TaskView> {
+  database.read(request, state => {
+    _ = access.job(state, caller.id, id)
+    page = state.tasks
+      .all_with_key(it => it.job, id)
+      .page(wanted.from, wanted.limit, (task_id, task) => task_view(task_id, task))
     Page { items: page.items, next: page.next }
   })
 }

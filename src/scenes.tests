@@ -95,3 +95,11 @@ pub fn ask(
 pub fn task_ids(pack: Reply) -> List<Text> {
   List.filled_by(pack.int_at("tasks.size"), i => pack.text_at("tasks.{i}.id"))
 }
+
+data Returned is json.Json { task: Text, answer: Text }
+
+// Sends one fragment, with the same answer to each task.
+pub fn answer(worker: TestClient, ids: [Text], text: Str = "yes") -> Reply {
+  answers = ids.map(task => Returned { task, answer: text })
+  worker.post("/answers", json.object().put("answers", answers).finish())
+}

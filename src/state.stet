@@ -112,6 +112,38 @@ pub State is saved_state.Stored {
     packs_stay =
       packs.all_changes(before.packs, ((worker, _), was, _) => was is none and worker == tx.user_id)
     tx.guard_rule("only its worker takes a pack, and it never changes", packs_stay)
+
+    by_holder = tasks.all_changes(
+      before.tasks,
+      (_, was, task) => match (was?.status, task?.status) {
+        (some(:answered(_)), _) => task == was
+        (some(:held(hold)), some(:answered(answer))) =>
+          hold.worker == tx.user_id and answer.worker == hold.worker and answer.pack == hold.pack
+        (_, status) => status is not some(:answered(_))
+      },
+    )
+    tx.guard_rule("only its holder answers a task, and the answer is final", by_holder)
+
+    is_paid = tasks.totals_match(
+      before.tasks,
+      it => it.answer()?.worker else "",
+      it => if it.status is :answered(_) { it.pay } else { 0 },
+      accounts,
+      before.accounts,
+      it => it.earned,
+    )
+    tx.guard_rule("a worker has earned the pay of each task that they answered", is_paid)
+
+    same_work = tasks.all_changes(before.tasks, (_, was, row) => {
+      task = row else return false
+      if was is some(earlier) {
+        task == Task { ..earlier, status: task.status }
+      } else {
+        task.requester == tx.user_id
+      }
+    })
+
+    tx.guard_rule("a task and its pay stay as its requester posted them", same_work)
   }
 }
 

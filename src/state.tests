@@ -1,17 +1,31 @@
 // These break each rule on purpose. The routes never do, so nothing else would notice if a rule
 // were weakened.
 import ./offer { Phone, Terms }
+import ./task { Answer, Hold, Status }
 
 const noon = Moment.from_seconds(1_800_000_000)
 
 // The shop has deposited 1,000 kobo, uploaded a photo, and posted tasks for 100 kobo each.
+// Amina holds one until noon, and has answered another.
 fn sample() -> State {
   var state = State {}
   state.transfers.put("in", Transfer { member: "shop", direction: :deposit, kobo: 1_000 })
   state.accounts.put("shop", Account { deposited: 1_000 })
   state.files.put(("shop", "photo"), attachments.fake_file("photo"))
-  add_task(edit state, "waiting")
+  for id in ["waiting", "held", "answered"] { add_task(edit state, id) }
+  set_status(edit state, "held", :held(Hold { worker: "amina", pack: "pack", deadline: noon }))
+  answer_as(edit state, "answered", "amina", 100)
   state
+}
+
+fn set_status(edit state: State, id: Str, status: Status) {
+  state.tasks.put(id, Task { ..state.task(id), status })
+}
+
+fn answer_as(edit state: State, id: Str, worker: Str, paid: Kobo) {
+  set_status(edit state, id, :answered(Answer { worker, pack: "pack", text: "yes", at: noon }))
+  account = state.account(worker)
+  state.accounts.put(worker, Account { ..account, earned: account.earned + paid })
 }
 
 fn add_task(edit state: State, id: Str) {
@@ -68,4 +82,27 @@ test "only its worker takes a pack" {
   pack = Pack { offer: made, deadline: noon }
   expect broken_by("bello", state => state.packs.put(("amina", "new"), pack))
     == "only its worker takes a pack, and it never changes"
+}
+
+test "an answer is paid in full, once" {
+  rule = "a worker has earned the pay of each task that they answered"
+  expect broken_by("amina", state => answer_as(edit state, "held", "amina", 100)) is none
+  (id, paid) = each(("held", 0), ("held", 200), ("answered", 100))
+  expect broken_by("amina", state => answer_as(edit state, id, "amina", paid)) == rule
+}
+
+test "only its holder answers a task, for good" {
+  rule = "only its holder answers a task, and the answer is final"
+  id = each("waiting", "held", "answered")
+  expect broken_by("bello", state => answer_as(edit state, id, "bello", 100)) == rule
+  expect broken_by("shop", state => set_status(edit state, "answered", :waiting)) == rule
+}
+
+test "a requester can't cut a task's pay" {
+  broken = broken_by("shop", state => {
+    _ = state.tasks.update("held", held => { held.pay -= 1 })
+    _ = state.accounts.update("shop", account => { account.committed -= 1 })
+  })
+
+  expect broken == "a task and its pay stay as its requester posted them"
 }

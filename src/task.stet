@@ -9,7 +9,10 @@ pub type Prompt = Text where not it.is_blank() and it.size <= 1_000
 // A task's place in a worker's pack.
 pub data Hold { worker: Text, pack: Text, deadline: Moment }
 
-pub type Status = waiting | held(Hold)
+pub type AnswerText = Text where not it.is_blank() and it.size <= 2_000
+pub data Answer { worker: Text, pack: Text, text: AnswerText, at: Moment }
+
+pub type Status = waiting | held(Hold) | answered(Answer)
 
 pub data Task {
   job: Text,
@@ -22,13 +25,18 @@ pub data Task {
 
 pub fn Task.is_held_in(self, pack: Str) -> Bool { @status is :held(hold) and hold.pack == pack }
 
+pub fn Task.answer(self) -> Answer? {
+  if @status is :answered(answer) { answer } else { none }
+}
+
 // A Status without its details, for counting and for showing to a requester.
-pub type Stage = waiting | held
+pub type Stage = waiting | held | answered
 
 pub fn Task.stage(self) -> Stage {
   match @status {
     :waiting => :waiting
     :held(_) => :held
+    :answered(_) => :answered
   }
 }
 
@@ -46,6 +54,7 @@ pub TaskIndexes is store.Indexes<Text, Task> {
     match task.status {
       :waiting => for file in task.files { @waiting_with.add(file.sha256) }
       :held(hold) => @holder.add(hold.worker)
+      :answered(_) => {}
     }
   }
 }

@@ -1,0 +1,65 @@
+import tasks
+import server/scenarios { power_loss, start }
+import ./scenes { answer, ask, balance, post_job, requester, sign_up, task_ids, with_server }
+
+test "fragments may overlap and come in any order" with scenarios {
+  with_server(() => {
+    (shop, amina) = (requester("shop", 9_000), sign_up("amina"))
+    job = post_job(shop, 6, 1_000).text_at("id")
+    ids = task_ids(ask(amina))
+    expect answer(amina, ids[3..], "first").json_at("outcomes") == `["paid","paid"]`
+    expect answer(amina, [ids[0], ids[3], ids[0]], "second").body
+      == `{"outcomes":["paid","already_paid","already_paid"],"balance_kobo":3000}`
+
+    expect shop.get("/jobs/{job}").contains(`"waiting":1,"held":2,"answered":3`)
+    page = shop.get("/jobs/{job}/tasks?limit=3")
+    expect page.text_at("items.0.answer") == "second" and page.text_at("items.1.stage") == "held"
+    expect shop.get("/jobs/{job}/tasks?from={page.text_at("next")}").text_at("items.0.answer")
+      == "first"
+    expect amina.get("/jobs/{job}/tasks").status() == 404
+  })
+}
+
+test "a bad answer doesn't spoil its fragment, and can be sent again" with scenarios {
+  with_server(() => {
+    _ = post_job(requester("shop", 10_000), 10, 1_000)
+    amina = sign_up("amina")
+    (mine, theirs) = (task_ids(ask(amina)), task_ids(ask(sign_up("bello"))))
+    fragment = Fragment {
+      answers: [
+        Returned { task: mine[0], answer: " " },
+        Returned { task: mine[1], answer: "a".repeat(2_001) },
+        Returned { task: theirs[0], answer: "yes" },
+        Returned { task: "x".repeat(10_000), answer: "yes" },
+        Returned { task: mine[2], answer: "a".repeat(2_000) },
+      ],
+    }
+
+    expect amina.post("/answers", json.encode(fragment)).json_at("outcomes")
+      == `["invalid","invalid","not_held","not_held","paid"]`
+    expect answer(amina, mine).int_at("balance_kobo") == 5_000
+  })
+}
+
+test "whatever fails, work is paid once and an acknowledged payment is kept" with scenarios {
+  set_time_limit(120s)
+  with_server(() => {
+    (shop, amina) = (requester("shop", 9_000), sign_up("amina"))
+    _ = post_job(shop, 4, 1_000)
+    ids = task_ids(ask(amina))
+    replies = simulate(() => tasks.map_index(3, i => answer(amina, ids[i..i + 2])))
+
+    kept = balance(amina)
+    for i, reply in replies {
+      again = answer(amina, ids[i..i + 2])
+      if reply.end is :status(200) {
+        expect reply.int_at("balance_kobo") <= kept
+        expect again.json_at("outcomes") == `["already_paid","already_paid"]`
+      }
+    }
+
+    power_loss()
+    start([])
+    expect balance(amina) == 4_000 and balance(shop) == 5_000
+  })
+}
