@@ -11,6 +11,7 @@ import server/members
 import server/saved_state
 import ./accounts
 import ./answers
+import ./deadlines
 import ./files
 import ./packs
 import ./policy
@@ -25,6 +26,7 @@ fn add_routes(edit router: http.Router<Text>) {
   requests.add_routes(edit router)
   packs.add_routes(edit router)
   answers.add_routes(edit router)
+  deadlines.add_routes(edit router)
   router.health("/healthz", () => true)
 }
 

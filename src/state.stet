@@ -144,6 +144,13 @@ pub State is saved_state.Stored {
     })
 
     tx.guard_rule("a task and its pay stay as its requester posted them", same_work)
+
+    holds_last = tasks.all_changes(before.tasks, (_, was, task) => {
+      some(:held(hold)) = was?.status else return true
+      task == was or task?.status is some(:answered(_)) or tx.now > hold.deadline
+    })
+
+    tx.guard_rule("a task isn't taken from its worker before the deadline", holds_last)
   }
 }
 

@@ -106,3 +106,10 @@ test "a requester can't cut a task's pay" {
 
   expect broken == "a task and its pay stay as its requester posted them"
 }
+
+test "a hold lasts through its deadline" {
+  status = each(Status.waiting, :held(Hold { worker: "amina", pack: "pack", deadline: noon - 1h }))
+  expect broken_by("", state => set_status(edit state, "held", status), noon)
+    == "a task isn't taken from its worker before the deadline"
+  expect broken_by("", state => set_status(edit state, "held", :waiting), noon + 1ms) is none
+}

@@ -9,6 +9,12 @@ pub type Prompt = Text where not it.is_blank() and it.size <= 1_000
 // A task's place in a worker's pack.
 pub data Hold { worker: Text, pack: Text, deadline: Moment }
 
+// A hold outlasts its deadline, so that an answer that was sent in time is still paid after a slow
+// upload or a wait in the server's queue.
+const grace = 5m
+
+pub fn Hold.lapses_at(self) -> Moment { @deadline + grace }
+
 pub type AnswerText = Text where not it.is_blank() and it.size <= 2_000
 pub data Answer { worker: Text, pack: Text, text: AnswerText, at: Moment }
 
@@ -45,6 +51,7 @@ pub data TaskIndexes {
   stage: store.Index<(Text, Text)>,  // by the stage's name, and then by job
   waiting_with: store.Index<Text>,   // waiting tasks, by each of their files
   holder: store.Index<Text>,         // held tasks, by worker
+  lapses: store.Due,
 }
 
 pub TaskIndexes is store.Indexes<Text, Task> {
@@ -53,7 +60,10 @@ pub TaskIndexes is store.Indexes<Text, Task> {
     @stage.add((task.stage().name, task.job))
     match task.status {
       :waiting => for file in task.files { @waiting_with.add(file.sha256) }
-      :held(hold) => @holder.add(hold.worker)
+      :held(hold) => {
+        @holder.add(hold.worker)
+        @lapses.add(hold.lapses_at())
+      }
       :answered(_) => {}
     }
   }

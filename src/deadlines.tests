@@ -1,0 +1,55 @@
+import tasks
+import server/scenarios { kill, move_clock, start, wait }
+import ./scenes {
+  add_file, answer, ask, balance, post_job, requester, sign_up, task_ids, with_server,
+}
+
+test "work that's sent just before the deadline is paid, though it arrives after" with scenarios {
+  with_server(() => {
+    _ = post_job(requester("shop", 9_000), 3, 3_000)
+    amina = sign_up("amina")
+    ids = task_ids(ask(amina))
+    move_clock(24h - 1s)
+    expect answer(amina.with_slow_body(20s), ids).int_at("balance_kobo") == 9_000
+  })
+}
+
+test "unanswered tasks go to someone else, even if the server was down at the time" with scenarios {
+  with_server(() => {
+    (shop, amina, bello) = (requester("shop", 9_000), sign_up("amina"), sign_up("bello"))
+    clip = add_file(shop, "clip")
+    _ = post_job(shop, 3, 3_000, [clip])
+    ids = task_ids(ask(amina))
+    _ = answer(amina, ids[..1])
+
+    kill()
+    move_clock(25h)
+    start([])
+    wait(5s)
+    expect amina.get("/files/{clip}").status() == 404
+    expect task_ids(ask(bello)) == ids[1..]
+    expect answer(amina, ids).json_at("outcomes") == `["already_paid","not_held","not_held"]`
+    expect answer(bello, ids).json_at("outcomes") == `["not_held","paid","paid"]`
+    expect (balance(amina), balance(bello), balance(shop)) == (3_000, 6_000, 0)
+  })
+}
+
+test "a late answer that races with the end of its hold is paid to one worker" with scenarios {
+  with_server(() => {
+    _ = post_job(requester("shop", 9_000), 3, 3_000)
+    (amina, bello) = (sign_up("amina"), sign_up("bello"))
+    ids = task_ids(ask(amina))
+    simulate(only: [], () => {
+      move_clock(25h)
+      _ = tasks.map_index(3, i => {
+        wait(1s * i)
+        answer(amina, ids[i..=i])
+      })
+    })
+
+    wait(5s)
+    _ = ask(bello)
+    _ = answer(bello, ids)
+    expect balance(amina) + balance(bello) == 9_000
+  })
+}
