@@ -11,6 +11,7 @@ import ./offer { FileRef, Offer, Phone, Terms }
 import ./planner
 import ./policy { Policy }
 import ./shortlist
+import ./sizing { TaskLimit }
 import ./state { Pack, State, database }
 import ./task { Hold, Listing }
 import ./units { ByteCount, Kobo, KoboPerMb, Sha256 }
@@ -41,14 +42,14 @@ fn Report.phone(self, policy: Policy) -> Phone {
 // Each report leads to a search of every waiting task.
 const reports = rate.Rate { name: "reports", n: 30, per: 1m }
 
-const task_limit = 5
-
 fn create(caller: SignedIn<Text>, request: Request, report: Report) -> Response {
   rate.enforce(reports, caller.id)
   policy = settings.Given<Policy>.get()
   phone = report.phone(policy)
-  shortlisted =
-    database.read(request, state => shortlist.for_phone(state, caller.id, phone, task_limit))
+  shortlisted = database.read(
+    request,
+    state => shortlist.for_phone(state, caller.id, phone, limit_for(state, caller.id)),
+  )
 
   database.write(request, caller, (state, tx) => {
     if state.tasks.count_by(it => it.holder, tx.user_id) > 0 {
@@ -56,14 +57,23 @@ fn create(caller: SignedIn<Text>, request: Request, report: Report) -> Response 
     }
 
     id = tx.new_id()
+    task_limit = limit_for(state, tx.user_id)
     pack = Pack {
       offer: choose(state, tx.user_id, shortlisted, phone, task_limit),
       deadline: tx.now + policy.time_allowed,
+      task_limit,
     }
 
     hand_out(edit state, tx, id, pack)
     http.json_of(201, view(state, id, pack))
   })
+}
+
+fn limit_for(state: State, worker: Str) -> TaskLimit {
+  latest = state.packs.all().under(worker).reversed().limit(1).to_list()
+  ((_, id), last) = latest.first() else return sizing.first_limit
+  answered = state.tasks.count_by(it => it.answered_in, id)
+  sizing.next_limit(last.task_limit, last.offer.task_ids.size, answered)
 }
 
 // Plans with those of the shortlisted tasks that nobody has taken since the list was made.

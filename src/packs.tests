@@ -1,5 +1,5 @@
 import tasks
-import server/scenarios { Reply, kill, start }
+import server/scenarios { Reply, kill, move_clock, start, wait }
 import ./scenes { add_file, ask, post_job, post_tasks, requester, sign_up, task_ids, with_server }
 
 fn size_on_wire(reply: Reply) -> Int {
@@ -83,5 +83,23 @@ test "phones that ask at once get different tasks, and one pack each" with scena
     replies = simulate(only: [], () => tasks.map_index(4, i => ask(workers[i % 2])))
     given = replies.filter(reply => reply.status() == 201).flat_map(task_ids)
     expect given.size == 10 and Set.of(given).size == 10
+  })
+}
+
+test "packs grow as a worker finishes them, and shrink when they don't" with scenarios {
+  with_server(() => {
+    _ = post_job(requester("shop", 100_000), 100, 1_000)
+    amina = sign_up("amina")
+    for (size, done) in [(5, 5), (10, 10), (20, 14), (14, 0), (7, 0), (5, 5), (10, 10)] {
+      ids = task_ids(ask(amina))
+      expect ids.size == size
+      _ = scenes.answer(amina, ids[..done])
+      if done < size {
+        move_clock(25h)
+        wait(5s)
+      }
+    }
+
+    expect task_ids(ask(sign_up("bello"))).size == 5
   })
 }

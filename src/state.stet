@@ -4,6 +4,7 @@ import server/attachments
 import server/saved_state { Tx }
 import server/store
 import ./offer { Offer }
+import ./sizing { TaskLimit }
 import ./task { Task, TaskIndexes }
 import ./units { Kobo, Pay }
 
@@ -37,7 +38,7 @@ fn Transfer.kobo_if(self, direction: Direction) -> Kobo {
 pub data Job { title: Text, pay: Pay }
 
 // An offer that a worker was given. It never changes, and its tasks say how far the work has got.
-pub data Pack { offer: Offer, deadline: Moment }
+pub data Pack { offer: Offer, deadline: Moment, task_limit: TaskLimit }
 
 pub data State {
   accounts: store.Table<Text, Account> = store.Table(),                // by member

@@ -79,7 +79,7 @@ test "only its worker takes a pack" {
   terms = Terms { free_bytes: 9_000, allowance_bytes: 9_000, kobo_per_mb: 0, margin: 0 }
   made = offer.make([sample().task("waiting").candidate("waiting")], Phone { terms, stored: Set() })
     else panic("it fits")
-  pack = Pack { offer: made, deadline: noon }
+  pack = Pack { offer: made, deadline: noon, task_limit: 5 }
   expect broken_by("bello", state => state.packs.put(("amina", "new"), pack))
     == "only its worker takes a pack, and it never changes"
 }

@@ -51,6 +51,7 @@ pub data TaskIndexes {
   stage: store.Index<(Text, Text)>,  // by the stage's name, and then by job
   waiting_with: store.Index<Text>,   // waiting tasks, by each of their files
   holder: store.Index<Text>,         // held tasks, by worker
+  answered_in: store.Index<Text>,    // answered tasks and their pay, by pack
   lapses: store.Due,
 }
 
@@ -64,7 +65,7 @@ pub TaskIndexes is store.Indexes<Text, Task> {
         @holder.add(hold.worker)
         @lapses.add(hold.lapses_at())
       }
-      :answered(_) => {}
+      :answered(answer) => @answered_in.add_amount(answer.pack, task.pay)
     }
   }
 }
