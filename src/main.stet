@@ -12,6 +12,7 @@ import server/saved_state
 import ./accounts
 import ./answers
 import ./deadlines
+import ./earnings
 import ./files
 import ./packs
 import ./policy
@@ -27,6 +28,7 @@ fn add_routes(edit router: http.Router<Text>) {
   packs.add_routes(edit router)
   answers.add_routes(edit router)
   deadlines.add_routes(edit router)
+  earnings.add_routes(edit router)
   router.health("/healthz", () => true)
 }
 

@@ -40,13 +40,22 @@ pub data Job { title: Text, pay: Pay }
 // An offer that a worker was given. It never changes, and its tasks say how far the work has got.
 pub data Pack { offer: Offer, deadline: Moment, task_limit: TaskLimit }
 
+pub data PackIndexes { data_cost: store.Index<Text> }  // by worker
+
+pub PackIndexes is store.Indexes<(Text, Text), Pack> {
+  fn add_keys(edit self, key: (Text, Text), pack: Pack) {
+    @data_cost.add_amount(key.0, pack.offer.data_cost)
+  }
+}
+
 pub data State {
   accounts: store.Table<Text, Account> = store.Table(),                // by member
   transfers: store.Table<Text, Transfer> = store.Table(),              // by reference
   files: store.Table<(Text, Text), attachments.File> = store.Table(),  // by requester and hash
   jobs: store.Table<(Text, Text), Job> = store.Table(),                // by requester and id
   tasks: store.Table<Text, Task, store.InMemory, TaskIndexes> = store.Table(),
-  packs: store.Table<(Text, Text), Pack> = store.Table(),  // by worker and id
+  // by worker and id
+  packs: store.Table<(Text, Text), Pack, store.InMemory, PackIndexes> = store.Table(),
 }
 
 pub State is store.Tables
