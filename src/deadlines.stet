@@ -14,6 +14,9 @@ fn take_back(edit state: State, edit tx: Tx, id: Str) {
   var task = state.task(id)
   is_due = task.status is :held(hold) and hold.lapses_at() <= tx.now
   if not is_due { panic("a task is only due once its hold has lapsed") }
+  job = state.jobs.get((task.requester, task.job)) else panic("jobs are never removed")
+  if job.is_canceled { return state.refund(id) }
+
   task.status = :waiting
   state.tasks.put(id, task)
 }

@@ -15,6 +15,7 @@ pub fn add_routes(edit router: http.Router<Text>) {
   router.read("GET /jobs", list)
   router.read("GET /jobs/:id", show)
   router.read("GET /jobs/:id/tasks", list_tasks)
+  router.write("POST /jobs/:id/cancel", cancel)
   router.with(http.Options { max_body: 8_000_000 }, group => group.write("POST /jobs", create))
 }
 
@@ -55,6 +56,19 @@ fn uploaded_file(state: State, requester: Str, sha256: Str) -> FileRef {
   FileRef { sha256, bytes: FileSize.of(file.blob.size) else panic("a larger upload is refused") }
 }
 
+// Tasks that are in a pack stay there, and are refunded only if they come back unanswered.
+fn cancel(caller: SignedIn<Text>, request: Request, id: Str) -> Response {
+  database.write(request, caller, (state, tx) => {
+    job = Job { ..access.job(state, tx.user_id, id), is_canceled: true }
+    state.jobs.put((tx.user_id, id), job)
+    for task_id in state.tasks.all_with_key(it => it.job, id).keys() {
+      if state.task(task_id).status is :waiting { state.refund(task_id) }
+    }
+
+    http.json_of(200, view(state, id, job))
+  })
+}
+
 data JobView is Json {
   id: Text,
   title: Text,
@@ -63,6 +77,8 @@ data JobView is Json {
   waiting: Int,
   held: Int,
   answered: Int,
+  canceled: Int,
+  is_canceled: Bool,
 }
 
 fn count(state: State, job: Str, stage: Stage) -> Int {
@@ -78,6 +94,8 @@ fn view(state: State, id: Str, job: Job) -> JobView {
     waiting: count(state, id, :waiting),
     held: count(state, id, :held),
     answered: count(state, id, :answered),
+    canceled: count(state, id, :canceled),
+    is_canceled: job.is_canceled,
   }
 }
 

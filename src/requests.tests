@@ -1,6 +1,8 @@
 import tasks
-import server/scenarios
-import ./scenes { add_file, balance, post_job, requester, with_server }
+import server/scenarios { move_clock, wait }
+import ./scenes {
+  add_file, answer, ask, balance, post_job, requester, sign_up, task_ids, with_server,
+}
 
 test "posting a job sets its pay aside" with scenarios {
   with_server(() => {
@@ -27,5 +29,39 @@ test "two jobs can't spend the same money" with scenarios {
     shop = requester("shop", 1_000)
     statuses = simulate(only: [], () => tasks.map_index(2, _ => post_job(shop, 2, 500).status()))
     expect statuses.sorted() == [201, 402] and balance(shop) == 0
+  })
+}
+
+test "canceling refunds what's waiting at once, and still pays for work in hand" with scenarios {
+  with_server(() => {
+    (shop, amina) = (requester("shop", 8_000), sign_up("amina"))
+    job = post_job(shop, 8, 1_000).text_at("id")
+    ids = task_ids(ask(amina))
+    expect amina.post("/jobs/{job}/cancel", "").status() == 404
+    for _ in 0..2 {
+      expect shop.post("/jobs/{job}/cancel", "").int_at("canceled") == 3 and balance(shop) == 3_000
+    }
+
+    expect answer(amina, ids[..2]).int_at("balance_kobo") == 2_000
+    move_clock(25h)
+    wait(5s)
+    expect shop.get("/jobs/{job}").contains(`"waiting":0,"held":0,"answered":2,"canceled":6`)
+    expect balance(shop) == 6_000
+  })
+}
+
+test "a cancel that races with a worker loses nobody's money" with scenarios {
+  with_server(() => {
+    (shop, amina) = (requester("shop", 8_000), sign_up("amina"))
+    job = post_job(shop, 8, 1_000).text_at("id")
+    (pack, _) = simulate(
+      only: [],
+      () => tasks.all(() => ask(amina), () => shop.post("/jobs/{job}/cancel", "")),
+    )
+    if pack.status() == 201 {
+      expect answer(amina, task_ids(pack)).int_at("balance_kobo") == 5_000
+    }
+
+    expect balance(shop) + balance(amina) == 8_000
   })
 }

@@ -35,7 +35,7 @@ fn Transfer.kobo_if(self, direction: Direction) -> Kobo {
 }
 
 // Tasks that were posted together, each for the same pay.
-pub data Job { title: Text, pay: Pay }
+pub data Job { title: Text, pay: Pay, is_canceled: Bool = false }
 
 // An offer that a worker was given. It never changes, and its tasks say how far the work has got.
 pub data Pack { offer: Offer, deadline: Moment, task_limit: TaskLimit }
@@ -112,7 +112,7 @@ pub State is saved_state.Stored {
     is_funded = tasks.totals_match(
       before.tasks,
       it => it.requester,
-      it => it.pay,
+      it => if it.status is :canceled { 0 } else { it.pay },
       accounts,
       before.accounts,
       it => it.committed,
@@ -169,3 +169,14 @@ pub fn State.account(self, member: Str) -> Account { @accounts.get(member) else 
 
 // For an id that came from the store, and not from a caller.
 pub fn State.task(self, id: Str) -> Task { @tasks.get(id) else panic("tasks are never removed") }
+
+// Cancels a task, and gives its pay back to the requester.
+pub fn State.refund(edit self, id: Str) {
+  var task = @task(id)
+  if task.status is :answered(_) | :canceled { panic("only unspent pay is refunded") }
+  var account = @account(task.requester)
+  account.committed -= task.pay
+  @accounts.put(task.requester, account)
+  task.status = :canceled
+  @tasks.put(id, task)
+}

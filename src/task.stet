@@ -18,7 +18,7 @@ pub fn Hold.lapses_at(self) -> Moment { @deadline + grace }
 pub type AnswerText = Text where not it.is_blank() and it.size <= 2_000
 pub data Answer { worker: Text, pack: Text, text: AnswerText, at: Moment }
 
-pub type Status = waiting | held(Hold) | answered(Answer)
+pub type Status = waiting | held(Hold) | answered(Answer) | canceled
 
 pub data Task {
   job: Text,
@@ -36,13 +36,14 @@ pub fn Task.answer(self) -> Answer? {
 }
 
 // A Status without its details, for counting and for showing to a requester.
-pub type Stage = waiting | held | answered
+pub type Stage = waiting | held | answered | canceled
 
 pub fn Task.stage(self) -> Stage {
   match @status {
     :waiting => :waiting
     :held(_) => :held
     :answered(_) => :answered
+    :canceled => :canceled
   }
 }
 
@@ -66,6 +67,7 @@ pub TaskIndexes is store.Indexes<Text, Task> {
         @lapses.add(hold.lapses_at())
       }
       :answered(answer) => @answered_in.add_amount(answer.pack, task.pay)
+      :canceled => {}
     }
   }
 }
