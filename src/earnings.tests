@@ -26,6 +26,11 @@ test "a worker sees what each pack and all of them left after data costs" with s
     expect packs.int_at("items.1.earnings.net_kobo") == 4_990
     expect amina.get("/earnings").body == `{"earned_kobo":7000,"data_cost_kobo":11,"net_kobo":6989}`
 
+    bello = sign_up("bello")
+    expect bello.get("/earnings").body == `{"earned_kobo":0,"data_cost_kobo":0,"net_kobo":0}`
+    expect bello.get("/packs").int_at("items.size") == 0
+    expect bello.get("/packs/{packs.text_at("items.0.id")}").status() == 404
+
     expect scenes.transfer("wages", amina, "payout", 7_000).status() == 201
     expect balance(amina) == 0 and amina.get("/earnings").int_at("net_kobo") == 6_989
   })
