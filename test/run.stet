@@ -1,34 +1,130 @@
-// Runs the built server, with real sockets and files.
+// Runs the built server with real sockets and files, at the largest size of each request. TASKS
+// sets how many tasks are waiting, for timing a larger backlog by hand.
 import exec
 import json { Json }
 import settings
+import tasks
 import unix
 import web
 
-data Login is Json { name: Text, password: Text }
-data Joined is Json { token: Text }
-data Account is Json { balance_kobo: Int }
+data Joined is Json { id: Text, token: Text }
+data Stored is Json { sha256: Text }
+data NewTask is Json { prompt: Text, files: List<Text> }
+data Item is Json { id: Text }
+data Pack is Json { download_bytes: Int, downloads: List<Stored>, tasks: List<Item> }
+data Returned is Json { task: Text, answer: Text }
+data Balance is Json { balance_kobo: Int }
+
+const pay = 10_000
 
 // Starts the server, and waits until it says that it's ready.
 fn start() -> exec.Child {
   program = settings.program("PROGRAM") else panic("PROGRAM isn't set")
-  options = exec.Start { output: :pipe, error: :inherit, overrides: exec.any_environment() }
+  options = exec.Start {
+    output: :pipe,
+    error: :inherit,
+    overrides: exec.any_environment(),
+    env: [
+      exec.Variable { name: "OPERATOR_NAME", value: "operator" },
+      exec.Variable { name: "OPERATOR_PASSWORD", value: "a long password" },
+    ],
+  }
+
   :started(server) = exec.start(program, options) else panic("the server didn't start")
   if Exec.stream(server, :output)?.next() is none { panic("the server didn't start") }
   server
 }
 
-fn main() {
+// Joins or logs in, and returns the member's id and a client that acts as them.
+fn enter(path: Url, name: Str) -> (Text, web.Client) {
   url = settings.url("URL") else panic("URL isn't set")
-  var api = web.Client { site: web.site(url) }, server = start()
-  login = Login { name: "ann", password: "a long password" }
-  token = api.post_json<Joined>("/join", json.encode(login)).token
-  api.auth = web.bearer_from_secret(copy token, url)
+  var api = web.Client { site: web.site(url), timeout: 60s }
+  joined = api.post_json<Joined>(
+    path,
+    json.object().put("name", name).put("password", "a long password").finish(),
+  )
+  api.auth = web.bearer_from_secret(copy joined.token, url)
+  (joined.id, api)
+}
 
-  // The member is really on the disk.
+fn funded_shop() -> web.Client {
+  (id, shop) = enter("/join", "shop")
+  (_, operator) = enter("/login", "operator")
+  deposit = json.object()
+    .put("reference", "r")
+    .put("member", id)
+    .put("direction", "deposit")
+    .put("kobo", 1_000_000_000_000)
+    .finish()
+  _ = operator.post("/transfers", :json(deposit))
+  shop
+}
+
+fn upload(shop: web.Client, contents: Str) -> Text {
+  shop.post("/files", :bytes("application/octet-stream", contents)).parse_json<Stored>().sha256
+}
+
+fn post_job(shop: web.Client, take task: NewTask) -> Text {
+  job = json.object()
+    .put("title", "Photos")
+    .put("pay_kobo", pay)
+    .put("tasks", List.filled(1_000, task))
+    .finish()
+  shop.post_json<Item>("/jobs", job).id
+}
+
+// Takes a pack, downloads its files and answers it. Returns how many tasks it had.
+fn work(worker: web.Client, allowance: Int, stored: [Text]) -> Int {
+  report = json.object()
+    .put("free_bytes", allowance)
+    .put("allowance_bytes", allowance)
+    .put("stored_files", stored)
+    .finish()
+  asked = Clock.monotonic()
+  reply = worker.post("/packs", :json(report))
+  pack = reply.parse_json<Pack>()
+  Log.line("a pack of {pack.tasks.size} took {Clock.monotonic() - asked}")
+
+  received = reply.body.size + pack.downloads.sum(file => {
+    worker.request("/files/{file.sha256}", web.Request { max_body: allowance }).body.size
+  })
+
+  if not (received <= pack.download_bytes <= allowance) { panic("the pack was too large") }
+
+  answers = pack.tasks.map(task => Returned { task: task.id, answer: "\u{1}".repeat(2_000) })
+  _ = worker.post("/answers", :json(json.object().put("answers", answers).finish()))
+  pack.tasks.size
+}
+
+fn main() {
+  var server = start()
+  shop = funded_shop()
+  (_, amina) = enter("/join", "amina")
+
+  largest_file = upload(shop, "x".repeat(100_000_000))
+  first_job = post_job(shop, NewTask { prompt: "Clear?", files: [largest_file] })
+  if work(amina, 101_000_000, []) != 5 { panic("the first pack is the wrong size") }
+  _ = shop.post("/jobs/{first_job}/cancel", :empty)
+
+  most_files = List.filled_by(16, i => upload(shop, "file {i}"))
+  _ = post_job(shop, NewTask { prompt: "\u{1}".repeat(1_000), files: most_files })
+  most_stored = List.filled_by(14_000, i => i.zero_pad(64))
+  for size in [10, 20, 40, 80, 160, 200] {
+    if work(amina, 2_000_000, most_stored) != size { panic("a pack is the wrong size") }
+  }
+
+  for job in 0..(settings.int("TASKS", 1_000) else 20_000) / 1_000 {
+    files: List<Text> = [most_files[0], upload(shop, "catalog {job}")]
+    _ = post_job(shop, NewTask { prompt: "Does this photo match the catalog?", files })
+  }
+
+  if work(amina, 2_000_000, []) != 200 { panic("the backlog gave too small a pack") }
+  crowd = tasks.map_index(20, i => work(enter("/join", "worker{i}").1, 100_000, []))
+  if crowd.sum() != 100 { panic("someone in the crowd went short") }
+
   _ = exec.stop(server, :kill, 0s)
   server = start()
-  if api.get_json<Account>("/account").balance_kobo != 0 { panic("the balance is wrong") }
+  if amina.get_json<Balance>("/account").balance_kobo != 715 * pay { panic("the pay is wrong") }
 
   // On Windows, :term is a kill.
   stopped = exec.stop(server, :term, 10s)
