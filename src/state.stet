@@ -5,7 +5,7 @@ import server/saved_state { Tx }
 import server/store
 import ./offer { Offer }
 import ./sizing { TaskLimit }
-import ./task { Task, TaskIndexes }
+import ./task { Hold, Status, Task, TaskIndexes }
 import ./units { Kobo, Pay }
 
 // A member's money. Any member may work, and one who has a deposit may request work too.
@@ -161,6 +161,14 @@ pub State is saved_state.Stored {
     })
 
     tx.guard_rule("a task isn't taken from its worker before the deadline", holds_last)
+
+    is_handed_out = packs.all_changes(before.packs, ((worker, id), was, row) => {
+      (none, some(pack)) = (was, row) else return true
+      held = Status.held(Hold { worker, pack: id, deadline: pack.deadline })
+      pack.offer.task_ids.all(task_id => tasks.get(task_id)?.status == held)
+    })
+
+    tx.guard_rule("a new pack's tasks are held for its worker until its deadline", is_handed_out)
   }
 }
 

@@ -75,13 +75,15 @@ test "a task is paid for by its requester" {
     == "only its requester changes a job, and it's never removed"
 }
 
-test "only its worker takes a pack" {
+test "only its worker takes a pack, and they hold its tasks" {
   terms = Terms { free_bytes: 9_000, allowance_bytes: 9_000, kobo_per_mb: 0, margin: 0 }
   made = offer.make([sample().task("waiting").candidate("waiting")], Phone { terms, stored: Set() })
     else panic("it fits")
   pack = Pack { offer: made, deadline: noon, task_limit: 5 }
   expect broken_by("bello", state => state.packs.put(("amina", "new"), pack))
     == "only its worker takes a pack, and it never changes"
+  expect broken_by("amina", state => state.packs.put(("amina", "new"), pack))
+    == "a new pack's tasks are held for its worker until its deadline"
 }
 
 test "an answer is paid in full, once" {
