@@ -26,7 +26,14 @@ fn receive(caller: SignedIn<Text>, request: Request, fragment: Fragment) -> Resp
   database.write(request, caller, (state, tx) => {
     tx.allow_when_full()  // A deadline doesn't wait for the operator to free some space.
     var outcomes = List<Outcome>()
+    spec start = state
     for returned in fragment.answers {
+      // A task that this fragment has changed is answered, so it won't be changed again.
+      invariant every id: Text {
+        state.tasks.row(id) == start.tasks.row(id)
+          or state.tasks.row(id)?.status is some(:answered(_))
+      }
+
       outcomes.push(settle(edit state, tx, returned.task, returned.answer))
     }
 

@@ -90,7 +90,11 @@ fn choose(state: State, worker: Str, shortlisted: [Text], phone: Phone, limit: S
 
 fn hand_out(edit state: State, tx: Tx, id: Str, pack: Pack) {
   hold = Hold { worker: tx.user_id, pack: id, deadline: pack.deadline }
-  for task_id in pack.offer.task_ids {
+  for done, task_id in pack.offer.task_ids {
+    invariant every i in 0..done {
+      state.tasks.row(pack.offer.task_ids[i])?.status == some(:held(hold))
+    }
+
     var task = state.task(task_id)
     if task.status is not :waiting {
       panic("a plan has only waiting tasks, and each of them once")

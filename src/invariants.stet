@@ -1,0 +1,189 @@
+// The rules that every change to the stored data follows. Each is proved for every route and job,
+// including any that's added later, and is checked again before a change is saved.
+part of state
+
+pub State is saved_state.Stored {
+  keeps_members = true
+  keeps_files = true
+
+  fn rules(before: State, after: State, edit tx: Tx) {
+    // A new table won't compile until it's listed here, so give it a rule.
+    State { accounts: _, transfers: _, files: _, jobs: _, tasks: _, packs: _ } = after
+
+    kept_transfers = tx.keeps_rule(
+      "only the operator adds a transfer, and it's final",
+      transfers_are_final(before, after, tx),
+    )
+    proved require kept_transfers
+
+    kept_files = tx.keeps_rule(
+      "only its owner adds a file, and it never changes",
+      files_are_final(before, after, tx),
+    )
+    proved require kept_files
+
+    kept_jobs = tx.keeps_rule(
+      "only its requester changes a job, and it's never removed",
+      jobs_are_own(before, after, tx),
+    )
+    proved require kept_jobs
+
+    kept_packs = tx.keeps_rule(
+      "only its worker takes a pack, and it never changes",
+      packs_are_final(before, after, tx),
+    )
+    proved require kept_packs
+
+    kept_answers = tx.keeps_rule(
+      "only its holder answers a task, and the answer is final",
+      answers_are_final(before, after, tx),
+    )
+    proved require kept_answers
+
+    kept_tasks = tx.keeps_rule(
+      "a task and its pay stay as its requester posted them",
+      tasks_are_as_posted(before, after, tx),
+    )
+    proved require kept_tasks
+
+    kept_holds = tx.keeps_rule(
+      "a task isn't taken from its worker before the deadline",
+      holds_last(before, after, tx),
+    )
+    proved require kept_holds
+
+    kept_new_packs = tx.keeps_rule(
+      "a new pack's tasks are held for its worker until its deadline",
+      new_packs_hold_their_tasks(before, after),
+    )
+    proved require kept_new_packs
+
+    kept_balances =
+      tx.keeps_rule("nobody spends more than they have", nobody_is_overdrawn(before, after))
+    proved require kept_balances
+
+    kept_deposits =
+      tx.keeps_rule("deposits and payouts match the transfers", transfers_add_up(before, after))
+    proved require kept_deposits
+
+    kept_funds = tx.keeps_rule(
+      "each task's pay is set aside by its requester",
+      tasks_are_funded(before, after),
+    )
+    proved require kept_funds
+
+    kept_earnings = tx.keeps_rule(
+      "a worker has earned the pay of each task that they answered",
+      answers_are_paid(before, after),
+    )
+    proved require kept_earnings
+  }
+}
+
+fn transfers_are_final(before: State, after: State, tx: Tx) -> Bool {
+  after.transfers.all_changes(
+    before.transfers,
+    (_, was, _) => was is none and tx.role >= operator_role,
+  )
+}
+
+fn files_are_final(before: State, after: State, tx: Tx) -> Bool {
+  after.files.all_changes(before.files, ((owner, _), was, _) => was is none and owner == tx.user_id)
+}
+
+fn jobs_are_own(before: State, after: State, tx: Tx) -> Bool {
+  after.jobs.all_changes(
+    before.jobs,
+    ((owner, _), _, job) => job is not none and owner == tx.user_id,
+  )
+}
+
+fn packs_are_final(before: State, after: State, tx: Tx) -> Bool {
+  after.packs.all_changes(before.packs, ((owner, _), was, _) => was is none and owner == tx.user_id)
+}
+
+fn answers_are_final(before: State, after: State, tx: Tx) -> Bool {
+  after.tasks.all_changes(before.tasks, (_, was, task) => match (was?.status, task?.status) {
+    (some(:answered(_)), _) => task == was
+    (some(:held(hold)), some(:answered(answer))) =>
+      hold.worker == tx.user_id and answer.worker == hold.worker and answer.pack == hold.pack
+    (_, status) => status is not some(:answered(_))
+  })
+}
+
+fn tasks_are_as_posted(before: State, after: State, tx: Tx) -> Bool {
+  after.tasks.all_changes(before.tasks, (_, was, row) => {
+    task = row else return false
+    earlier = was else return task.requester == tx.user_id
+    task == Task { ..earlier, status: task.status }
+  })
+}
+
+fn holds_last(before: State, after: State, tx: Tx) -> Bool {
+  after.tasks.all_changes(before.tasks, (_, was, task) => {
+    some(:held(hold)) = was?.status else return true
+    task == was or task?.status is some(:answered(_)) or tx.now > hold.deadline
+  })
+}
+
+fn new_packs_hold_their_tasks(before: State, after: State) -> Bool {
+  after.packs.all_changes(before.packs, ((worker, id), was, row) => {
+    (none, some(pack)) = (was, row) else return true
+    held = Status.held(Hold { worker, pack: id, deadline: pack.deadline })
+    pack.offer.task_ids.all(task_id => after.tasks.get(task_id)?.status == held)
+  })
+}
+
+// Every balance starts at 0. A proof starts from any rows at all, so this allows for an old debt.
+fn nobody_is_overdrawn(before: State, after: State) -> Bool {
+  after.accounts.all_changes(before.accounts, (_, was, account) => {
+    is_in_debt(was) or not is_in_debt(account)
+  })
+}
+
+fn is_in_debt(row: Account?) -> Bool {
+  account = row else return false
+  i128(account.committed) + account.paid_out > i128(account.deposited) + account.earned
+}
+
+fn transfers_add_up(before: State, after: State) -> Bool {
+  deposits = after.transfers.totals_match(
+    before.transfers,
+    key: transfer => transfer.member,
+    amount: transfer => transfer.kobo_if(:deposit),
+    totals: after.accounts,
+    totals_before: before.accounts,
+    total: account => account.deposited,
+  )
+  payouts = after.transfers.totals_match(
+    before.transfers,
+    key: transfer => transfer.member,
+    amount: transfer => transfer.kobo_if(:payout),
+    totals: after.accounts,
+    totals_before: before.accounts,
+    total: account => account.paid_out,
+  )
+  deposits and payouts
+}
+
+fn tasks_are_funded(before: State, after: State) -> Bool {
+  after.tasks.totals_match(
+    before.tasks,
+    key: task => task.requester,
+    amount: task => if task.status is :canceled { 0 } else { task.pay },
+    totals: after.accounts,
+    totals_before: before.accounts,
+    total: account => account.committed,
+  )
+}
+
+fn answers_are_paid(before: State, after: State) -> Bool {
+  after.tasks.totals_match(
+    before.tasks,
+    key: task => task.answer()?.worker else "",
+    amount: task => if task.status is :answered(_) { task.pay } else { 0 },
+    totals: after.accounts,
+    totals_before: before.accounts,
+    total: account => account.earned,
+  )
+}
