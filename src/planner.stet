@@ -78,6 +78,9 @@ pub fn plan(tasks: [Candidate], phone: Phone, task_limit: Size) -> Offer? {
     made.terms == phone.terms and made.task_ids.size <= task_limit
   }
 
+  // The phone isn't left without a file that one of its tasks needs.
+  claim if result is some(made) { has_every_file(made, tasks, phone) }
+
   var best: Offer? = none
   for ranking in Ranking.all {
     made = offer.make(fill(tasks, phone, task_limit, ranking), phone) else continue
@@ -88,6 +91,15 @@ pub fn plan(tasks: [Candidate], phone: Phone, task_limit: Size) -> Offer? {
   best
 }
 
+spec fn has_every_file(made: Offer, tasks: [Candidate], phone: Phone) -> Bool {
+  every id in made.task_ids {
+    any task in tasks {
+      task.id == id
+        and every file in task.files { phone.stored.has(file.sha256) or made.downloads.has(file) }
+    }
+  }
+}
+
 fn is_better(one: Offer, other: Offer) -> Bool {
   (one.net(), -one.download_bytes) > (other.net(), -other.download_bytes)
 }
@@ -95,6 +107,7 @@ fn is_better(one: Offer, other: Offer) -> Bool {
 // Takes the best task that's left until none fits. Each makes those that share its files cheaper.
 fn fill(tasks: [Candidate], phone: Phone, task_limit: Size, ranking: Ranking) -> List<Candidate> {
   claim result.size <= task_limit
+  claim every task in result { tasks.has(task) }
 
   var users = users_of_missing_files(tasks, phone.stored)
   var left = tasks.map(task => {
