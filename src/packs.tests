@@ -1,6 +1,7 @@
 import tasks
 import server/scenarios { Reply, kill, move_clock, start, wait }
 import ./scenes { add_file, ask, post_job, post_tasks, requester, sign_up, task_ids, with_server }
+import ./task { Task }
 
 fn size_on_wire(reply: Reply) -> Int {
   "HTTP/1.1 201 Created\r\n\r\n".size + reply.header_text.size + reply.body.size
@@ -102,4 +103,18 @@ test "packs grow as a worker finishes them, and shrink when they don't" with sce
 
     expect task_ids(ask(sign_up("bello"))).size == 5
   })
+}
+
+test "a phone is told to ask again if its shortlist has gone to others" {
+  terms = Terms { free_bytes: 9_000, allowance_bytes: 9_000, kobo_per_mb: 50, margin: 0 }
+  phone = Phone { terms, stored: Set() }
+  var state = State {}
+  state.tasks.put("t", Task { job: "job", requester: "shop", pay: 100, prompt: "?", files: [] })
+  shortlisted = shortlist.for_phone(state, "amina", phone, 5)
+  expect choose(state, "amina", shortlisted, phone, 5).task_ids == ["t"]
+
+  hold = Hold { worker: "bello", pack: "pack", deadline: Moment.epoch() }
+  state.tasks.put("t", Task { ..state.task("t"), status: :held(hold) })
+  expect choose(state, "amina", shortlisted, phone, 5) fails e
+    and "{e.text()}".contains("Ask again")
 }
