@@ -25,3 +25,13 @@ SPEC.md is silent on these. Each says what the service does until the owner deci
 6. Nobody else sees my packs, my jobs or their answers. My files go only to workers on my tasks.
 
 ## Other rules
+- A megabyte is 1,000,000 bytes, and a pack's data cost is rounded up to a whole kobo.
+- A pack's whole data cost counts against its worker's earnings as soon as it's given. It's an
+  estimate, and is never taken from their balance.
+- The phone's report is trusted. It should list only files that it holds whole.
+- A pack can't be handed back early. Its worker gets another once it's finished or has expired.
+- Nobody is given their own tasks. Of tasks that are equally good, the oldest goes first.
+- A task gets one answer, and the first one stands. Requesters aren't told who gave it.
+- A task that suits no phone waits, with its pay set aside, until its job is canceled.
+- A task that names a file twice needs it once.
+- Accounts, files, jobs and answers are never deleted.

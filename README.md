@@ -1,3 +1,97 @@
 # Task Packs for Small Phones
 
 An HTTP service that puts together packs of paid, offline work to fit a phone's storage and data.
+Requesters post photo and voice checks. A phone reports its free space, its data allowance and the
+files that it has, and gets a pack that reuses those files where it can. Answers come back a few at
+a time, and each is paid as it arrives. Money is in kobo.
+
+## Running it
+
+    stet build
+    OPERATOR_NAME=operator OPERATOR_PASSWORD='a long password' tmp/main
+
+| Setting | Default | |
+|-|-|-|
+| `HOST`, `PORT`, `DATA` | 127.0.0.1, 8080, data | Where it listens, and the folder for its data |
+| `MARGIN_KOBO` | 2000 | The least that a pack pays beyond its data cost |
+| `KOBO_PER_MB` | 50 | The price of data, for a phone that reports none |
+| `PACK_HOURS` | 24 | The time from getting a pack to its deadline |
+
+In another shell, take one task from its requester's deposit to its worker's pay:
+
+```sh
+call() { token=$1 path=$2; shift 2; curl -s "127.0.0.1:8080$path" -H "Authorization: Bearer $token" "$@"; }
+field() { python3 -c "import json, sys; print(json.load(sys.stdin)$1)"; }
+enter() { curl -s "127.0.0.1:8080$1" -d "name=$2&password=a+long+password" | field '["token"]'; }
+
+operator=$(enter /login operator) shop=$(enter /join shop) amina=$(enter /join amina)
+member=$(call $shop /account | field '["member"]')
+call $operator /transfers --json '{"reference":"bank-1","member":"'$member'","direction":"deposit","kobo":10000}'
+photo=$(call $shop /files --data-binary 'a photo' | field '["sha256"]')
+call $shop /jobs --json '{"title":"Rice","pay_kobo":2500,"tasks":[{"prompt":"Is it sealed?","files":["'$photo'"]}]}'
+
+task=$(call $amina /packs --json '{"free_bytes":5000000,"allowance_bytes":2000000}' | field '["tasks"][0]["id"]')
+call $amina /files/$photo
+call $amina /answers --json '{"answers":[{"task":"'$task'","answer":"yes"}]}'
+call $amina /earnings    # {"earned_kobo":2500,"data_cost_kobo":1,"net_kobo":2499}
+```
+
+## Routes
+
+| Who | Route | |
+|-|-|-|
+| Anyone | `POST /join`, `POST /login` | Takes `name` and `password`, and returns a bearer `token` |
+| A member | `GET /account`, `POST /logout` | Their id and balance, and the end of a session |
+| A worker | `POST /packs` | Takes `free_bytes` and `allowance_bytes`, and optionally `stored_files` (SHA-256 hashes) and `kobo_per_mb` |
+| | `GET /packs/:id` | The pack again, with the tasks that are still to do |
+| | `GET /files/:sha256` | A file that one of those tasks needs. Resume with `Range` and `If-Range` |
+| | `POST /answers` | Gives an outcome for each: `paid`, `already_paid`, `not_held` (too late, or not theirs) or `invalid` (blank or too long) |
+| | `GET /earnings`, `GET /packs` | Earnings after data costs, in total and by pack, newest first |
+| A requester | `POST /files` | Stores the body, once they've made a deposit |
+| | `POST /jobs` | Posts tasks, and sets `pay_kobo` aside for each |
+| | `GET /jobs`, `GET /jobs/:id` | How many tasks are waiting, held, answered and canceled |
+| | `GET /jobs/:id/tasks` | Each task, with its answer |
+| | `POST /jobs/:id/cancel` | Refunds waiting tasks now, and held ones if they expire |
+| The operator | `POST /transfers` | Records a `deposit` or a `payout`, once for each `reference` |
+| | `GET /accounts` | Everyone's balance |
+
+A list takes `?limit=` and `?from=`, which is the last page's `next`. A refusal has an `error` code
+and a `message`. `POST /packs` gives 409 with `no_pack` if it finds nothing that fits and pays,
+`pack_open` if the worker has a pack to finish, or `try_again` if others have just taken its tasks.
+A phone that loses the reply can repeat its `Idempotency-Key`, or find the pack in `GET /packs`.
+
+## How a pack is made
+
+- **Its bytes** are each new file once, the text of its tasks, and 1,000 bytes for the pack and for
+  each file, to cover HTTP headers. TCP, TLS and repeated downloads aren't counted.
+- **Its tasks** are chosen to leave the worker the most after data costs, so stored files are free
+  and shared ones are cheap. The search is greedy, and may miss the very best pack.
+- **Its size** is at most 5 tasks at first. Finishing a pack raises that limit to twice the pack's
+  size, up to 200. Letting one expire cuts the limit by the share that was left undone, but by no
+  more than half, and not below 5.
+- **Its deadline** has five minutes' grace for a slow upload. Unanswered tasks then go to others.
+
+A file may have 100 MB, and a requester's files 1 GiB. A job may have 1,000 tasks, each with 16
+files, a prompt of 1,000 bytes and an answer of 2,000. A phone may list about 14,000 files, and ask
+30 times a minute. Rows are kept in memory and journaled to disk. Each request for a pack looks at
+every waiting task, which took 0.17 s with 100,000 of them.
+
+## What's proved and what's tested
+
+**Proved,** taking the store and sign-in libraries on trust:
+- A pack's bytes, counted as above, are within the free space and the allowance that it was planned
+  for. It lists each missing file that its tasks need, once, and no stored file.
+- A pack pays at least its data cost plus the margin, and a set of tasks that fits and pays is
+  never refused by that check.
+- An answer that isn't blank or too long, from the worker who holds its task, is saved and paid in
+  full. Nothing else adds to anyone's earnings, and an answered task never changes.
+- A new pack's tasks are held for its worker. No route or job takes one away before its deadline,
+  or changes its pay.
+- Each task's pay is set aside from its requester's balance, and no balance goes below zero.
+
+**Checked on every call:** that a pack takes only waiting tasks, and none of them twice.
+
+**Only tested:** that the phone's report, the settings and the sizes of files and texts reach the
+planner unchanged; that 1,000 bytes covers the headers; which tasks are favored; sizing from a
+worker's history; that each answer in a fragment is looked at; expiry; the figures in replies; who
+may see what; and crashes, power cuts, retries and races.
