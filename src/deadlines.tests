@@ -5,12 +5,33 @@ import ./scenes {
 }
 
 test "work that's sent just before the deadline is paid, though it arrives after" with scenarios {
+  upload_time = each(20s, 5m - 2s)
   with_server(() => {
     _ = post_job(requester("shop", 9_000), 3, 3_000)
     amina = sign_up("amina")
     ids = task_ids(ask(amina))
     move_clock(24h - 1s)
-    expect answer(amina.with_slow_body(20s), ids).int_at("balance_kobo") == 9_000
+    expect answer(amina.with_slow_body(upload_time).with_timeout(10m), ids).int_at("balance_kobo")
+      == 9_000
+  })
+}
+
+test "tasks go to others only after five minutes' grace, even across a restart" with scenarios {
+  with_server(() => {
+    (shop, amina, bello) = (requester("shop", 9_000), sign_up("amina"), sign_up("bello"))
+    _ = post_job(shop, 3, 3_000)
+    ids = task_ids(ask(amina))
+
+    kill()
+    move_clock(24h + 5m - 10s)
+    start(["PACK_HOURS=1"])  // A pack keeps the deadline that it was given.
+    wait(5s)
+    expect ask(bello).text_at("error") == "no_pack"
+    expect answer(amina, ids[..1]).json_at("outcomes") == `["paid"]`
+
+    wait(10s)
+    expect answer(amina, ids[1..]).json_at("outcomes") == `["not_held","not_held"]`
+    expect task_ids(ask(bello)) == ids[1..]
   })
 }
 

@@ -47,7 +47,7 @@ pub State is saved_state.Stored {
     proved require kept_tasks
 
     kept_holds = tx.keeps_rule(
-      "a task isn't taken from its worker before the deadline",
+      "a task isn't taken from its worker until five minutes after the deadline",
       holds_last(before, after, tx),
     )
     proved require kept_holds
@@ -119,10 +119,12 @@ fn tasks_are_as_posted(before: State, after: State, tx: Tx) -> Bool {
   })
 }
 
+// README.md promises five minutes. This doesn't call `lapses_at`, so a shorter grace would break
+// it.
 fn holds_last(before: State, after: State, tx: Tx) -> Bool {
   after.tasks.all_changes(before.tasks, (_, was, task) => {
     some(:held(hold)) = was?.status else return true
-    task == was or task?.status is some(:answered(_)) or tx.now > hold.deadline
+    task == was or task?.status is some(:answered(_)) or tx.now >= hold.deadline + 5m
   })
 }
 

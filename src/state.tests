@@ -109,9 +109,10 @@ test "a requester can't cut a task's pay" {
   expect broken == "a task and its pay stay as its requester posted them"
 }
 
-test "a hold lasts through its deadline" {
+test "a hold lasts through its deadline and five minutes' grace" {
   status = each(Status.waiting, :held(Hold { worker: "amina", pack: "pack", deadline: noon - 1h }))
-  expect broken_by("", state => set_status(edit state, "held", status), noon)
-    == "a task isn't taken from its worker before the deadline"
-  expect broken_by("", state => set_status(edit state, "held", :waiting), noon + 1ms) is none
+  now = each(noon, noon + 5m - 1ms)
+  expect broken_by("", state => set_status(edit state, "held", status), now)
+    == "a task isn't taken from its worker until five minutes after the deadline"
+  expect broken_by("", state => set_status(edit state, "held", :waiting), noon + 5m) is none
 }
