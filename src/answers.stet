@@ -23,21 +23,99 @@ type Outcome = paid | already_paid | not_held | invalid
 data Receipt is Json { outcomes: List<Outcome>, balance_kobo: Int }
 
 fn receive(caller: SignedIn<Text>, request: Request, fragment: Fragment) -> Response {
-  database.write(request, caller, (state, tx) => {
-    tx.allow_when_full()  // A deadline doesn't wait for the operator to free some space.
-    var outcomes = List<Outcome>()
-    spec start = state
-    for returned in fragment.answers {
-      // A task that this fragment has changed is answered, so it won't be changed again.
-      invariant every id: Text {
-        state.tasks.row(id) == start.tasks.row(id)
-          or state.tasks.row(id)?.status is some(:answered(_))
-      }
+  claim before settle_all(_, _, answers) { answers == fragment.answers }
 
-      outcomes.push(settle(edit state, tx, returned.task, returned.answer))
+  database.write(request, caller, (state, tx) => {
+    claim settle_all called
+
+    tx.allow_when_full()  // A deadline doesn't wait for the operator to free some space.
+    outcomes = settle_all(edit state, tx, fragment.answers)
+    http.json_of(200, Receipt { outcomes, balance_kobo: state.account(tx.user_id).balance() })
+  })
+}
+
+// Whether the worker holds this task, and their answer is neither blank nor too long.
+spec fn is_owed(state: State, worker: Str, returned: Returned) -> Bool {
+  state.tasks.row(returned.task)?.status is some(:held(hold))
+    and hold.worker == worker
+    and not returned.answer.is_blank()
+    and returned.answer.size <= 2_000
+}
+
+spec fn pay_for(state: State, returned: Returned) -> Int {
+  state.tasks.row(returned.task)?.pay else 0
+}
+
+spec fn saved_answer(state: State, id: Str) -> Answer? {
+  if state.tasks.row(id)?.status is some(:answered(answer)) { answer } else { none }
+}
+
+fn settle_all(edit state: State, tx: Tx, answers: [Returned]) -> List<Outcome> fails nothing {
+  spec start = old state
+  spec worker = tx.user_id
+  claim result.size == answers.size
+
+  // No work is lost, whatever else is in its fragment.
+  claim every returned in answers {
+    if is_owed(start, worker, returned) { saved_answer(state, returned.task)?.worker == worker }
+  }
+
+  // The first good answer to each task is the one that's paid, and the one that's saved.
+  claim every i in 0..answers.size {
+    (result[i] is :paid) == is_first_owed(start, worker, answers, i)
+  }
+
+  claim every i in 0..answers.size {
+    if result[i] is :paid {
+      saved_answer(state, answers[i].task)?.text == answers[i].answer
+    }
+  }
+
+  claim state.account(worker).earned
+    == start.account(worker).earned + total_owed(start, worker, answers, answers.size)
+
+  var outcomes = List<Outcome>()
+  for done, returned in answers {
+    // A task that this fragment has changed is answered, so it won't be changed again.
+    invariant every id: Text {
+      if any i in 0..done { answers[i].task == id and is_owed(start, worker, answers[i]) } {
+        saved_answer(state, id)?.worker == worker
+      } else {
+        state.tasks.row(id) == start.tasks.row(id)
+      }
     }
 
-    http.json_of(200, Receipt { outcomes, balance_kobo: state.account(tx.user_id).balance() })
+    invariant outcomes.size == done
+    invariant every i in 0..done {
+      (outcomes[i] is :paid) == is_first_owed(start, worker, answers, i)
+    }
+
+    invariant every i in 0..done {
+      if outcomes[i] is :paid {
+        saved_answer(state, answers[i].task)?.text == answers[i].answer
+      }
+    }
+
+    invariant state.account(worker).earned
+      == start.account(worker).earned + total_owed(start, worker, answers, done)
+
+    outcomes.push(settle(edit state, tx, returned.task, returned.answer))
+  }
+
+  outcomes
+}
+
+spec fn is_first_owed(state: State, worker: Str, answers: [Returned], at: Int) -> Bool {
+  0 <= at < answers.size and is_owed(state, worker, answers[at]) and not any i in 0..at {
+    answers[i].task == answers[at].task and is_owed(state, worker, answers[i])
+  }
+}
+
+spec fn total_owed(state: State, worker: Str, answers: [Returned], count: Int) -> Int {
+  range_list(0, count).sum(at => if is_first_owed(state, worker, answers, at) {
+    pay_for(state, answers[at])
+  } else {
+    0
   })
 }
 

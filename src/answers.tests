@@ -41,6 +41,19 @@ test "a bad answer doesn't spoil its fragment, and can be sent again" with scena
   })
 }
 
+test "a good answer is paid from the very end of the longest fragment" with scenarios {
+  with_server(() => {
+    _ = post_job(requester("shop", 3_000), 1, 3_000)
+    amina = sign_up("amina")
+    task = task_ids(ask(amina))[0]
+    answers = List.filled(999, Returned { task, answer: "" }) + [Returned { task, answer: "yes" }]
+    receipt = amina.post("/answers", json.encode(Fragment { answers }))
+    expect receipt.text_at("outcomes.998") == "invalid"
+      and receipt.text_at("outcomes.999") == "paid"
+    expect receipt.int_at("balance_kobo") == 3_000 and balance(amina) == 3_000
+  })
+}
+
 test "whatever fails, work is paid once and an acknowledged payment is kept" with scenarios {
   set_time_limit(120s)
   with_server(() => {
