@@ -58,6 +58,19 @@ pub State is saved_state.Stored {
     )
     proved require kept_new_packs
 
+    kept_new_holds = tx.keeps_rule(
+      "only a waiting task becomes held, and only by a new pack that lists it",
+      new_holds_are_in_new_packs(before, after),
+    )
+    proved require kept_new_holds
+
+    kept_one_pack =
+      tx.keeps_rule("a worker holds one pack at a time", one_pack_at_a_time(before, after))
+    proved require kept_one_pack
+
+    kept_apart = tx.keeps_rule("nobody holds their own task", nobody_holds_own_task(before, after))
+    proved require kept_apart
+
     kept_balances =
       tx.keeps_rule("nobody spends more than they have", nobody_is_overdrawn(before, after))
     proved require kept_balances
@@ -133,6 +146,31 @@ fn new_packs_hold_their_tasks(before: State, after: State) -> Bool {
     (none, some(pack)) = (was, row) else return true
     held = Status.held(Hold { worker, pack: id, deadline: pack.deadline })
     pack.offer.task_ids.all(task_id => after.tasks.get(task_id)?.status == held)
+  })
+}
+
+fn new_holds_are_in_new_packs(before: State, after: State) -> Bool {
+  after.tasks.all_changes(before.tasks, (id, was, task) => {
+    some(:held(hold)) = task?.status else return true
+    pack = after.packs.get((hold.worker, hold.pack)) else return false
+    was?.status is some(:waiting)
+      and not before.packs.has((hold.worker, hold.pack))
+      and pack.offer.task_ids.has(id)
+  })
+}
+
+// Only a new pack adds to what a worker holds, so no other change can break this.
+fn one_pack_at_a_time(before: State, after: State) -> Bool {
+  after.packs.all_changes(before.packs, ((worker, id), _, _) => {
+    held = after.tasks.all_with_key(it => it.holder, worker).keys()
+    held.all(task_id => after.tasks.get(task_id) is some(task) and task.is_held_in(id))
+  })
+}
+
+fn nobody_holds_own_task(before: State, after: State) -> Bool {
+  after.tasks.all_changes(before.tasks, (_, _, task) => {
+    some(:held(hold)) = task?.status else return true
+    task?.requester != hold.worker
   })
 }
 

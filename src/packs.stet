@@ -13,7 +13,7 @@ import ./policy { Policy }
 import ./shortlist
 import ./sizing { TaskLimit }
 import ./state { Pack, State, database }
-import ./task { Hold, Listing }
+import ./task { Hold, Listing, Task }
 import ./units { ByteCount, Kobo, KoboPerMb, Sha256 }
 
 pub fn add_routes(edit router: http.Router<Text>) {
@@ -56,6 +56,14 @@ fn create(caller: SignedIn<Text>, request: Request, report: Report) -> Response 
       fail error.conflict("Finish the pack that you have first.", code: "pack_open")
     }
 
+    prove every key: Text {
+      not state.tasks.rows_with(it => it.holder, tx.user_id).has(key)
+    }
+
+    prove every key: Text {
+      not (state.tasks.row(key)?.status is some(:held(hold)) and hold.worker == tx.user_id)
+    }
+
     id = tx.new_id()
     task_limit = limit_for(state, tx.user_id)
     pack = Pack {
@@ -90,9 +98,20 @@ fn choose(state: State, worker: Str, shortlisted: [Text], phone: Phone, limit: S
 
 fn hand_out(edit state: State, tx: Tx, id: Str, pack: Pack) {
   hold = Hold { worker: tx.user_id, pack: id, deadline: pack.deadline }
+  spec start = state
   for done, task_id in pack.offer.task_ids {
     invariant every i in 0..done {
       state.tasks.row(pack.offer.task_ids[i])?.status == some(:held(hold))
+    }
+
+    invariant every key: Text {
+      if pack.offer.task_ids[..done].has(key) {
+        start.tasks.row(key) is some(was)
+          and was.status is :waiting
+          and state.tasks.row(key) == Task { ..was, status: :held(hold) }
+      } else {
+        state.tasks.row(key) == start.tasks.row(key)
+      }
     }
 
     var task = state.task(task_id)

@@ -1,18 +1,20 @@
 // These break each rule on purpose. The routes never do, so nothing else would notice if a rule
 // were weakened.
-import ./offer { Phone, Terms }
+import ./offer { Candidate, Phone, Terms }
 import ./task { Answer, Hold, Status }
 
 const noon = Moment.from_seconds(1_800_000_000)
 
 // The shop has deposited 1,000 kobo, uploaded a photo, and posted tasks for 100 kobo each.
-// Amina holds one until noon, and has answered another.
+// Amina holds one until noon, and has answered another. Bello let his pack's one task lapse.
 fn sample() -> State {
   var state = State {}
   state.transfers.put("in", Transfer { member: "shop", direction: :deposit, kobo: 1_000 })
   state.accounts.put("shop", Account { deposited: 1_000 })
   state.files.put(("shop", "photo"), attachments.fake_file("photo"))
-  for id in ["waiting", "held", "answered"] { add_task(edit state, id) }
+  for id in ["waiting", "held", "answered", "lapsed"] { add_task(edit state, id) }
+  give(edit state, "bello", "lapsed")
+  set_status(edit state, "lapsed", :waiting)
   set_status(edit state, "held", :held(Hold { worker: "amina", pack: "pack", deadline: noon }))
   answer_as(edit state, "answered", "amina", 100)
   state
@@ -75,15 +77,57 @@ test "a task is paid for by its requester" {
     == "only its requester changes a job, and it's never removed"
 }
 
+const roomy = Terms { free_bytes: 9_000, allowance_bytes: 9_000, kobo_per_mb: 0, margin: 0 }
+
+fn pack_of(tasks: [Candidate]) -> Pack {
+  made = offer.make(tasks, Phone { terms: roomy, stored: Set() }) else panic("it fits")
+  Pack { offer: made, deadline: noon, task_limit: 5 }
+}
+
+fn hold(edit state: State, id: Str, worker: Str, pack: Str) {
+  set_status(edit state, id, :held(Hold { worker, pack, deadline: noon }))
+}
+
+// Gives a worker a pack of one task. The pack has that task's id.
+fn give(edit state: State, worker: Str, id: Str) {
+  state.packs.put((worker, id), pack_of([state.task(id).candidate(id)]))
+  hold(edit state, id, worker, id)
+}
+
 test "only its worker takes a pack, and they hold its tasks" {
-  terms = Terms { free_bytes: 9_000, allowance_bytes: 9_000, kobo_per_mb: 0, margin: 0 }
-  made = offer.make([sample().task("waiting").candidate("waiting")], Phone { terms, stored: Set() })
-    else panic("it fits")
-  pack = Pack { offer: made, deadline: noon, task_limit: 5 }
+  pack = pack_of([sample().task("waiting").candidate("waiting")])
   expect broken_by("bello", state => state.packs.put(("amina", "new"), pack))
     == "only its worker takes a pack, and it never changes"
   expect broken_by("amina", state => state.packs.put(("amina", "new"), pack))
     == "a new pack's tasks are held for its worker until its deadline"
+  expect broken_by("bello", state => give(edit state, "bello", "waiting")) is none
+}
+
+test "a task is held only by a new pack that lists it" {
+  rule = "only a waiting task becomes held, and only by a new pack that lists it"
+  expect broken_by("bello", state => hold(edit state, "waiting", "bello", "no such pack")) == rule
+
+  unlisted = broken_by("bello", state => {
+    give(edit state, "bello", "waiting")
+    hold(edit state, "lapsed", "bello", "waiting")
+  })
+
+  expect unlisted == rule
+  expect broken_by("bello", state => hold(edit state, "lapsed", "bello", "lapsed")) == rule
+  expect broken_by("bello", state => give(edit state, "bello", "held"), noon + 1h) == rule
+}
+
+test "a worker can't hold two packs, or their own task" {
+  rule = "a worker holds one pack at a time"
+  expect broken_by("amina", state => give(edit state, "amina", "waiting")) == rule
+
+  both_at_once = broken_by("chidi", state => {
+    for id in ["waiting", "lapsed"] { give(edit state, "chidi", id) }
+  })
+
+  expect both_at_once == rule
+  expect broken_by("shop", state => give(edit state, "shop", "waiting"))
+    == "nobody holds their own task"
 }
 
 test "an answer is paid in full, once" {

@@ -58,6 +58,11 @@ pub data TaskIndexes {
 
 pub TaskIndexes is store.Indexes<Text, Task> {
   fn add_keys(edit self, _id: Text, task: Task) {
+    claim every worker: Text {
+      @holder.has(worker)
+        == ((old @holder).has(worker) or (task.status is :held(held) and held.worker == worker))
+    }
+
     @job.add(task.job)
     @stage.add((task.stage().name, task.job))
     match task.status {
