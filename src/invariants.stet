@@ -58,6 +58,12 @@ pub State is saved_state.Stored {
     )
     proved require kept_new_packs
 
+    kept_policy = tx.keeps_rule(
+      "a new pack has the operator's margin and time",
+      new_packs_follow_policy(before, after, tx),
+    )
+    proved require kept_policy
+
     kept_new_holds = tx.keeps_rule(
       "only a waiting task becomes held, and only by a new pack that lists it",
       new_holds_are_in_new_packs(before, after),
@@ -146,6 +152,15 @@ fn new_packs_hold_their_tasks(before: State, after: State) -> Bool {
     (none, some(pack)) = (was, row) else return true
     held = Status.held(Hold { worker, pack: id, deadline: pack.deadline })
     pack.offer.task_ids.all(task_id => after.tasks.get(task_id)?.status == held)
+  })
+}
+
+fn new_packs_follow_policy(before: State, after: State, tx: Tx) -> Bool {
+  after.packs.all_changes(before.packs, (_, was, row) => {
+    (none, some(pack)) = (was, row) else return true
+    policy = settings.Given<Policy>.get()
+    pack.offer.pay - pack.offer.data_cost >= policy.margin
+      and pack.deadline == tx.now + policy.time_allowed
   })
 }
 

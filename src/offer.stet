@@ -64,6 +64,7 @@ pub fn make(tasks: [Candidate], phone: Phone) -> Offer? {
       and offer.downloads == files
       and offer.download_bytes == total
       and offer.pay == tasks.sum(task => task.pay)
+      and (offer.data_cost - 1) * 1_000_000 < total * phone.terms.kobo_per_mb
   }
 
   terms = phone.terms

@@ -43,38 +43,69 @@ fn Report.phone(self, policy: Policy) -> Phone {
 const reports = rate.Rate { name: "reports", n: 30, per: 1m }
 
 fn create(caller: SignedIn<Text>, request: Request, report: Report) -> Response {
+  claim before give_pack(_, _, given, _) { given == report }
+
   rate.enforce(reports, caller.id)
-  policy = settings.Given<Policy>.get()
-  phone = report.phone(policy)
+  phone = report.phone(settings.Given<Policy>.get())
   shortlisted = database.read(
     request,
     state => shortlist.for_phone(state, caller.id, phone, limit_for(state, caller.id)),
   )
 
   database.write(request, caller, (state, tx) => {
-    if state.tasks.count_by(it => it.holder, tx.user_id) > 0 {
-      fail error.conflict("Finish the pack that you have first.", code: "pack_open")
-    }
-
-    prove every key: Text {
-      not state.tasks.rows_with(it => it.holder, tx.user_id).has(key)
-    }
-
-    prove every key: Text {
-      not (state.tasks.row(key)?.status is some(:held(hold)) and hold.worker == tx.user_id)
-    }
-
-    id = tx.new_id()
-    task_limit = limit_for(state, tx.user_id)
-    pack = Pack {
-      offer: choose(state, tx.user_id, shortlisted, phone, task_limit),
-      deadline: tx.now + policy.time_allowed,
-      task_limit,
-    }
-
-    hand_out(edit state, tx, id, pack)
-    http.json_of(201, view(state, id, pack))
+    http.json_of(201, give_pack(edit state, edit tx, report, shortlisted))
   })
+}
+
+// This starts from the report and the policy, since the proof of a change knows nothing of what was
+// worked out before it.
+fn give_pack(edit state: State, edit tx: Tx, report: Report, shortlisted: [Text]) -> PackView {
+  claim if succeeds {
+    any settings.Given<Policy>.get() returned in_force { suits(result, report, in_force) }
+  }
+
+  // The phone is told the figures that were saved.
+  claim if succeeds {
+    state.packs.row((tx.user_id, result.id)) is some(saved)
+      and result.deadline == saved.deadline
+      and result.pay_kobo == saved.offer.pay
+      and result.data_cost_kobo == saved.offer.data_cost
+      and result.download_bytes == saved.offer.download_bytes
+      and result.downloads == saved.offer.downloads
+  }
+
+  if state.tasks.count_by(it => it.holder, tx.user_id) > 0 {
+    fail error.conflict("Finish the pack that you have first.", code: "pack_open")
+  }
+
+  prove every key: Text {
+    not state.tasks.rows_with(it => it.holder, tx.user_id).has(key)
+  }
+
+  prove every key: Text {
+    not (state.tasks.row(key)?.status is some(:held(hold)) and hold.worker == tx.user_id)
+  }
+
+  policy = settings.Given<Policy>.get()
+  id = tx.new_id()
+  task_limit = limit_for(state, tx.user_id)
+  pack = Pack {
+    offer: choose(state, tx.user_id, shortlisted, report.phone(policy), task_limit),
+    deadline: tx.now + policy.time_allowed,
+    task_limit,
+  }
+
+  hand_out(edit state, tx, id, pack)
+  view(state, id, pack)
+}
+
+// The spec's promises about bytes and pay, in the phone's and the operator's own figures.
+spec fn suits(pack: PackView, report: Report, policy: Policy) -> Bool {
+  exact_cost = pack.download_bytes * (report.kobo_per_mb else policy.kobo_per_mb)
+  pack.download_bytes <= report.free_bytes
+    and pack.download_bytes <= report.allowance_bytes
+    and (pack.data_cost_kobo - 1) * 1_000_000 < exact_cost <= pack.data_cost_kobo * 1_000_000
+    and pack.pay_kobo >= pack.data_cost_kobo + policy.margin
 }
 
 fn limit_for(state: State, worker: Str) -> TaskLimit {

@@ -53,6 +53,17 @@ test "a pack has to pay the margin on top of the phone's own price of data" with
   })
 }
 
+test "the operator's price of data and time allowed reach the pack" with scenarios {
+  with_server(() => {
+    _ = post_job(requester("shop", 100_000), 5, 1_000)
+    kill()
+    start(["KOBO_PER_MB=1000000", "PACK_HOURS=3"])  // a kobo for each byte
+    pack = ask(sign_up("amina"))
+    expect pack.int_at("data_cost_kobo") == pack.int_at("download_bytes")
+    expect pack.is_time_near("deadline", 3h)
+  })
+}
+
 test "a worker has one pack at a time, and can fetch it again" with scenarios {
   with_server(() => {
     (shop, amina) = (requester("shop", 100_000), sign_up("amina"))

@@ -75,7 +75,9 @@ pub fn Prospect.score(self, ranking: Ranking, room: Room, kobo_per_mb: KoboPerMb
 // Returns none if it finds no pack that may be offered. Of equal tasks, the earlier is taken.
 pub fn plan(tasks: [Candidate], phone: Phone, task_limit: Size) -> Offer? {
   claim if result is some(made) {
-    made.terms == phone.terms and made.task_ids.size <= task_limit
+    made.terms == phone.terms
+      and made.task_ids.size <= task_limit
+      and (made.data_cost - 1) * 1_000_000 < made.download_bytes * phone.terms.kobo_per_mb
   }
 
   // The phone isn't left without a file that one of its tasks needs.

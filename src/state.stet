@@ -2,10 +2,12 @@
 part invariants
 
 import error
+import settings
 import server/attachments
 import server/saved_state { Tx }
 import server/store
 import ./offer { Offer }
+import ./policy { Policy }
 import ./sizing { TaskLimit }
 import ./task { Hold, Status, Task, TaskIndexes }
 import ./units { Kobo, Pay }

@@ -35,13 +35,20 @@ fn add_task(edit state: State, id: Str) {
   _ = state.accounts.update("shop", account => { account.committed += 100 })
 }
 
+const lenient = Policy { margin: 0, kobo_per_mb: 0, time_allowed: 0s }
+
 // Returns the name of the first rule that a member's edit of the sample breaks.
-fn broken_by(member: Str, make_edit: fn(edit State), now: Moment = noon) -> Text? {
+fn broken_by(
+  member: Str,
+  make_edit: fn(edit State),
+  now: Moment = noon,
+  policy: Policy = lenient,
+) -> Text? {
   before = sample()
   var after = copy before
   var tx = saved_state.fake_tx(member, now, if member == "operator" { operator_role } else { 0 })
   make_edit(edit after)
-  saved_state.run_rules(before, after, edit tx)
+  with settings.Given = settings.give(policy) { saved_state.run_rules(before, after, edit tx) }
   tx.broken_rule.map(broken => "{broken.text()}")
 }
 
@@ -84,14 +91,14 @@ fn pack_of(tasks: [Candidate]) -> Pack {
   Pack { offer: made, deadline: noon, task_limit: 5 }
 }
 
-fn hold(edit state: State, id: Str, worker: Str, pack: Str) {
-  set_status(edit state, id, :held(Hold { worker, pack, deadline: noon }))
+fn hold(edit state: State, id: Str, worker: Str, pack: Str, deadline: Moment = noon) {
+  set_status(edit state, id, :held(Hold { worker, pack, deadline }))
 }
 
 // Gives a worker a pack of one task. The pack has that task's id.
-fn give(edit state: State, worker: Str, id: Str) {
-  state.packs.put((worker, id), pack_of([state.task(id).candidate(id)]))
-  hold(edit state, id, worker, id)
+fn give(edit state: State, worker: Str, id: Str, deadline: Moment = noon) {
+  state.packs.put((worker, id), Pack { ..pack_of([state.task(id).candidate(id)]), deadline })
+  hold(edit state, id, worker, id, deadline)
 }
 
 test "only its worker takes a pack, and they hold its tasks" {
@@ -101,6 +108,17 @@ test "only its worker takes a pack, and they hold its tasks" {
   expect broken_by("amina", state => state.packs.put(("amina", "new"), pack))
     == "a new pack's tasks are held for its worker until its deadline"
   expect broken_by("bello", state => give(edit state, "bello", "waiting")) is none
+}
+
+fn broken_under(policy: Policy) -> Text? {
+  broken_by("bello", state => give(edit state, "bello", "waiting"), policy: policy)
+}
+
+test "a pack follows the operator's settings, whatever terms it was planned for" {
+  rule = "a new pack has the operator's margin and time"
+  expect broken_under(Policy { ..lenient, margin: 100 }) is none
+  expect broken_under(Policy { ..lenient, margin: 101 }) == rule
+  expect broken_under(Policy { ..lenient, time_allowed: 1h }) == rule
 }
 
 test "a task is held only by a new pack that lists it" {
@@ -114,7 +132,9 @@ test "a task is held only by a new pack that lists it" {
 
   expect unlisted == rule
   expect broken_by("bello", state => hold(edit state, "lapsed", "bello", "lapsed")) == rule
-  expect broken_by("bello", state => give(edit state, "bello", "held"), noon + 1h) == rule
+
+  later = noon + 1h
+  expect broken_by("bello", state => give(edit state, "bello", "held", later), later) == rule
 }
 
 test "a worker can't hold two packs, or their own task" {
