@@ -46,6 +46,12 @@ pub State is saved_state.Stored {
     )
     proved require kept_tasks
 
+    kept_sizes = tx.keeps_rule(
+      "a task's files are its requester's uploads, at their real sizes",
+      new_tasks_have_real_files(before, after),
+    )
+    proved require kept_sizes
+
     kept_holds = tx.keeps_rule(
       "a task isn't taken from its worker until five minutes after the deadline",
       holds_last(before, after, tx),
@@ -63,6 +69,12 @@ pub State is saved_state.Stored {
       new_packs_follow_policy(before, after, tx),
     )
     proved require kept_policy
+
+    kept_sums = tx.keeps_rule(
+      "a new pack's pay and bytes add up from its stored tasks",
+      new_packs_add_up(before, after),
+    )
+    proved require kept_sums
 
     kept_new_holds = tx.keeps_rule(
       "only a waiting task becomes held, and only by a new pack that lists it",
@@ -138,6 +150,17 @@ fn tasks_are_as_posted(before: State, after: State, tx: Tx) -> Bool {
   })
 }
 
+// Neither a task's files nor an upload can change later.
+fn new_tasks_have_real_files(before: State, after: State) -> Bool {
+  after.tasks.all_changes(before.tasks, (_, was, row) => {
+    (none, some(task)) = (was, row) else return true
+    task.files.all(
+      file => after.files.get((task.requester, file.sha256)) is some(upload)
+        and upload.blob.size == file.bytes
+    )
+  })
+}
+
 // README.md promises five minutes. This doesn't call `lapses_at`, so a shorter grace would break
 // it.
 fn holds_last(before: State, after: State, tx: Tx) -> Bool {
@@ -162,6 +185,25 @@ fn new_packs_follow_policy(before: State, after: State, tx: Tx) -> Bool {
     pack.offer.pay - pack.offer.data_cost >= policy.margin
       and pack.deadline == tx.now + policy.time_allowed
   })
+}
+
+fn new_packs_add_up(before: State, after: State) -> Bool {
+  after.packs.all_changes(before.packs, (_, _, row) => {
+    pack = row else return true
+    before.adds_up(pack.offer)
+  })
+}
+
+// The figures of 1,000 are README.md's allowances for the pack's headers and for each file's.
+fn State.adds_up(self, made: Offer) -> Bool {
+  text = made.task_ids.sum(id => @listed_bytes(id) else 0)
+  made.pay == made.task_ids.sum(id => @tasks.get(id)?.pay else 0)
+    and made.download_bytes == 1_000 + text + made.downloads.sum(file => file.bytes + 1_000)
+}
+
+// The room that a task takes in a pack's response, with its comma.
+pub fn State.listed_bytes(self, id: Str) -> Int? {
+  json.encode((try @tasks.get(id)).listing(id)).size + 1
 }
 
 fn new_holds_are_in_new_packs(before: State, after: State) -> Bool {

@@ -46,6 +46,27 @@ pub Offer is store.Row
 // What the worker keeps if they finish every task.
 pub fn Offer.net(self) -> Int { @pay - @data_cost }
 
+// Whether its figures are those of just these tasks, on this phone.
+pub spec fn Offer.is_for(self, tasks: [Candidate], phone: Phone) -> Bool {
+  @task_ids == tasks.map(task => task.id)
+    and @pay == tasks.sum(task => task.pay)
+    and @download_bytes
+      == pack_overhead
+        + tasks.sum(task => task.text_bytes)
+        + @downloads.sum(file => file.bytes + file_overhead)
+    and has_no_repeats(@downloads)
+    and every file: FileRef {
+      @downloads.has(file)
+        == (not phone.stored.has(file.sha256) and tasks.any(task => task.files.has(file)))
+    }
+}
+
+pub spec fn has_no_repeats<T: Exact + Equal>(items: [T]) -> Bool {
+  every i in 0..items.size {
+    every j in 0..i { items[i] != items[j] }
+  }
+}
+
 // Returns none if there are no tasks, if they don't fit the phone or if they pay too little.
 pub fn make(tasks: [Candidate], phone: Phone) -> Offer? {
   spec files = missing_files(tasks, phone.stored)
@@ -66,6 +87,8 @@ pub fn make(tasks: [Candidate], phone: Phone) -> Offer? {
       and offer.pay == tasks.sum(task => task.pay)
       and (offer.data_cost - 1) * 1_000_000 < total * phone.terms.kobo_per_mb
   }
+
+  claim if result is some(offer) { offer.is_for(tasks, phone) }
 
   terms = phone.terms
   downloads = missing_files(tasks, phone.stored)

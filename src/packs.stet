@@ -7,7 +7,7 @@ import server/rate
 import server/saved_state { Tx }
 import server/verbs { Verbs }
 import ./access
-import ./offer { FileRef, Offer, Phone, Terms }
+import ./offer { Candidate, FileRef, Offer, Phone, Terms }
 import ./planner
 import ./policy { Policy }
 import ./shortlist
@@ -74,6 +74,22 @@ fn give_pack(edit state: State, edit tx: Tx, report: Report, shortlisted: [Text]
       and result.downloads == saved.offer.downloads
   }
 
+  // It's sent all of the pack's tasks, and is to download each of their files that it lacks, once.
+  claim if succeeds {
+    state.packs.row((tx.user_id, result.id)) is some(saved)
+      and lists(state, result.tasks, saved.offer.task_ids)
+  }
+
+  claim if succeeds {
+    state.packs.row((tx.user_id, result.id)) is some(saved)
+      and offer.has_no_repeats(result.downloads)
+      and every file: FileRef {
+        result.downloads.has(file)
+          == (is_needed(old state, saved.offer.task_ids, file)
+            and not report.stored_files.any(stored => stored == file.sha256))
+      }
+  }
+
   if state.tasks.count_by(it => it.holder, tx.user_id) > 0 {
     fail error.conflict("Finish the pack that you have first.", code: "pack_open")
   }
@@ -108,6 +124,20 @@ spec fn suits(pack: PackView, report: Report, policy: Policy) -> Bool {
     and pack.pay_kobo >= pack.data_cost_kobo + policy.margin
 }
 
+spec fn lists(state: State, listings: [Listing], ids: [Text]) -> Bool {
+  listings.size == ids.size and every i, listed in listings {
+    state.tasks.row(ids[i]) is some(task)
+      and listed.id == ids[i]
+      and listed.prompt == task.prompt
+      and listed.pay_kobo == task.pay
+      and listed.files == task.files.map(file => file.sha256)
+  }
+}
+
+spec fn is_needed(state: State, ids: [Text], file: FileRef) -> Bool {
+  any id in ids { state.tasks.row(id) is some(task) and task.files.has(file) }
+}
+
 fn limit_for(state: State, worker: Str) -> TaskLimit {
   latest = state.packs.all().under(worker).reversed().limit(1).to_list()
   ((_, id), last) = latest.first() else return sizing.first_limit
@@ -117,14 +147,54 @@ fn limit_for(state: State, worker: Str) -> TaskLimit {
 
 // Plans with those of the shortlisted tasks that nobody has taken since the list was made.
 fn choose(state: State, worker: Str, shortlisted: [Text], phone: Phone, limit: Size) -> Offer {
+  claim if succeeds { matches_store(state, result, phone) }
+
   available = state.tasks.get_all(shortlisted).filter(((_, task)) => access.may_take(worker, task))
   candidates = available.map(((id, task)) => task.candidate(id))
-  if planner.plan(candidates, phone, limit) is some(made) { return made }
+  prove every one in candidates { is_stored(state, one) }
+  if planner.plan(candidates, phone, limit) is some(made) {
+    prove every chosen: List<Candidate> {
+      if made.is_for(chosen, phone) and every one in chosen { is_stored(state, one) } {
+        matches_store(state, made, phone)
+      }
+    } by {
+      stored_tasks_add_up(state, made, chosen, phone)
+    }
+
+    prove matches_store(state, made, phone)
+    return made
+  }
+
   if available.size < shortlisted.size {
     fail error.conflict("Others have just taken those tasks. Ask again.", code: "try_again")
   }
 
   fail error.conflict("No waiting work both fits this phone and pays enough.", code: "no_pack")
+}
+
+spec fn is_stored(state: State, one: Candidate) -> Bool {
+  state.tasks.row(one.id) is some(task)
+    and one.pay == task.pay
+    and one.files == task.files
+    and state.listed_bytes(one.id) == one.text_bytes
+}
+
+spec fn matches_store(state: State, made: Offer, phone: Phone) -> Bool {
+  made.pay == made.task_ids.sum(id => state.tasks.row(id)?.pay else 0)
+    and made.download_bytes
+      == 1_000
+        + made.task_ids.sum(id => state.listed_bytes(id) else 0)
+        + made.downloads.sum(file => file.bytes + 1_000)
+    and offer.has_no_repeats(made.downloads)
+    and every file: FileRef {
+      made.downloads.has(file)
+        == (not phone.stored.has(file.sha256) and is_needed(state, made.task_ids, file))
+    }
+}
+
+proof fn stored_tasks_add_up(state: State, made: Offer, chosen: [Candidate], phone: Phone) {
+  require made.is_for(chosen, phone), every one in chosen { is_stored(state, one) }
+  claim matches_store(state, made, phone)
 }
 
 fn hand_out(edit state: State, tx: Tx, id: Str, pack: Pack) {
@@ -169,7 +239,21 @@ data PackView is Json {
 }
 
 fn view(state: State, id: Str, pack: Pack) -> PackView {
-  to_do = state.tasks.get_all(pack.offer.task_ids).filter(((_, task)) => task.is_held_in(id))
+  spec ids = pack.offer.task_ids
+  spec is_untouched = every task_id in ids {
+    state.tasks.row(task_id) is some(task) and task.is_held_in(id)
+  }
+
+  claim if is_untouched { lists(state, result.tasks, ids) }
+
+  rows = state.tasks.get_all(pack.offer.task_ids)
+  prove if is_untouched { rows.size == ids.size }
+  prove if is_untouched {
+    every i in 0..ids.size { rows[i].0 == ids[i] and state.tasks.row(ids[i]) == rows[i].1 }
+  }
+
+  to_do = rows.filter(((_, task)) => task.is_held_in(id))
+  prove if is_untouched { to_do == rows }
   PackView {
     id,
     deadline: pack.deadline,

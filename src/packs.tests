@@ -40,6 +40,21 @@ test "a phone gets the tasks whose file it has, and downloads nothing" with scen
   })
 }
 
+test "a file counts once, though a task names it twice and two requesters upload it"
+    with scenarios {
+  with_server(() => {
+    for name in ["shop", "rival"] {
+      shop = requester(name, 10_000)
+      catalog = add_file(shop, "c".repeat(10_000))
+      _ = post_job(shop, 1, 3_000, [catalog, catalog])
+    }
+
+    pack = ask(sign_up("amina"), allowance: 13_000)
+    expect task_ids(pack).size == 2 and pack.int_at("downloads.size") == 1
+    expect pack.int_at("tasks.0.files.size") == 1
+  })
+}
+
 test "a pack has to pay the margin on top of the phone's own price of data" with scenarios {
   with_server(() => {
     (shop, amina) = (requester("shop", 100_000), sign_up("amina"))

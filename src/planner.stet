@@ -83,6 +83,8 @@ pub fn plan(tasks: [Candidate], phone: Phone, task_limit: Size) -> Offer? {
   // The phone isn't left without a file that one of its tasks needs.
   claim if result is some(made) { has_every_file(made, tasks, phone) }
 
+  claim if result is some(made) { is_drawn_from(made, tasks, phone) }
+
   var best: Offer? = none
   for ranking in Ranking.all {
     made = offer.make(fill(tasks, phone, task_limit, ranking), phone) else continue
@@ -91,6 +93,12 @@ pub fn plan(tasks: [Candidate], phone: Phone, task_limit: Size) -> Offer? {
   }
 
   best
+}
+
+pub spec fn is_drawn_from(made: Offer, tasks: [Candidate], phone: Phone) -> Bool {
+  any chosen: List<Candidate> {
+    made.is_for(chosen, phone) and every task in chosen { tasks.has(task) }
+  }
 }
 
 spec fn has_every_file(made: Offer, tasks: [Candidate], phone: Phone) -> Bool {

@@ -40,13 +40,23 @@ fn create(caller: SignedIn<Text>, request: Request, new: NewJob) -> Response {
 fn add_task(edit state: State, edit tx: Tx, job: Str, pay: Pay, new: NewTask) {
   id = tx.new_id()
   requester = tx.user_id
-  files = Set.of(new.files).map(sha256 => uploaded_file(state, requester, sha256))
+  files = uploaded_files(state, requester, new.files)
 
   var account = state.account(requester)
   account.check_covers(pay)
   account.committed += pay
   state.accounts.put(requester, account)
   state.tasks.insert(id, Task { job, requester, pay, prompt: new.prompt, files })
+}
+
+fn uploaded_files(state: State, requester: Str, names: [Sha256]) -> List<FileRef> {
+  claim if succeeds {
+    every file in result {
+      state.files.row((requester, file.sha256)) is some(upload) and upload.blob.size == file.bytes
+    }
+  }
+
+  Set.of(names).keys().map(sha256 => uploaded_file(state, requester, sha256))
 }
 
 // The size comes from the upload, so a requester can't understate it.

@@ -2,6 +2,7 @@
 part invariants
 
 import error
+import json
 import settings
 import server/attachments
 import server/saved_state { Tx }

@@ -1,6 +1,6 @@
 // These break each rule on purpose. The routes never do, so nothing else would notice if a rule
 // were weakened.
-import ./offer { Candidate, Phone, Terms }
+import ./offer { Candidate, FileRef, Phone, Terms }
 import ./task { Answer, Hold, Status }
 
 const noon = Moment.from_seconds(1_800_000_000)
@@ -84,6 +84,21 @@ test "a task is paid for by its requester" {
     == "only its requester changes a job, and it's never removed"
 }
 
+fn broken_by_needing(file: FileRef) -> Text? {
+  broken_by("shop", state => {
+    add_task(edit state, "new")
+    state.tasks.put("new", Task { ..state.task("new"), files: [file] })
+  })
+}
+
+test "a task can't misstate a file's size, or need one that wasn't uploaded" {
+  rule = "a task's files are its requester's uploads, at their real sizes"
+  photo = FileRef { sha256: "photo", bytes: attachments.fake_file("photo").blob.size }
+  expect broken_by_needing(photo) is none
+  expect broken_by_needing(FileRef { ..photo, bytes: photo.bytes + 1 }) == rule
+  expect broken_by_needing(FileRef { ..photo, sha256: "clip" }) == rule
+}
+
 const roomy = Terms { free_bytes: 9_000, allowance_bytes: 9_000, kobo_per_mb: 0, margin: 0 }
 
 fn pack_of(tasks: [Candidate]) -> Pack {
@@ -119,6 +134,20 @@ test "a pack follows the operator's settings, whatever terms it was planned for"
   expect broken_under(Policy { ..lenient, margin: 100 }) is none
   expect broken_under(Policy { ..lenient, margin: 101 }) == rule
   expect broken_under(Policy { ..lenient, time_allowed: 1h }) == rule
+}
+
+test "a pack can't overstate its tasks' pay, or understate their bytes" {
+  real = sample().task("waiting").candidate("waiting")
+  false_one = each(
+    Candidate { ..real, pay: real.pay + 1 },
+    Candidate { ..real, text_bytes: real.text_bytes - 1 },
+  )
+  broken = broken_by("bello", state => {
+    give(edit state, "bello", "waiting")
+    state.packs.put(("bello", "waiting"), pack_of([false_one]))
+  })
+
+  expect broken == "a new pack's pay and bytes add up from its stored tasks"
 }
 
 test "a task is held only by a new pack that lists it" {
