@@ -27,3 +27,8 @@ pub fn pack(state: State, member: Str, id: Str) -> Pack {
 pub fn may_take(worker: Str, task: Task) -> Bool {
   task.status is :waiting and task.requester != worker
 }
+
+// For claims, which shouldn't share a mistake in `may_take`.
+pub spec fn is_open_to(state: State, worker: Str, id: Str) -> Bool {
+  state.tasks.row(id) is some(task) and task.status is :waiting and task.requester != worker
+}

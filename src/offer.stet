@@ -67,6 +67,24 @@ pub spec fn has_no_repeats<T: Exact + Equal>(items: [T]) -> Bool {
   }
 }
 
+// What these files add to the download, after those of the `earlier` tasks.
+pub spec fn added_bytes(files: [FileRef], earlier: [Candidate], stored: Set<Text>) -> Int {
+  claim result >= 0
+
+  files.sum(file => if is_at_hand(file, earlier, stored) { 0 } else { file.bytes + file_overhead })
+}
+
+pub spec fn is_at_hand(file: FileRef, earlier: [Candidate], stored: Set<Text>) -> Bool {
+  stored.has(file.sha256) or any task in earlier { task.files.has(file) }
+}
+
+// The bytes of the tasks' files, counted a task at a time, as the planner does.
+pub spec fn file_bytes(tasks: [Candidate], stored: Set<Text>) -> Int {
+  last = tasks.last() else return 0
+  earlier = tasks[..tasks.size - 1]
+  file_bytes(earlier, stored) + added_bytes(last.files, earlier, stored)
+}
+
 // Returns none if there are no tasks, if they don't fit the phone or if they pay too little.
 pub fn make(tasks: [Candidate], phone: Phone) -> Offer? {
   spec files = missing_files(tasks, phone.stored)
@@ -114,9 +132,25 @@ fn missing_files(tasks: [Candidate], stored: Set<Text>) -> List<FileRef> {
     every j in 0..i { result[i] != result[j] }
   }
 
+  claim result.sum(file => file.bytes + file_overhead) <= file_bytes(tasks, stored)
+
   var missing = Set<FileRef>()
-  for task in tasks {
-    for file in task.files {
+  for at, task in tasks {
+    invariant missing.keys().sum(one => one.bytes + file_overhead)
+      <= file_bytes(tasks[..at], stored)
+    invariant every one: FileRef {
+      missing.has(one) == (not stored.has(one.sha256) and is_at_hand(one, tasks[..at], stored))
+    }
+
+    for done, file in task.files {
+      invariant missing.keys().sum(one => one.bytes + file_overhead)
+        <= file_bytes(tasks[..at], stored) + added_bytes(task.files[..done], tasks[..at], stored)
+      invariant every one: FileRef {
+        missing.has(one)
+          == (not stored.has(one.sha256)
+            and (is_at_hand(one, tasks[..at], stored) or task.files[..done].has(one)))
+      }
+
       if not stored.has(file.sha256) { missing.add(file) }
     }
   }

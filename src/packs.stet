@@ -148,10 +148,16 @@ fn limit_for(state: State, worker: Str) -> TaskLimit {
 // Plans with those of the shortlisted tasks that nobody has taken since the list was made.
 fn choose(state: State, worker: Str, shortlisted: [Text], phone: Phone, limit: Size) -> Offer {
   claim if succeeds { matches_store(state, result, phone) }
+  claim if succeeds {
+    every id in result.task_ids { access.is_open_to(state, worker, id) }
+  }
 
   available = state.tasks.get_all(shortlisted).filter(((_, task)) => access.may_take(worker, task))
   candidates = available.map(((id, task)) => task.candidate(id))
-  prove every one in candidates { is_stored(state, one) }
+  prove every one in candidates {
+    is_stored(state, one) and access.is_open_to(state, worker, one.id)
+  }
+
   if planner.plan(candidates, phone, limit) is some(made) {
     prove every chosen: List<Candidate> {
       if made.is_for(chosen, phone) and every one in chosen { is_stored(state, one) } {

@@ -1,7 +1,10 @@
 // Chooses the tasks for a pack. Finding the very best set is a knapsack problem, so this fills a
 // pack greedily in a few ways, and keeps the one that leaves the worker the most after data costs.
 // It only proposes: offer.stet decides what may be offered.
-import ./offer { Candidate, FileRef, Offer, Phone, Terms }
+part proofs/planner
+
+import ./offer { Candidate, FileRef, Offer, Phone, Terms, added_bytes, file_bytes, has_no_repeats }
+import ./single { are_well_formed }
 import ./units { KoboPerMb, Pay, bytes_per_mb }
 
 // What adding one task to a pack would pay, and what it would take to download.
@@ -14,6 +17,8 @@ pub type Prospect {
 
 // `count_users` returns how many tasks need a file, including this one.
 pub fn Prospect.new(task: Candidate, stored: Set<Text>, count_users: fn(Str) -> Int) -> Prospect {
+  claim result.pay == task.pay and result.new_bytes == single.bytes(task, stored)
+
   text = task.text_bytes
   var prospect = Prospect { pay: task.pay, new_bytes: text, own_bytes: text, fair_bytes: text }
   for file in task.files {
@@ -59,6 +64,11 @@ pub type Score = (F64, Int)
 
 // Returns none for a task that doesn't fit, or that isn't worth its data.
 pub fn Prospect.score(self, ranking: Ranking, room: Room, kobo_per_mb: KoboPerMb) -> Score? {
+  spec certain = @certain_gain(kobo_per_mb)
+  claim if result is not none { @fits(room) }
+  claim if ranking is :certain_gain { (result is not none) == (@fits(room) and certain > 0) }
+  claim if ranking is :certain_gain and result is some(found) { found.0 == F64(certain) }
+
   if not @fits(room) { return none }
   bytes = if ranking is :certain_gain { @new_bytes } else { @likely_bytes(room) }
   gain = @pay * bytes_per_mb - bytes * kobo_per_mb  // in millionths of a kobo
@@ -84,9 +94,18 @@ pub fn plan(tasks: [Candidate], phone: Phone, task_limit: Size) -> Offer? {
   claim if result is some(made) { has_every_file(made, tasks, phone) }
 
   claim if result is some(made) { is_drawn_from(made, tasks, phone) }
+  claim if result is some(made) and have_distinct_ids(tasks) { has_no_repeats(made.task_ids) }
+
+  // If any task would make a pack by itself, there's a pack, and it leaves the worker as much.
+  spec can_plan = are_well_formed(tasks) and task_limit > 0
+  claim if can_plan { beats_every_single(result, tasks, phone) }
 
   var best: Offer? = none
-  for ranking in Ranking.all {
+  for done, ranking in Ranking.all {
+    invariant if can_plan and Ranking.all[..done].has(:certain_gain) {
+      beats_every_single(best, tasks, phone)
+    }
+
     made = offer.make(fill(tasks, phone, task_limit, ranking), phone) else continue
     if best is some(rival) and not is_better(made, rival) { continue }
     best = made
@@ -99,6 +118,16 @@ pub spec fn is_drawn_from(made: Offer, tasks: [Candidate], phone: Phone) -> Bool
   any chosen: List<Candidate> {
     made.is_for(chosen, phone) and every task in chosen { tasks.has(task) }
   }
+}
+
+pub spec fn have_distinct_ids(tasks: [Candidate]) -> Bool {
+  every i in 0..tasks.size {
+    every j in 0..i { tasks[i].id != tasks[j].id }
+  }
+}
+
+spec fn beats_every_single(found: Offer?, tasks: [Candidate], phone: Phone) -> Bool {
+  every task in tasks { single.is_matched_by(found, task, phone) }
 }
 
 spec fn has_every_file(made: Offer, tasks: [Candidate], phone: Phone) -> Bool {
@@ -114,45 +143,138 @@ fn is_better(one: Offer, other: Offer) -> Bool {
   (one.net(), -one.download_bytes) > (other.net(), -other.download_bytes)
 }
 
+// For each file that's in neither the phone nor the pack, the positions of the tasks that need it.
+type Users = Map<Text, List<Int>>
+
 // Takes the best task that's left until none fits. Each makes those that share its files cheaper.
 fn fill(tasks: [Candidate], phone: Phone, task_limit: Size, ranking: Ranking) -> List<Candidate> {
+  spec is_sound = are_well_formed(tasks)
   claim result.size <= task_limit
   claim every task in result { tasks.has(task) }
+  claim if have_distinct_ids(tasks) { have_distinct_ids(result) }
+  claim if is_sound and not result.is_empty() { bytes_to_spare(result, phone) >= 0 }
+
+  // By this ranking, the first task is the best single one, and each later one adds to the gain.
+  spec is_certain = is_sound and ranking is :certain_gain
+  claim if is_certain and task_limit > 0 { gains_most(result, tasks, phone) }
 
   var users = users_of_missing_files(tasks, phone.stored)
-  var left = tasks.map(task => {
-    some(
-      Prospect(
-        task,
-        phone.stored,
-        file => users.get(file)?.size else panic("it's missing, so it's listed"),
-      )
-    )
-  })
-
+  var left = prospects(tasks, phone.stored, users)
   var room = Room(phone.terms, task_limit), chosen = List<Candidate>()
+  prove every task in tasks {
+    task.text_bytes + pending_bytes(task.files, users) == single.bytes(task, phone.stored)
+  }
+
   while chosen.size < task_limit {
+    invariant left.size == tasks.size and room.tasks == task_limit - chosen.size
+    invariant every task in chosen { tasks.has(task) }
+    invariant if have_distinct_ids(tasks) { are_taken_once(chosen, left, tasks) }
+    invariant if is_sound {
+      is_in_step(left, users, tasks) and are_pending(users, tasks, chosen, phone)
+    }
+
+    invariant if is_sound { room.bytes == bytes_to_spare(chosen, phone) }
+    invariant if chosen.is_empty() { are_alone(left, tasks, phone.stored) } else { room.bytes >= 0 }
+    invariant if is_certain and not chosen.is_empty() { gains_most(chosen, tasks, phone) }
+
     at = best_of(left, ranking, room, phone.terms.kobo_per_mb) else break
     taken = left[at].take() else panic("only a task that's left has a score")
-    room = Room { tasks: room.tasks - 1, bytes: room.bytes - taken.new_bytes }
-    chosen.push(tasks[at])
-
-    for file in tasks[at].files {
-      sharers = users.swap_remove(file.sha256) else continue
-      for sharer in sharers {
-        if edit left[sharer] is some(prospect) { prospect.discount(file, sharers.size) }
-      }
+    prove if is_sound {
+      pending_bytes(tasks[at].files, users) == added_bytes(tasks[at].files, chosen, phone.stored)
     }
+
+    room = Room { tasks: room.tasks - 1, bytes: room.bytes - taken.new_bytes }
+    spec earlier = chosen
+    chosen.push(tasks[at])
+    prove if is_sound {
+      bytes_of(chosen, phone) == bytes_of(earlier, phone) + taken.new_bytes
+    }
+
+    prove if is_sound {
+      gain_of(chosen, phone)
+        == gain_of(earlier, phone) + taken.certain_gain(phone.terms.kobo_per_mb)
+    }
+
+    share_files(edit left, edit users, tasks, at)
   }
 
   chosen
 }
 
-// For each file that the phone lacks, the positions of the tasks that need it.
-fn users_of_missing_files(tasks: [Candidate], stored: Set<Text>) -> Map<Text, List<Int>> {
-  var users = Map<Text, List<Int>>()
+fn prospects(tasks: [Candidate], stored: Set<Text>, users: Users) -> List<Prospect?> {
+  claim are_alone(result, tasks, stored)
+
+  tasks.map(task => {
+    some(
+      Prospect(
+        task,
+        stored,
+        file => users.get(file)?.size else panic("it's missing, so it's listed"),
+      )
+    )
+  })
+}
+
+// Stops charging the other tasks for the files of the one at `taken`.
+fn share_files(edit left: List<Prospect?>, edit users: Users, tasks: [Candidate], taken: Int) {
+  require 0 <= taken < tasks.size
+  spec was_right = are_well_formed(tasks) and is_in_step(old left, old users, tasks)
+  claim has_same_gaps(left, old left) and lacks_just(users, old users, tasks[taken].files)
+  claim if was_right { is_in_step(left, users, tasks) }
+
+  for done, file in tasks[taken].files {
+    invariant has_same_gaps(left, old left)
+    invariant lacks_just(users, old users, tasks[taken].files[..done])
+    invariant if was_right { is_in_step(left, users, tasks) }
+
+    spec before = users
+    sharers = users.swap_remove(file.sha256) else continue
+    prove if was_right {
+      every at in 0..tasks.size { sharers.has(at) == tasks[at].files.has(file) }
+    }
+
+    prove every task in tasks {
+      if was_right {
+        pending_bytes(task.files, users)
+          == pending_bytes(task.files, before)
+            - if task.files.has(file) { file.bytes + offer.file_overhead } else { 0 }
+      }
+    } by {
+      one_less_pending(task.files, file, before, users)
+    }
+
+    discount_all(edit left, file, sharers)
+  }
+}
+
+fn discount_all(edit left: List<Prospect?>, file: FileRef, sharers: [Int]) {
+  claim has_same_gaps(left, old left)
+  claim if has_no_repeats(sharers) { is_discounted(left, old left, file, sharers) }
+
+  for done, sharer in sharers {
+    invariant has_same_gaps(left, old left)
+    invariant if has_no_repeats(sharers) { is_discounted(left, old left, file, sharers[..done]) }
+
+    if edit left[sharer] is some(prospect) { prospect.discount(file, sharers.size) }
+  }
+}
+
+fn users_of_missing_files(tasks: [Candidate], stored: Set<Text>) -> Users {
+  claim every task in tasks {
+    every file in task.files { result.has(file.sha256) == not stored.has(file.sha256) }
+  }
+
+  claim if are_well_formed(tasks) { lists_users(result, tasks) }
+
+  var users = Users()
   for at, task in tasks {
-    for file in task.files {
+    invariant lists_so_far(users, tasks, stored, at, 0)
+    invariant if are_well_formed(tasks) { lists_each_once(users) }
+
+    for done, file in task.files {
+      invariant lists_so_far(users, tasks, stored, at, done)
+      invariant if are_well_formed(tasks) { lists_each_once(users) }
+
       if not stored.has(file.sha256) { users.get_or_insert(file.sha256, []).push(at) }
     }
   }
@@ -161,8 +283,34 @@ fn users_of_missing_files(tasks: [Candidate], stored: Set<Text>) -> Map<Text, Li
 }
 
 fn best_of(left: [Prospect?], ranking: Ranking, room: Room, kobo_per_mb: KoboPerMb) -> Int? {
+  claim if result is some(found) { left.get(found) is some(some(winner)) and winner.fits(room) }
+  claim if ranking is :certain_gain and every entry in left { (entry?.new_bytes else 0) >= 0 } {
+    gain_at(left, result, kobo_per_mb) >= 0 and every entry in left {
+      if entry is some(rival) and rival.fits(room) {
+        rival.certain_gain(kobo_per_mb) <= gain_at(left, result, kobo_per_mb)
+      }
+    }
+  }
+
   var best: (Int, Score)? = none
   for at, entry in left {
+    invariant if best is some((found, top)) {
+      left.get(found) is some(some(winner))
+        and winner.fits(room)
+        and if ranking is :certain_gain and winner.new_bytes >= 0 {
+          winner.certain_gain(kobo_per_mb) > 0 and top.0 == F64(winner.certain_gain(kobo_per_mb))
+        }
+    }
+
+    invariant if ranking is :certain_gain
+        and every other in left { (other?.new_bytes else 0) >= 0 } {
+      every i in 0..at {
+        if left[i] is some(rival) and rival.fits(room) {
+          rival.certain_gain(kobo_per_mb) <= gain_at(left, best?.0, kobo_per_mb)
+        }
+      }
+    }
+
     prospect = entry else continue
     score = prospect.score(ranking, room, kobo_per_mb) else continue
     if best is some((_, top)) and score <= top { continue }
