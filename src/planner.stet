@@ -60,7 +60,8 @@ pub type Ranking =
   | certain_gain  // counts on no later task to share the cost
 
 // Higher is better. Of two that are worth the same, as when data is free, the smaller one wins.
-pub type Score = (F64, Int)
+pub type Score = (Worth, Int)
+pub type Worth = F64 where not it.is_nan()
 
 // Returns none for a task that doesn't fit, or that isn't worth its data.
 pub fn Prospect.score(self, ranking: Ranking, room: Room, kobo_per_mb: KoboPerMb) -> Score? {

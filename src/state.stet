@@ -7,7 +7,7 @@ import settings
 import server/attachments
 import server/saved_state { Tx }
 import server/store
-import ./offer { Offer }
+import ./offer { Candidate, Offer }
 import ./policy { Policy }
 import ./sizing { TaskLimit }
 import ./task { Hold, Status, Task, TaskIndexes }
@@ -72,6 +72,8 @@ pub fn State.account(self, member: Str) -> Account { @accounts.get(member) else 
 
 // For an id that came from the store, and not from a caller.
 pub fn State.task(self, id: Str) -> Task { @tasks.get(id) else panic("tasks are never removed") }
+
+pub fn State.candidate(self, id: Str) -> Candidate? { @tasks.get(id)?.candidate(id) }
 
 // Cancels a task, and gives its pay back to the requester.
 pub fn State.refund(edit self, id: Str) {

@@ -47,9 +47,13 @@ pub fn Task.stage(self) -> Stage {
   }
 }
 
+// A proof knows that a walk of one key misses no row, but not that a walk of a range does.
+pub const whole_queue = ""
+
 pub data TaskIndexes {
   job: store.Index<Text>,
   stage: store.Index<(Text, Text)>,  // by the stage's name, and then by job
+  waiting: store.Index<Text>,        // waiting tasks, all under `whole_queue`
   waiting_with: store.Index<Text>,   // waiting tasks, by each of their files
   holder: store.Index<Text>,         // held tasks, by worker
   answered_in: store.Index<Text>,    // answered tasks and their pay, by pack
@@ -63,10 +67,15 @@ pub TaskIndexes is store.Indexes<Text, Task> {
         == ((old @holder).has(worker) or (task.status is :held(held) and held.worker == worker))
     }
 
+    claim if task.status is :waiting { @waiting.has(whole_queue) }
+
     @job.add(task.job)
     @stage.add((task.stage().name, task.job))
     match task.status {
-      :waiting => for file in task.files { @waiting_with.add(file.sha256) }
+      :waiting => {
+        @waiting.add(whole_queue)
+        for file in task.files { @waiting_with.add(file.sha256) }
+      }
       :held(hold) => {
         @holder.add(hold.worker)
         @lapses.add(hold.lapses_at())
