@@ -1,4 +1,6 @@
 // A phone reports what it has room for, and receives a pack of tasks to do offline.
+part proofs/packs
+
 import error
 import json { Json }
 import settings
@@ -11,6 +13,7 @@ import ./offer { Candidate, FileRef, Offer, Phone, Terms }
 import ./planner
 import ./policy { Policy }
 import ./shortlist
+import ./single
 import ./sizing { TaskLimit }
 import ./state { Pack, State, database }
 import ./task { Hold, Listing, Task }
@@ -90,6 +93,11 @@ fn give_pack(edit state: State, edit tx: Tx, report: Report, shortlisted: [Text]
       }
   }
 
+  // It's refused only to a worker who still holds a task, or if no plan was found.
+  claim if fails {
+    (old state).tasks.count_by(it => it.holder, tx.user_id) > 0 or choose failed _
+  }
+
   if state.tasks.count_by(it => it.holder, tx.user_id) > 0 {
     fail error.conflict("Finish the pack that you have first.", code: "pack_open")
   }
@@ -152,10 +160,29 @@ fn choose(state: State, worker: Str, shortlisted: [Text], phone: Phone, limit: S
     every id in result.task_ids { access.is_open_to(state, worker, id) }
   }
 
+  claim if succeeds and offer.has_no_repeats(shortlisted) { offer.has_no_repeats(result.task_ids) }
+  claim if has_sound_files(state) and limit > 0 {
+    every id in shortlisted {
+      if access.is_open_to(state, worker, id)
+          and state.candidate(id) is some(task)
+          and single.makes_a_pack(task, phone) {
+        succeeds and single.is_matched_by(result, task, phone)
+      }
+    }
+  }
+
   available = state.tasks.get_all(shortlisted).filter(((_, task)) => access.may_take(worker, task))
   candidates = available.map(((id, task)) => task.candidate(id))
   prove every one in candidates {
     is_stored(state, one) and access.is_open_to(state, worker, one.id)
+  }
+
+  prove if has_sound_files(state) { single.are_well_formed(candidates) }
+  prove if offer.has_no_repeats(shortlisted) { planner.have_distinct_ids(candidates) }
+  prove every id in shortlisted {
+    if access.is_open_to(state, worker, id) and state.candidate(id) is some(task) {
+      candidates.has(task)
+    }
   }
 
   if planner.plan(candidates, phone, limit) is some(made) {
@@ -178,13 +205,6 @@ fn choose(state: State, worker: Str, shortlisted: [Text], phone: Phone, limit: S
   fail error.conflict("No waiting work both fits this phone and pays enough.", code: "no_pack")
 }
 
-spec fn is_stored(state: State, one: Candidate) -> Bool {
-  state.tasks.row(one.id) is some(task)
-    and one.pay == task.pay
-    and one.files == task.files
-    and state.listed_bytes(one.id) == one.text_bytes
-}
-
 spec fn matches_store(state: State, made: Offer, phone: Phone) -> Bool {
   made.pay == made.task_ids.sum(id => state.tasks.row(id)?.pay else 0)
     and made.download_bytes
@@ -196,11 +216,6 @@ spec fn matches_store(state: State, made: Offer, phone: Phone) -> Bool {
       made.downloads.has(file)
         == (not phone.stored.has(file.sha256) and is_needed(state, made.task_ids, file))
     }
-}
-
-proof fn stored_tasks_add_up(state: State, made: Offer, chosen: [Candidate], phone: Phone) {
-  require made.is_for(chosen, phone), every one in chosen { is_stored(state, one) }
-  claim matches_store(state, made, phone)
 }
 
 fn hand_out(edit state: State, tx: Tx, id: Str, pack: Pack) {

@@ -1,7 +1,7 @@
 import tasks
 import server/scenarios { Reply, kill, move_clock, start, wait }
 import ./scenes { add_file, ask, post_job, post_tasks, requester, sign_up, task_ids, with_server }
-import ./task { Task }
+import ./task { Status }
 
 fn size_on_wire(reply: Reply) -> Int {
   "HTTP/1.1 201 Created\r\n\r\n".size + reply.header_text.size + reply.body.size
@@ -143,4 +143,118 @@ test "a phone is told to ask again if its shortlist has gone to others" {
   state.tasks.put("t", Task { ..state.task("t"), status: :held(hold) })
   expect choose(state, "amina", shortlisted, phone, 5) fails e
     and "{e.text()}".contains("Ask again")
+}
+
+// Drawn jobs share six catalogs, and a large one is longer than the shortlist.
+type Catalog = Int where 0 <= it < 6
+type Small = Int where 0 <= it <= 1_000
+
+table JobSize | tasks: Size {
+  one         | 1
+  few         | 3
+  large       | 420
+}
+
+type Standing = open | open_with_photos | own | held | canceled
+data DrawnJob { pay: Small, catalogs: Set<Catalog>, size: JobSize, standing: Standing }
+type DrawnJobs = List<DrawnJob> where it.size <= 6
+
+fn catalog(number: Catalog) -> FileRef {
+  FileRef { sha256: number.zero_pad(64), bytes: number * number * 30_000 }
+}
+
+fn queue_of(jobs: [DrawnJob]) -> State {
+  var state = State {}
+  for number, job in jobs {
+    status: Status = match job.standing {
+      :open | :open_with_photos | :own => :waiting
+      :held => :held(Hold { worker: "bello", pack: "pack", deadline: Moment.epoch() })
+      :canceled => :canceled
+    }
+
+    for _ in 0..job.size.tasks {
+      id = state.tasks.size().zero_pad(5)
+      var files = job.catalogs.map(catalog)
+      if job.standing is :open_with_photos { files.push(FileRef { sha256: id, bytes: 50_000 }) }
+      owner = if job.standing is :own { "amina" } else { "shop" }
+      state.tasks.put(id, Task {
+        job: "{number}",
+        requester: owner,
+        pay: job.pay + 1,
+        prompt: "?",
+        files,
+        status,
+      })
+    }
+  }
+
+  state
+}
+
+// The bytes of a pack of these tasks, and its pay less its data cost, as README.md counts them.
+fn bytes_and_net(state: State, ids: [Text], stored: [Text], kobo_per_mb: Int) -> (Int, Int) {
+  var bytes = 1_000, pay = 0, on_phone = Set.of(stored)
+  for (id, task) in state.tasks.get_all(ids) {
+    pay += task.pay
+    bytes += json.encode(task.listing(id)).size + 1
+    for file in task.files {
+      if on_phone.add(file.sha256) { bytes += file.bytes + 1_000 }
+    }
+  }
+
+  (bytes, pay - (bytes * kobo_per_mb).ceil_div(1_000_000))
+}
+
+test "from any queue, a pack fits, pays, keeps the rules and is no worse than any one task" (
+  jobs: DrawnJobs,
+  catalogs: Set<Catalog>,
+  free: Small,
+  allowance: Small,
+  kobo_per_mb: Small,
+  margin: u8,
+) {
+  set_time_limit(120s)
+  stored = catalogs.map(number => catalog(number).sha256)
+  report = Report {
+    free_bytes: free * 20_000,
+    allowance_bytes: allowance * 20_000,
+    stored_files: stored.filter_map(sha256 => Sha256.of(sha256)),
+    kobo_per_mb,
+  }
+
+  budget = min(report.free_bytes, report.allowance_bytes)
+  policy = Policy { margin, kobo_per_mb: 50, time_allowed: 24h }
+
+  before = queue_of(jobs)
+  open = before.tasks.all()
+    .keys()
+    .filter(id => before.task(id).status is :waiting and before.task(id).requester == "shop")
+  singles = open
+    .map(id => bytes_and_net(before, [id], stored, kobo_per_mb))
+    .filter(((size, gain)) => size <= budget and gain >= margin)
+
+  var after = copy before, tx = saved_state.fake_tx("amina", Moment.epoch())
+  with settings.Given = settings.give(policy) {
+    shortlisted = shortlist.for_phone(before, "amina", report.phone(policy), 5)
+    pack = give_pack(edit after, edit tx, report, shortlisted) catch refusal {
+      expect singles.is_empty() and "{refusal.text()}".contains("No waiting work")
+      return
+    }
+
+    saved_state.run_rules(before, after, edit tx)
+    expect tx.broken_rule is none
+
+    ids = pack.tasks.map(task => task.id)
+    expect ids.size <= 5 and Set.of(ids).size == ids.size and ids.all(id => open.has(id))
+    (bytes, net) = bytes_and_net(before, ids, stored, kobo_per_mb)
+    expect pack.download_bytes == bytes and bytes <= budget
+    expect pack.pay_kobo - pack.data_cost_kobo == net and net >= margin
+    expect singles.all(((_, gain)) => gain <= net)
+
+    // A place is left empty only if no shortlisted task would both fit and leave the worker more.
+    for other in shortlisted.filter(id => ids.size < 5 and not ids.has(id)) {
+      (more_bytes, more_net) = bytes_and_net(before, ids + [other], stored, kobo_per_mb)
+      expect more_bytes > budget or more_net <= net
+    }
+  }
 }

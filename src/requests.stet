@@ -56,6 +56,8 @@ fn uploaded_files(state: State, requester: Str, names: [Sha256]) -> List<FileRef
     }
   }
 
+  claim if succeeds { offer.has_no_repeats(result) }
+
   Set.of(names).keys().map(sha256 => uploaded_file(state, requester, sha256))
 }
 
