@@ -40,6 +40,16 @@ test "a phone gets the tasks whose file it has, and downloads nothing" with scen
   })
 }
 
+test "a stray task doesn't crowd out a job whose catalog nearly fills the phone" with scenarios {
+  with_server(() => {
+    shop = requester("shop", 100_000)
+    _ = post_job(shop, 20, 500, [add_file(shop, "c".repeat(270_000))])
+    _ = post_job(shop, 1, 500, [add_file(shop, "p".repeat(50_000))])
+    pack = ask(sign_up("amina"), free: 280_000)
+    expect pack.status() == 201 and pack.int_at("pay_kobo") == 2_500
+  })
+}
+
 test "a file counts once, though a task names it twice and two requesters upload it"
     with scenarios {
   with_server(() => {

@@ -50,14 +50,24 @@ pub fn Prospect.fits(self, room: Room) -> Bool { room.tasks > 0 and @new_bytes <
 // Splits the shared files among as many tasks like this one as there are, or as there's room for.
 // A large file that no task could pay for alone may then be worth downloading.
 fn Prospect.likely_bytes(self, room: Room) -> Int {
-  others = min(room.tasks - 1, (room.bytes - @new_bytes) / max(@own_bytes, 1))
-  max(@fair_bytes, @own_bytes + (@new_bytes - @own_bytes) / (others + 1))
+  max(@fair_bytes, @own_bytes + (@new_bytes - @own_bytes) / @places(room))
+}
+
+// How many tasks like this one there's room for, counting their shared files once.
+fn Prospect.places(self, room: Room) -> Int {
+  min(room.tasks, 1 + (room.bytes - @new_bytes) / max(@own_bytes, 1))
+}
+
+// About how many tasks share its new files, including itself.
+fn Prospect.sharers(self) -> Int {
+  max((@new_bytes - @own_bytes) / max(@fair_bytes - @own_bytes, 1), 1)
 }
 
 pub type Ranking =
   | likely_gain   // suits a pack that runs out of tasks first
   | pay_per_byte  // suits one that runs out of bytes first
   | certain_gain  // counts on no later task to share the cost
+  | group_gain    // makes room for a large shared file before a stray task can use it up
 
 // Higher is better. Of two that are worth the same, as when data is free, the smaller one wins.
 pub type Score = (Worth, Int)
@@ -78,6 +88,7 @@ pub fn Prospect.score(self, ranking: Ranking, room: Room, kobo_per_mb: KoboPerMb
   worth = match ranking {
     :likely_gain | :certain_gain => F64(gain)
     :pay_per_byte => F64(@pay) / F64(bytes)
+    :group_gain => F64(gain) * F64(min(@sharers(), @places(room)))
   }
 
   (worth, -bytes)

@@ -54,6 +54,18 @@ test "a group is passed over if too few of its tasks would fit to pay for their 
   expect planned(bulky + light, 3, Terms { ..roomy, free_bytes: 10_000_000 }) == "d e f"
 }
 
+test "a group isn't crowded out by one task with a smaller file" {
+  terms = Terms {
+    ..roomy,
+    free_bytes: 5_000_000,
+    kobo_per_mb: each(0, 100),
+    margin: each(0, 2_000),
+  }
+
+  group = ["a", "b", "c", "d", "e"].map(id => task(id, 500, [("catalog", 4_500)]))
+  expect planned([task("stray", 500, [("photo", 600)])] + group, 5, terms) == "a b c d e"
+}
+
 test "small tasks win when bytes are short, and well-paid ones when places are" {
   tasks = [
     task("big", 900, [("x", 990)]),
