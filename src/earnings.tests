@@ -1,4 +1,5 @@
-import server/scenarios { move_clock, wait }
+import server/scenarios { anonymous, move_clock, wait }
+import server/two_worlds
 import ./scenes {
   add_file, answer, ask, balance, post_job, requester, sign_up, task_ids, with_server,
 }
@@ -33,5 +34,47 @@ test "a worker sees what each pack and all of them left after data costs" with s
 
     expect scenes.transfer("wages", amina, "payout", 7_000).status() == 201
     expect balance(amina) == 0 and amina.get("/earnings").int_at("net_kobo") == 6_989
+  })
+}
+
+// Bello has two packs of his own, so that his totals, his list and its cursor all have something
+// that a leak could change.
+test "another worker can't tell that Amina took a pack and was paid" with scenarios {
+  set_time_limit(120s)
+  two_worlds.run(
+    with_server,
+    worlds => {
+      (shop, rival) = (requester("shop", 50_000), requester("rival", 50_000))
+      (amina, bello) = (sign_up("amina"), sign_up("bello"))
+      _ = post_job(shop, 20, 1_000, [add_file(shop, "catalog")])
+      _ = answer(bello, task_ids(ask(bello)))
+      _ = answer(bello, task_ids(ask(bello))[..3])
+
+      pack = worlds.secretly(owner: amina, outsiders: [bello, rival, anonymous()], () => {
+        given = ask(amina)
+        _ = answer(amina, task_ids(given)[..2], "Amina's answer")
+        given
+      })
+
+      _ = answer(bello, task_ids(pack))
+      _ = bello.get("/packs/{pack.text_at("id")}")
+      _ = bello.get("/packs?from={bello.get("/packs?limit=1").text_at("next")}")
+    },
+    except: ["POST /packs"],
+  )  // A new pack rightly lacks the tasks that others have taken.
+}
+
+test "a requester can't tell who did their tasks, or what that worker pays for data"
+    with scenarios {
+  set_time_limit(120s)
+  two_worlds.run(with_server, worlds => {
+    (shop, amina, bello) = (requester("shop", 50_000), sign_up("amina"), sign_up("bello"))
+    _ = post_job(shop, 5, 1_000, [add_file(shop, "catalog")])
+    _ = worlds.secretly_either(
+      owner: amina,
+      outsiders: [shop, anonymous()],
+      () => answer(amina, task_ids(ask(amina, kobo_per_mb: 9_000))[..2]),
+      () => answer(bello, task_ids(ask(bello, kobo_per_mb: 50))[..2]),
+    )
   })
 }

@@ -1,5 +1,6 @@
 import tasks
-import server/scenarios { move_clock, wait }
+import server/scenarios { anonymous, move_clock, wait }
+import server/two_worlds
 import ./scenes {
   add_file, answer, ask, balance, post_job, requester, sign_up, task_ids, with_server,
 }
@@ -64,4 +65,19 @@ test "a cancel that races with a worker loses nobody's money" with scenarios {
 
     expect balance(shop) + balance(amina) == 8_000
   })
+}
+
+test "a rival can't tell that the shop uploaded a file and posted a job" with scenarios {
+  set_time_limit(120s)
+  two_worlds.run(
+    with_server,
+    worlds => {
+      (shop, rival) = (requester("shop", 50_000), requester("rival", 50_000))
+      _ = post_job(rival, 2, 1_000, [add_file(rival, "catalog")])
+      _ = worlds.secretly(owner: shop, outsiders: [rival, anonymous()], () => {
+        post_job(shop, 2, 1_000, [add_file(shop, "catalog"), add_file(shop, "a new product")])
+      })
+    },
+    except: ["POST /packs"],
+  )  // Any member may be given the shop's tasks to do.
 }

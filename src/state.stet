@@ -49,6 +49,10 @@ pub data PackIndexes { data_cost: store.Index<Text> }  // by worker
 
 pub PackIndexes is store.Indexes<(Text, Text), Pack> {
   fn add_keys(edit self, key: (Text, Text), pack: Pack) {
+    claim every worker: Text {
+      @data_cost.has(worker) == ((old @data_cost).has(worker) or worker == key.0)
+    }
+
     @data_cost.add_amount(key.0, pack.offer.data_cost)
   }
 }
