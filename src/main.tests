@@ -1,10 +1,10 @@
-// Tests that find every route by themselves. Each feature's own scenes are beside its module.
+// Tests that cross all of the features. Each feature's own scenes are beside its module.
 import server/access_test { Customer }
 import server/request_search
-import server/scenarios
+import server/scenarios { TestClient, move_clock, power_loss, start, wait }
 import ./scenes {
-  add_file, answer, ask, log_in, post_job, post_tasks, requester, sign_up, task_ids, transfer,
-  with_server,
+  add_file, answer, ask, balance, log_in, post_job, post_tasks, requester, sign_up, task_ids,
+  transfer, with_server,
 }
 
 // A customer here is a requester, and a worker who holds all of their remaining tasks.
@@ -38,4 +38,122 @@ test "each route keeps customers apart" with scenarios {
 test "no sequence of requests breaks a rule" (seed: request_search.Seed) with scenarios {
   set_time_limit(5m)
   request_search.run(with_server, seed, set_up_customer)
+}
+
+type Worker = amina | bello
+
+type Action =
+  | post
+  | ask(Worker)
+  | answer_some(Worker)
+  | answer_all(Worker)
+  | cancel_latest
+  | wait_13_hours
+  | power_cut
+
+type Actions = List<Action> where it.size <= 16
+
+type Fate = waiting | held(by: Worker, hours: Int) | done(by: Worker) | refunded
+data ModelTask { id: Text, job: Text, fate: Fate = :waiting, is_canceled: Bool = false }
+
+fn ModelTask.is_held_by(self, worker: Worker) -> Bool { @fate is :held(by, _) and by == worker }
+
+fn post_three(shop: TestClient) -> List<ModelTask> {
+  job = post_job(shop, 3, 3_000).text_at("id")
+  listed = shop.get("/jobs/{job}/tasks")
+  List.filled_by(3, i => ModelTask { id: listed.text_at("items.{i}.id"), job })
+}
+
+// Returns whether the worker got a pack.
+fn check_ask(edit model: List<ModelTask>, worker: Worker, client: TestClient) -> Bool {
+  reply = ask(client)
+  waiting = model.filter(task => task.fate is :waiting).map(task => task.id)
+  is_busy = model.any(task => task.is_held_by(worker))
+  if is_busy or waiting.is_empty() {
+    expect reply.text_at("error") == if is_busy { "pack_open" } else { "no_pack" }
+    return false
+  }
+
+  ids = task_ids(reply)
+  expect ids == waiting.first_items(max(ids.size, 5))
+  for edit task in model {
+    if ids.has(task.id) { task.fate = :held(worker, 0) }
+  }
+
+  true
+}
+
+// Answers every task, or every second one, whoever holds it.
+fn check_answers(edit model: List<ModelTask>, worker: Worker, client: TestClient, step: Size) {
+  sent = List.filled_by(model.size.ceil_div(step), i => i * step)
+  receipt = answer(client, sent.map(at => model[at].id))
+  for i, at in sent {
+    is_owed = model[at].is_held_by(worker)
+    outcome = if is_owed {
+      "paid"
+    } else if model[at].fate == :done(worker) {
+      "already_paid"
+    } else {
+      "not_held"
+    }
+
+    expect receipt.text_at("outcomes.{i}") == outcome
+    if is_owed { model[at].fate = :done(worker) }
+  }
+}
+
+fn ModelTask.age(edit self, more_hours: Int) {
+  :held(by, hours) = @fate else return
+  @fate = if hours + more_hours <= 24 { :held(by, hours + more_hours) } else { :waiting }
+}
+
+test "the server agrees with a plain list of tasks" (actions: Actions) with scenarios {
+  set_time_limit(5m)
+  with_server(() => {
+    (shop, workers) = (requester("shop", 200_000), [sign_up("amina"), sign_up("bello")])
+    var model = post_three(shop) + post_three(shop), packs_taken = [0, 0]
+    for action in actions {
+      match action {
+        :post => model += post_three(shop)
+        :ask(who) => if check_ask(edit model, who, workers[Int(who)]) { packs_taken[Int(who)] += 1 }
+        :answer_some(who) => check_answers(edit model, who, workers[Int(who)], 2)
+        :answer_all(who) => check_answers(edit model, who, workers[Int(who)], 1)
+        :cancel_latest => {
+          job = model[model.size - 1].job
+          expect shop.post("/jobs/{job}/cancel", "").status() == 200
+          for edit task in model {
+            if task.job == job { task.is_canceled = true }
+          }
+        }
+        :wait_13_hours => {
+          move_clock(13h)
+          wait(5s)
+          for edit task in model { task.age(13) }
+        }
+        :power_cut => {
+          power_loss()
+          start([])
+        }
+      }
+
+      for edit task in model {
+        if task.is_canceled and task.fate is :waiting { task.fate = :refunded }
+      }
+
+      expect balance(shop) == 200_000 - 3_000 * model.count(task => task.fate is not :refunded)
+      for who in Worker.all {
+        totals = workers[Int(who)].get("/earnings")
+        expect totals.int_at("earned_kobo") == 3_000 * model.count(task => task.fate == :done(who))
+        expect totals.int_at("data_cost_kobo") == packs_taken[Int(who)]  // Each costs a kobo.
+      }
+
+      for job in model.chunks(3) {
+        progress = shop.get("/jobs/{job[0].job}")
+        expect progress.int_at("waiting") == job.count(task => task.fate is :waiting)
+        expect progress.int_at("held") == job.count(task => task.fate is :held(_, _))
+        expect progress.int_at("answered") == job.count(task => task.fate is :done(_))
+        expect progress.int_at("canceled") == job.count(task => task.fate is :refunded)
+      }
+    }
+  })
 }
