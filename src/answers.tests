@@ -1,5 +1,5 @@
 import tasks
-import server/scenarios { power_loss, start }
+import server/scenarios { main_host, power_loss, start }
 import ./scenes { answer, ask, balance, post_job, requester, sign_up, task_ids, with_server }
 
 test "fragments may overlap and come in any order" with scenarios {
@@ -51,6 +51,17 @@ test "a good answer is paid from the very end of the longest fragment" with scen
     expect receipt.text_at("outcomes.998") == "invalid"
       and receipt.text_at("outcomes.999") == "paid"
     expect receipt.int_at("balance_kobo") == 3_000 and balance(amina) == 3_000
+  })
+}
+
+test "work is still paid when the disk is too full for a new job" with scenarios {
+  with_server(() => {
+    (shop, amina) = (requester("shop", 90_000), sign_up("amina"))
+    _ = post_job(shop, 3, 3_000)
+    ids = task_ids(ask(amina))
+    main_host().edit_disk(disk => { disk.free_bytes = 0 })
+    expect List.filled_by(20, _ => post_job(shop, 1_000, 1).status()).last() == 507
+    expect answer(amina, ids).int_at("balance_kobo") == 9_000
   })
 }
 
