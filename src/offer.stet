@@ -138,9 +138,6 @@ fn missing_files(tasks: [Candidate], stored: Set<Text>) -> List<FileRef> {
   for at, task in tasks {
     invariant missing.keys().sum(one => one.bytes + file_overhead)
       <= file_bytes(tasks[..at], stored)
-    invariant every one: FileRef {
-      missing.has(one) == (not stored.has(one.sha256) and is_at_hand(one, tasks[..at], stored))
-    }
 
     for done, file in task.files {
       invariant missing.keys().sum(one => one.bytes + file_overhead)

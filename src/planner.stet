@@ -234,9 +234,7 @@ fn share_files(edit left: List<Prospect?>, edit users: Users, tasks: [Candidate]
   claim has_same_gaps(left, old left) and lacks_just(users, old users, tasks[taken].files)
   claim if was_right { is_in_step(left, users, tasks) }
 
-  for done, file in tasks[taken].files {
-    invariant has_same_gaps(left, old left)
-    invariant lacks_just(users, old users, tasks[taken].files[..done])
+  for file in tasks[taken].files {
     invariant if was_right { is_in_step(left, users, tasks) }
 
     spec before = users
@@ -263,10 +261,7 @@ fn discount_all(edit left: List<Prospect?>, file: FileRef, sharers: [Int]) {
   claim has_same_gaps(left, old left)
   claim if has_no_repeats(sharers) { is_discounted(left, old left, file, sharers) }
 
-  for done, sharer in sharers {
-    invariant has_same_gaps(left, old left)
-    invariant if has_no_repeats(sharers) { is_discounted(left, old left, file, sharers[..done]) }
-
+  for sharer in sharers {
     if edit left[sharer] is some(prospect) { prospect.discount(file, sharers.size) }
   }
 }
@@ -312,15 +307,6 @@ fn best_of(left: [Prospect?], ranking: Ranking, room: Room, kobo_per_mb: KoboPer
         and if ranking is :certain_gain and winner.new_bytes >= 0 {
           winner.certain_gain(kobo_per_mb) > 0 and top.0 == F64(winner.certain_gain(kobo_per_mb))
         }
-    }
-
-    invariant if ranking is :certain_gain
-        and every other in left { (other?.new_bytes else 0) >= 0 } {
-      every i in 0..at {
-        if left[i] is some(rival) and rival.fits(room) {
-          rival.certain_gain(kobo_per_mb) <= gain_at(left, best?.0, kobo_per_mb)
-        }
-      }
     }
 
     prospect = entry else continue

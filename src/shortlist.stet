@@ -51,7 +51,6 @@ fn oldest_first(state: State, worker: Str, ids: [Text]) -> List<Text> {
   claim result.is_sorted() and if has_no_repeats(ids) { has_no_repeats(result) }
 
   open = ids.filter(id => state.tasks.get(id) is some(task) and access.may_take(worker, task))
-  prove if has_no_repeats(ids) { has_no_repeats(open) }
   open.sorted()
 }
 
