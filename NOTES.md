@@ -20,9 +20,11 @@ SPEC.md is silent on these. Each says what the service does until the owner deci
    A file that several tasks share counts once, and one that I already have doesn't count.
 2. I'm never offered a pack that pays less than its data costs me plus the required margin.
 3. Work that I return before its deadline is paid, and only once, however often my phone sends it.
-4. A task in my pack is mine alone until its deadline, whatever its requester does.
+4. A task in my pack is mine alone until five minutes after its deadline, whatever its requester
+   does. I hold only tasks that my pack lists, one pack at a time, and never a task of my own.
 5. The money for a task is set aside before it's offered, and nobody spends more than they have.
 6. Nobody else sees my packs, my jobs or their answers. My files go only to workers on my tasks.
+7. I'm never told that there's no work while a task that I may take would fit and pay by itself.
 
 ## Other rules
 - A megabyte is 1,000,000 bytes, and a pack's data cost is rounded up to a whole kobo.
@@ -30,7 +32,7 @@ SPEC.md is silent on these. Each says what the service does until the owner deci
   estimate, and is never taken from their balance.
 - The phone's report is trusted. It should list only files that it holds whole.
 - A pack can't be handed back early. Its worker gets another once it's finished or has expired.
-- Nobody is given their own tasks. Of tasks that are equally good, the oldest goes first.
+- Of tasks that are equally good, the oldest goes first.
 - A task gets one answer, and the first one stands. Requesters aren't told who gave it.
 - A task that suits no phone waits, with its pay set aside, until its job is canceled.
 - A task that names a file twice needs it once.

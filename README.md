@@ -78,20 +78,44 @@ every waiting task, which took 0.17 s with 100,000 of them.
 
 ## What's proved and what's tested
 
-**Proved,** taking the store and sign-in libraries on trust:
-- A pack's bytes, counted as above, are within the free space and the allowance that it was planned
-  for. It lists each missing file that its tasks need, once, and no stored file.
-- A pack pays at least its data cost plus the margin, and a set of tasks that fits and pays is
-  never refused by that check.
-- An answer that isn't blank or too long, from the worker who holds its task, is saved and paid in
-  full. Nothing else adds to anyone's earnings, and an answered task never changes.
-- A new pack's tasks are held for its worker. No route or job takes one away before its deadline,
-  or changes its pay.
+The proofs take the store, HTTP and sign-in libraries on trust. They don't rule out a panic, a
+timeout or a failed save, after which a phone has to send its request again.
+
+**Proved for every route and job,** and checked again before each save (src/invariants.stet):
+- A new pack's pay is the sum of its stored tasks' pay, and covers its data cost plus the operator's
+  margin. Its bytes add up from those tasks' text and its listed downloads.
+- A task's files are its requester's uploads, at their real sizes. Its pay never changes.
+- A task becomes held only by a new pack that lists it, and all of that pack's tasks are held for
+  its worker. Nobody comes to hold two packs, or their own task.
+- A pack gets the operator's time, and no task is taken away until five minutes after its deadline.
+- Earnings grow by just the pay of the tasks that a worker answers, and an answer never changes.
 - Each task's pay is set aside from its requester's balance, and no balance goes below zero.
 
-**Checked on every call:** that a pack takes only waiting tasks, and none of them twice.
+**Proved of `POST /packs`** (src/packs.stet). Another route that made packs would need these too:
+- A pack's bytes, counted as above, are within the free space and the allowance in the phone's
+  report. Its data cost is those bytes at the phone's price, or else the operator's, rounded up.
+- Its downloads are just the files that its tasks need and the report doesn't list, each once.
+- The reply is made from the saved pack's figures and all of its tasks.
+- The shortlist and the planner choose only waiting tasks, and none twice.
+- If someone else's waiting task would fit and pay by itself, they find a pack, which leaves the
+  worker at least as much. This supposes that no task changes between the two steps, that no stored
+  task names a file twice, and that files with the same hash have the same size. Finding a pack
+  that takes several tasks to meet the margin is only tested, and can fail.
 
-**Only tested:** that the phone's report, the settings and the sizes of files and texts reach the
-planner unchanged; that 1,000 bytes covers the headers; which tasks are favored; sizing from a
-worker's history; that each answer in a fragment is looked at; expiry; the figures in replies; who
-may see what; and crashes, power cuts, retries and races.
+**Proved of `POST /answers`** (src/answers.stet): for each task that the worker holds, the first
+answer in a fragment that isn't blank or too long is saved and paid in full, whatever else the
+fragment has. No other answer is paid.
+
+**Proved of `GET /earnings` and `GET /packs`** (src/earnings.stet): each figure comes from the
+caller's own account, one of their packs, or an index's total for them or that pack. That those
+totals and a page's cursor give nothing else away is only tested.
+
+**Checked on every call:** that a pack's tasks are still waiting as they're handed out.
+
+**Only tested:** reading the settings; the JSON of requests and replies; that 1,000 bytes covers the
+headers; which tasks are favored; sizing from a worker's history; that holds do expire; an upload
+that takes nearly all of the grace; a job's progress; and crashes, power cuts, a full disk, retries
+and races. Drawn queues go through the shortlist and the planner together, and drawn actions compare
+the server with a plain list of tasks. Who may see what is tested route by route, and by playing a
+scene with and without a secret and comparing all that outsiders are sent. Those scenes cover
+`GET /earnings` and `GET /packs`, which the access test reports as not tested.

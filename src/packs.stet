@@ -102,6 +102,7 @@ fn give_pack(edit state: State, edit tx: Tx, report: Report, shortlisted: [Text]
     fail error.conflict("Finish the pack that you have first.", code: "pack_open")
   }
 
+  // The store's rule of one pack at a time needs to know that the worker holds nothing.
   prove every key: Text {
     not state.tasks.rows_with(it => it.holder, tx.user_id).has(key)
   }
