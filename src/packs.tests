@@ -50,6 +50,20 @@ test "a stray task doesn't crowd out a job whose catalog nearly fills the phone"
   })
 }
 
+test "a job that fits and pays isn't hidden by a bulkier one and a cheaper one" with scenarios {
+  with_server(() => {
+    shop = requester("shop", 100_000)
+    for (pay, photo_bytes) in [(500, 10_000), (900, 45_000)] {
+      photos: List<List<Text>> = List.filled_by(5, i => [add_file(shop, "{i}".repeat(photo_bytes))])
+      _ = post_tasks(shop, pay, photos)
+    }
+
+    _ = post_job(shop, 5, 100)
+    pack = ask(sign_up("amina"), free: 58_000)
+    expect pack.status() == 201 and pack.int_at("pay_kobo") == 2_500
+  })
+}
+
 test "a file counts once, though a task names it twice and two requesters upload it"
     with scenarios {
   with_server(() => {
