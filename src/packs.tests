@@ -282,3 +282,50 @@ test "from any queue, a pack fits, pays, keeps the rules and is no worse than an
     }
   }
 }
+
+// Each of its tasks has a photo of its own, and all of them share a catalog. Larger photos pay
+// more, so that no job is best in every way.
+data EvenJob { base_pay: u8, photo_kb: u8, catalog_kb: u8? }
+
+fn five_tasks_of_each(jobs: [EvenJob]) -> State {
+  var state = State {}
+  for number, job in jobs {
+    for _ in 0..5 {
+      id = state.tasks.size().zero_pad(5)
+      state.tasks.put(id, Task {
+        job: "{number}",
+        requester: "shop",
+        pay: 1 + Int(job.base_pay) + 2 * Int(job.photo_kb),
+        prompt: "?",
+        files: [
+          FileRef { sha256: "catalog {number}", bytes: Int(job.catalog_kb else 0) * 1_000 },
+          FileRef { sha256: id, bytes: Int(job.photo_kb) * 1_000 },
+        ],
+      })
+    }
+  }
+
+  state
+}
+
+test "where each job could fill a pack, a mix is no worse than any one job" (
+  jobs: [EvenJob; 6],
+  kobo_per_mb: Small,
+) {
+  set_time_limit(120s)
+  state = five_tasks_of_each(jobs)
+  for budget in 100_000..=1_000_000 by 50_000 {
+    var best = 0
+    for ids in state.tasks.all().keys().chunks(5) {
+      for count in 1..=5 {
+        (bytes, net) = bytes_and_net(state, ids[..count], [], kobo_per_mb)
+        if bytes <= budget { best = max(best, net) }
+      }
+    }
+
+    if best == 0 { continue }
+    terms = Terms { free_bytes: budget, allowance_bytes: budget, kobo_per_mb, margin: best }
+    found = shortlist_and_choose(state, "amina", Phone { terms, stored: Set() }, 5)
+    expect found is some(made) and made.net() >= best
+  }
+}
