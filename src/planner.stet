@@ -58,16 +58,24 @@ fn Prospect.places(self, room: Room) -> Int {
   min(room.tasks, 1 + (room.bytes - @new_bytes) / max(@own_bytes, 1))
 }
 
+// What filling the room with tasks like this one would gain, in millionths of a kobo.
+fn Prospect.gain_if_repeated(self, room: Room, kobo_per_mb: KoboPerMb) -> Int {
+  count = @places(room)
+  bytes = @new_bytes + (count - 1) * @own_bytes
+  count * @pay * bytes_per_mb - bytes * kobo_per_mb
+}
+
 // About how many tasks share its new files, including itself.
 fn Prospect.sharers(self) -> Int {
   max((@new_bytes - @own_bytes) / max(@fair_bytes - @own_bytes, 1), 1)
 }
 
 pub type Ranking =
-  | likely_gain   // suits a pack that runs out of tasks first
-  | pay_per_byte  // suits one that runs out of bytes first
-  | certain_gain  // counts on no later task to share the cost
-  | group_gain    // makes room for a large shared file before a stray task can use it up
+  | likely_gain    // suits a pack that runs out of tasks first
+  | pay_per_byte   // suits one that runs out of bytes first
+  | certain_gain   // counts on no later task to share the cost
+  | group_gain     // makes room for a large shared file before a stray task can use it up
+  | repeated_gain  // suits a pack that's short of both tasks and bytes
 
 // Higher is better. Of two that are worth the same, as when data is free, the smaller one wins.
 pub type Score = (Worth, Int)
@@ -89,6 +97,7 @@ pub fn Prospect.score(self, ranking: Ranking, room: Room, kobo_per_mb: KoboPerMb
     :likely_gain | :certain_gain => F64(gain)
     :pay_per_byte => F64(@pay) / F64(bytes)
     :group_gain => F64(gain) * F64(min(@sharers(), @places(room)))
+    :repeated_gain => F64(@gain_if_repeated(room, kobo_per_mb))
   }
 
   (worth, -bytes)
