@@ -1,5 +1,5 @@
 import server/scenarios { power_loss, start }
-import ./scenes { requester, sign_up, with_server }
+import ./scenes { answer, ask, post_job, requester, sign_up, task_ids, with_server }
 
 test "a file is named by its contents, and outlasts a power cut" with scenarios {
   with_server(() => {
@@ -21,6 +21,23 @@ test "a broken download resumes, even if the file was uploaded again" with scena
     expect scenes.add_file(shop, "abcdef") == file
     rest =
       shop.with_header("range", "bytes=4-").with_header("if-range", version).get("/files/{file}")
+    expect rest.status() == 206 and rest.body == "ef"
+  })
+}
+
+test "a download resumes after an answer, though two requesters uploaded its file" with scenarios {
+  with_server(() => {
+    for name in ["shop", "rival"] {
+      shop = requester(name, 3_000)
+      _ = post_job(shop, 1, 3_000, [scenes.add_file(shop, "abcdef")])
+    }
+
+    amina = sign_up("amina")
+    pack = ask(amina)
+    path = "/files/{pack.text_at("downloads.0.sha256")}"
+    version = amina.get(path).header("etag")
+    _ = answer(amina, task_ids(pack)[..1])
+    rest = amina.with_header("range", "bytes=4-").with_header("if-range", version).get(path)
     expect rest.status() == 206 and rest.body == "ef"
   })
 }
