@@ -42,6 +42,38 @@ test "a download resumes after an answer, though two requesters uploaded its fil
   })
 }
 
+test "in any order of answers, a file can be resumed for just as long as a task needs it"
+    with scenarios {
+  order = each([0, 1, 2], [0, 2, 1], [1, 0, 2], [1, 2, 0], [2, 0, 1], [2, 1, 0])
+
+  // Each file is named for the tasks that need it, and each task has its own requester.
+  files = ["0", "1", "2", "01", "02", "12", "012"]
+  with_server(() => {
+    var hashes = Map<Text, Text>()
+    for at in 0..3 {
+      (shop, needs) = (requester("shop{at}", 3_000), files.filter(file => file.contains("{at}")))
+      for file in needs { hashes[file] = scenes.add_file(shop, "for {file}") }
+      _ = post_job(shop, 1, 3_000, needs.map(file => hashes[file]))
+    }
+
+    amina = sign_up("amina")
+    ids = task_ids(ask(amina)).sorted()  // as they were posted
+    versions = files.map(file => amina.get("/files/{hashes[file]}").header("etag"))
+    for done, at in order {
+      _ = answer(amina, [ids[at]])
+      for i, file in files {
+        resuming = amina.with_header("range", "bytes=4-").with_header("if-range", versions[i])
+        rest = resuming.get("/files/{hashes[file]}")
+        if order[done + 1..].any(later => file.contains("{later}")) {
+          expect rest.status() == 206 and rest.body == file
+        } else {
+          expect rest.status() == 404
+        }
+      }
+    }
+  })
+}
+
 test "a member without a deposit can't upload" with scenarios {
   with_server(() => {
     expect sign_up("amina").post("/files", "abc", :text).text_at("error") == "no_deposit"
