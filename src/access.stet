@@ -13,9 +13,18 @@ pub fn check_may_upload(state: State, member: Str) {
 
 // A file is for the member who uploaded it, and for a worker while they hold a task that needs it.
 pub fn file(state: State, member: Str, sha256: Str) -> attachments.File {
-  held = state.tasks.all_with_key(it => it.holder, member).values()
-  needing = held.first_where(task => task.files.any(needed => needed.sha256 == sha256))
-  error.found(state.files.get((needing?.requester else member, sha256)))
+  error.found(state.files.get((lender(state, member, sha256) else member, sha256)))
+}
+
+// The requester whose copy of a file a worker gets, or none if they hold no task that needs it. A
+// download can only resume from the same copy, so the choice doesn't change as tasks are answered.
+fn lender(state: State, worker: Str, sha256: Str) -> Text? {
+  held = state.tasks.all_with_key(it => it.holder, worker).values()
+  some(:held(hold)) = held.first_where(task => task.needs(sha256))?.status else return none
+  given = state.packs.get((worker, hold.pack)) else panic("only a pack holds a task")
+  first = given.offer.task_ids.first_where(id => state.task(id).needs(sha256))
+    else panic("a pack lists the tasks that it holds")
+  state.task(first).requester
 }
 
 pub fn job(state: State, member: Str, id: Str) -> Job { error.found(state.jobs.get((member, id))) }

@@ -31,6 +31,8 @@ pub data Task {
 
 pub fn Task.is_held_in(self, pack: Str) -> Bool { @status is :held(hold) and hold.pack == pack }
 
+pub fn Task.needs(self, sha256: Str) -> Bool { @files.any(file => file.sha256 == sha256) }
+
 pub fn Task.answer(self) -> Answer? {
   if @status is :answered(answer) { answer } else { none }
 }
