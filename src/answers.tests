@@ -1,5 +1,5 @@
 import tasks
-import server/scenarios { main_host, power_loss, start }
+import server/scenarios { Reply, main_host, power_loss, start }
 import ./scenes { answer, ask, balance, post_job, requester, sign_up, task_ids, with_server }
 
 test "fragments may overlap and come in any order" with scenarios {
@@ -38,6 +38,25 @@ test "a bad answer doesn't spoil its fragment, and can be sent again" with scena
     expect amina.post("/answers", json.encode(fragment)).json_at("outcomes")
       == `["invalid","invalid","not_held","not_held","paid"]`
     expect answer(amina, mine).int_at("balance_kobo") == 5_000
+  })
+}
+
+// Answers two tasks, the second with this JSON, and returns the reply.
+fn answer_well_and_with(odd: Str) -> Reply {
+  _ = post_job(requester("shop", 6_000), 2, 3_000)
+  amina = sign_up("amina")
+  ids = task_ids(ask(amina))
+  answers = `[{"task":"FIRST","answer":"yes"},{"task":"SECOND","answer":ODD}]`
+    .replace("FIRST", ids[0])
+    .replace("SECOND", ids[1])
+    .replace("ODD", odd)
+  amina.post("/answers", "\{\"answers\":{answers}\}")
+}
+
+test "an answer that ends in half an emoji doesn't spoil its fragment" with scenarios {
+  with_server(() => {
+    receipt = answer_well_and_with(`"good \ud83d"`)
+    expect receipt.status() == 200 and receipt.json_at("outcomes") == `["paid","invalid"]`
   })
 }
 
