@@ -60,6 +60,32 @@ test "an answer that ends in half an emoji doesn't spoil its fragment" with scen
   })
 }
 
+test "no kind of JSON in one answer costs the worker another" with scenarios {
+  odd: Text = each(
+    "null",
+    "true",
+    "5",
+    "1e999",
+    `["yes"]`,
+    `{"a":1,"a":2}`,
+    `"\udc00"`,
+    `"\udc00\ud83d"`,
+    "[".repeat(1_000) + "]".repeat(1_000),
+  )
+  with_server(() => {
+    expect answer_well_and_with(odd).body == `{"outcomes":["paid","invalid"],"balance_kobo":3000}`
+  })
+}
+
+test "an answer's escapes are read before it's saved" with scenarios {
+  with_server(() => {
+    expect answer_well_and_with(`"\u0257aya\n\ud83d\udc4d"`).int_at("balance_kobo") == 6_000
+    shop = scenes.log_in("shop")
+    listed = shop.get("/jobs/{shop.get("/jobs").text_at("items.0.id")}/tasks")
+    expect listed.text_at("items.1.answer") == "ɗaya\n👍"
+  })
+}
+
 test "a good answer is paid from the very end of the longest fragment" with scenarios {
   with_server(() => {
     _ = post_job(requester("shop", 3_000), 1, 3_000)
