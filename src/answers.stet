@@ -12,10 +12,18 @@ pub fn add_routes(edit router: http.Router<Text>) {
   router.with(options, group => group.write("POST /answers", receive))
 }
 
-// The text is checked for each answer, so that a bad one doesn't cost the worker the rest.
+// Each answer is read and checked by itself, so that a bad one doesn't cost the worker the rest.
+data Sent { task: Text, answer: json.RawJson? }
+type SentList = List<Sent> where it.size <= 1_000
+data Fragment is Json { answers: SentList }
+
 data Returned { task: Text, answer: Text }
-type ReturnedList = List<Returned> where it.size <= 1_000
-data Fragment is Json { answers: ReturnedList }
+
+// An answer that's missing or isn't a string counts as blank. Half an emoji becomes U+FFFD.
+fn Sent.decoded(self) -> Returned {
+  text = @answer.map(raw => raw.decode<Text>() catch _ { "" })
+  Returned { task: @task, answer: text else "" }
+}
 
 type Outcome = paid | already_paid | not_held | invalid
 
@@ -23,13 +31,14 @@ type Outcome = paid | already_paid | not_held | invalid
 data Receipt is Json { outcomes: List<Outcome>, balance_kobo: Int }
 
 fn receive(caller: SignedIn<Text>, request: Request, fragment: Fragment) -> Response {
-  claim before settle_all(_, _, answers) { answers == fragment.answers }
+  claim before settle_all(_, _, answers) { answers == fragment.answers.map(sent => sent.decoded()) }
 
+  returned = fragment.answers.map(sent => sent.decoded())
   database.write(request, caller, (state, tx) => {
     claim settle_all called
 
     tx.allow_when_full()  // A deadline doesn't wait for the operator to free some space.
-    outcomes = settle_all(edit state, tx, fragment.answers)
+    outcomes = settle_all(edit state, tx, returned)
     http.json_of(200, Receipt { outcomes, balance_kobo: state.account(tx.user_id).balance() })
   })
 }

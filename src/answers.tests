@@ -2,6 +2,8 @@ import tasks
 import server/scenarios { Reply, main_host, power_loss, start }
 import ./scenes { answer, ask, balance, post_job, requester, sign_up, task_ids, with_server }
 
+data TextFragment is Json { answers: List<Returned> }
+
 test "fragments may overlap and come in any order" with scenarios {
   with_server(() => {
     (shop, amina) = (requester("shop", 9_000), sign_up("amina"))
@@ -25,7 +27,7 @@ test "a bad answer doesn't spoil its fragment, and can be sent again" with scena
     _ = post_job(requester("shop", 10_000), 10, 1_000)
     amina = sign_up("amina")
     (mine, theirs) = (task_ids(ask(amina)), task_ids(ask(sign_up("bello"))))
-    fragment = Fragment {
+    fragment = TextFragment {
       answers: [
         Returned { task: mine[0], answer: " " },
         Returned { task: mine[1], answer: "a".repeat(2_001) },
@@ -53,37 +55,31 @@ fn answer_well_and_with(odd: Str) -> Reply {
   amina.post("/answers", "\{\"answers\":{answers}\}")
 }
 
-test "an answer that ends in half an emoji doesn't spoil its fragment" with scenarios {
+test "an answer's escapes are read, and half an emoji is paid for too" with scenarios {
+  (sent, saved) = each(
+    (`"\u0257aya\n\ud83d\udc4d"`, "ɗaya\n👍"),
+    (`"good \ud83d"`, "good \u{fffd}"),
+    (`"\udc00"`, "\u{fffd}"),
+    (`"\udc00\ud83d"`, "\u{fffd}\u{fffd}"),
+  )
   with_server(() => {
-    receipt = answer_well_and_with(`"good \ud83d"`)
-    expect receipt.status() == 200 and receipt.json_at("outcomes") == `["paid","invalid"]`
+    expect answer_well_and_with(sent).body == `{"outcomes":["paid","paid"],"balance_kobo":6000}`
+    shop = scenes.log_in("shop")
+    listed = shop.get("/jobs/{shop.get("/jobs").text_at("items.0.id")}/tasks")
+    expect listed.text_at("items.1.answer") == saved
   })
 }
 
-test "no kind of JSON in one answer costs the worker another" with scenarios {
-  odd: Text = each(
-    "null",
-    "true",
-    "5",
-    "1e999",
-    `["yes"]`,
-    `{"a":1,"a":2}`,
-    `"\udc00"`,
-    `"\udc00\ud83d"`,
-    "[".repeat(1_000) + "]".repeat(1_000),
-  )
+test "an answer that isn't text doesn't cost the worker another" with scenarios {
+  deep = "[".repeat(1_000) + "]".repeat(1_000)
+  odd: Text = each("null", "true", "5", "1e999", `["yes"]`, `{"a":1}`, deep)
   with_server(() => {
     expect answer_well_and_with(odd).body == `{"outcomes":["paid","invalid"],"balance_kobo":3000}`
   })
 }
 
-test "an answer's escapes are read before it's saved" with scenarios {
-  with_server(() => {
-    expect answer_well_and_with(`"\u0257aya\n\ud83d\udc4d"`).int_at("balance_kobo") == 6_000
-    shop = scenes.log_in("shop")
-    listed = shop.get("/jobs/{shop.get("/jobs").text_at("items.0.id")}/tasks")
-    expect listed.text_at("items.1.answer") == "ɗaya\n👍"
-  })
+test "a fragment whose JSON is ambiguous is refused whole" with scenarios {
+  with_server(() => { expect answer_well_and_with(`{"a":1,"a":2}`).status() == 400 })
 }
 
 test "a good answer is paid from the very end of the longest fragment" with scenarios {
@@ -92,7 +88,7 @@ test "a good answer is paid from the very end of the longest fragment" with scen
     amina = sign_up("amina")
     task = task_ids(ask(amina))[0]
     answers = List.filled(999, Returned { task, answer: "" }) + [Returned { task, answer: "yes" }]
-    receipt = amina.post("/answers", json.encode(Fragment { answers }))
+    receipt = amina.post("/answers", json.encode(TextFragment { answers }))
     expect receipt.text_at("outcomes.998") == "invalid"
       and receipt.text_at("outcomes.999") == "paid"
     expect receipt.int_at("balance_kobo") == 3_000 and balance(amina) == 3_000
