@@ -6,71 +6,15 @@ import settings
 import tasks
 import unix
 import web
+import ./steps
 
-data Joined is Json { id: Text, token: Text }
-data Stored is Json { sha256: Text }
-data NewTask is Json { prompt: Text, files: List<Text> }
-data Item is Json { id: Text }
-data Pack is Json { download_bytes: Int, downloads: List<Stored>, tasks: List<Item> }
-data Returned is Json { task: Text, answer: Text }
-data Balance is Json { balance_kobo: Int }
-
-const pay = 10_000
-
-// Starts the server, and waits until it says that it's ready.
-fn start() -> exec.Child {
-  program = settings.program("PROGRAM") else panic("PROGRAM isn't set")
-  options = exec.Start {
-    output: :pipe,
-    error: :inherit,
-    overrides: exec.any_environment(),
-    env: [
-      exec.Variable { name: "OPERATOR_NAME", value: "operator" },
-      exec.Variable { name: "OPERATOR_PASSWORD", value: "a long password" },
-    ],
-  }
-
-  :started(server) = exec.start(program, options) else panic("the server didn't start")
-  if Exec.stream(server, :output)?.next() is none { panic("the server didn't start") }
-  server
-}
-
-// Joins or logs in, and returns the member's id and a client that acts as them.
-fn enter(path: Url, name: Str) -> (Text, web.Client) {
-  url = settings.url("URL") else panic("URL isn't set")
-  var api = web.Client { site: web.site(url), timeout: 60s }
-  joined = api.post_json<Joined>(
-    path,
-    json.object().put("name", name).put("password", "a long password").finish(),
-  )
-  api.auth = web.bearer_from_secret(copy joined.token, url)
-  (joined.id, api)
-}
-
-fn funded_shop() -> web.Client {
-  (id, shop) = enter("/join", "shop")
-  (_, operator) = enter("/login", "operator")
-  deposit = json.object()
-    .put("reference", "r")
-    .put("member", id)
-    .put("direction", "deposit")
-    .put("kobo", 1_000_000_000_000)
-    .finish()
-  _ = operator.post("/transfers", :json(deposit))
-  shop
-}
-
-fn upload(shop: web.Client, contents: Str) -> Text {
-  shop.post("/files", :bytes("application/octet-stream", contents)).parse_json<Stored>().sha256
-}
-
-fn post_job(shop: web.Client, take task: NewTask) -> Text {
+fn post_job(shop: web.Client, take task: steps.NewTask) -> Text {
   job = json.object()
     .put("title", "Photos")
-    .put("pay_kobo", pay)
+    .put("pay_kobo", steps.pay)
     .put("tasks", List.filled(1_000, task))
     .finish()
-  shop.post_json<Item>("/jobs", job).id
+  shop.post_json<steps.Item>("/jobs", job).id
 }
 
 // Takes a pack, downloads its files and answers it. Returns how many tasks it had.
@@ -82,7 +26,7 @@ fn work(worker: web.Client, allowance: Int, stored: [Text]) -> Int {
     .finish()
   asked = Clock.monotonic()
   reply = worker.post("/packs", :json(report))
-  pack = reply.parse_json<Pack>()
+  pack = reply.parse_json<steps.Pack>()
   Log.line("a pack of {pack.tasks.size} took {Clock.monotonic() - asked}")
 
   received = reply.body.size + pack.downloads.sum(file => {
@@ -91,40 +35,42 @@ fn work(worker: web.Client, allowance: Int, stored: [Text]) -> Int {
 
   if not (received <= pack.download_bytes <= allowance) { panic("the pack was too large") }
 
-  answers = pack.tasks.map(task => Returned { task: task.id, answer: "\u{1}".repeat(2_000) })
+  answers = pack.tasks.map(task => steps.Returned { task: task.id, answer: "\u{1}".repeat(2_000) })
   _ = worker.post("/answers", :json(json.object().put("answers", answers).finish()))
   pack.tasks.size
 }
 
 fn main() {
-  var server = start()
-  shop = funded_shop()
-  (_, amina) = enter("/join", "amina")
+  var server = steps.start()
+  shop = steps.funded_shop()
+  (_, amina) = steps.enter("/join", "amina")
 
-  largest_file = upload(shop, "x".repeat(100_000_000))
-  first_job = post_job(shop, NewTask { prompt: "Clear?", files: [largest_file] })
+  largest_file = steps.upload(shop, "x".repeat(100_000_000))
+  first_job = post_job(shop, steps.NewTask { prompt: "Clear?", files: [largest_file] })
   if work(amina, 101_000_000, []) != 5 { panic("the first pack is the wrong size") }
   _ = shop.post("/jobs/{first_job}/cancel", :empty)
 
-  most_files = List.filled_by(16, i => upload(shop, "file {i}"))
-  _ = post_job(shop, NewTask { prompt: "\u{1}".repeat(1_000), files: most_files })
+  most_files = List.filled_by(16, i => steps.upload(shop, "file {i}"))
+  _ = post_job(shop, steps.NewTask { prompt: "\u{1}".repeat(1_000), files: most_files })
   most_stored = List.filled_by(14_000, i => i.zero_pad(64))
   for size in [10, 20, 40, 80, 160, 200] {
     if work(amina, 2_000_000, most_stored) != size { panic("a pack is the wrong size") }
   }
 
   for job in 0..(settings.int("TASKS", 1_000) else 20_000) / 1_000 {
-    files: List<Text> = [most_files[0], upload(shop, "catalog {job}")]
-    _ = post_job(shop, NewTask { prompt: "Does this photo match the catalog?", files })
+    files: List<Text> = [most_files[0], steps.upload(shop, "catalog {job}")]
+    _ = post_job(shop, steps.NewTask { prompt: "Does this photo match the catalog?", files })
   }
 
   if work(amina, 2_000_000, []) != 200 { panic("the backlog gave too small a pack") }
-  crowd = tasks.map_index(20, i => work(enter("/join", "worker{i}").1, 100_000, []))
+  crowd = tasks.map_index(20, i => work(steps.enter("/join", "worker{i}").1, 100_000, []))
   if crowd.sum() != 100 { panic("someone in the crowd went short") }
 
   _ = exec.stop(server, :kill, 0s)
-  server = start()
-  if amina.get_json<Balance>("/account").balance_kobo != 715 * pay { panic("the pay is wrong") }
+  server = steps.start()
+  if amina.get_json<steps.Balance>("/account").balance_kobo != 715 * steps.pay {
+    panic("the pay is wrong")
+  }
 
   // On Windows, :term is a kill.
   stopped = exec.stop(server, :term, 10s)
