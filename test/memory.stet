@@ -1,0 +1,67 @@
+// Fills the built server's memory while workers have packs, and sees that they're still paid.
+import exec
+import json
+import tasks
+import web
+import ./steps { Balance, Item, NewTask, Pack, Returned, enter, funded_shop, pay, start }
+
+const report = `{"free_bytes":1000000,"allowance_bytes":1000000}`
+
+fn job(count: Size, prompt: Str) -> Text {
+  json.object()
+    .put("title", "Photos")
+    .put("pay_kobo", pay)
+    .put("tasks", List.filled(count, NewTask { prompt, files: [] }))
+    .finish()
+}
+
+// Returns none if the server has no room.
+fn try_post(member: web.Client, path: Url, body: Str) -> web.Response? {
+  call = web.Request { method: "POST", body: :json(body) }
+  sent = member.send(path, call)
+  if sent.status() is some(503 | 507) { return none }
+  sent.require_success(call)
+}
+
+// Returns the worker's balance.
+fn answer(worker: web.Client, pack: Pack, text: Str) -> Int {
+  answers = pack.tasks.map(task => Returned { task: task.id, answer: text })
+  worker.post_json<Balance>("/answers", json.object().put("answers", answers).finish()).balance_kobo
+}
+
+// A worker who has done 315 tasks, and so gets the largest packs.
+fn veteran(shop: web.Client, name: Str) -> web.Client {
+  (_, worker) = enter("/join", name)
+  _ = shop.post("/jobs", :json(job(315, "Clear?")))
+  for _ in 0..6 {
+    _ = answer(worker, worker.post_json<Pack>("/packs", report), "yes")
+  }
+
+  worker
+}
+
+// This costs the shop nothing, since each job is refunded.
+fn post_and_cancel(shop: web.Client) {
+  for count in [1_000, 100, 5] {
+    body = job(count, "x".repeat(1_000))
+    while try_post(shop, "/jobs", body) is some(posted) {
+      _ = try_post(shop, "/jobs/{posted.parse_json<Item>().id}/cancel", `{}`)
+    }
+  }
+}
+
+fn main() {
+  server = start([exec.Variable { name: "STET_MEMORY", value: "128M" }])
+  shop = funded_shop()
+  workers = List.filled_by(30, i => veteran(shop, "worker{i}"))
+  for _ in workers { _ = shop.post("/jobs", :json(job(200, "Clear?"))) }
+  packs = workers.map(worker => worker.post_json<Pack>("/packs", report))
+
+  post_and_cancel(shop)
+
+  for i, pack in packs {
+    if answer(workers[i], pack, "y".repeat(2_000)) != 515 * pay { panic("the pay is wrong") }
+  }
+
+  _ = exec.stop(server, :kill, 0s)
+}
