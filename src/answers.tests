@@ -106,6 +106,22 @@ test "work is still paid when the disk is too full for a new job" with scenarios
   })
 }
 
+test "a stranger's fragments don't use up the room that's kept for answers" with scenarios {
+  set_time_limit(120s)
+  with_server(() => {
+    _ = post_job(requester("shop", 9_000), 3, 3_000)
+    (amina, stranger) = (sign_up("amina"), sign_up("stranger"))
+    ids = task_ids(ask(amina))
+    main_host().edit_disk(disk => { disk.free_bytes = 0 })
+    nonsense = List.filled<Text>(1_000, "?")
+    for key in 0..200 {
+      _ = answer(stranger.with_header("idempotency-key", "{key}"), nonsense)
+    }
+
+    expect answer(amina, ids, "y".repeat(2_000)).status() == 200 and balance(amina) == 9_000
+  })
+}
+
 test "whatever fails, work is paid once and an acknowledged payment is kept" with scenarios {
   set_time_limit(120s)
   with_server(() => {

@@ -1,4 +1,4 @@
-// Fills the built server's memory while workers have packs, and sees that they're still paid.
+// Fills the built server's memory and sees that packs from before and after are all paid.
 import exec
 import json
 import tasks
@@ -50,16 +50,30 @@ fn post_and_cancel(shop: web.Client) {
   }
 }
 
+// Takes packs until the server has no room for another.
+fn take_packs(workers: [web.Client]) -> List<Pack> {
+  var packs = List<Pack>()
+  for worker in workers {
+    reply = try_post(worker, "/packs", report) else break
+    packs.push(reply.parse_json<Pack>())
+  }
+
+  packs
+}
+
 fn main() {
   server = start([exec.Variable { name: "STET_MEMORY", value: "128M" }])
   shop = funded_shop()
   workers = List.filled_by(30, i => veteran(shop, "worker{i}"))
   for _ in workers { _ = shop.post("/jobs", :json(job(200, "Clear?"))) }
-  packs = workers.map(worker => worker.post_json<Pack>("/packs", report))
 
+  early = take_packs(workers[..10])
+  if early.size != 10 { panic("a pack was refused though there was room") }
   post_and_cancel(shop)
+  late = take_packs(workers[10..])
 
-  for i, pack in packs {
+  // Every pack that was given is paid in full, even with the longest answers.
+  for i, pack in early + late {
     if answer(workers[i], pack, "y".repeat(2_000)) != 515 * pay { panic("the pay is wrong") }
   }
 
