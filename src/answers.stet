@@ -1,6 +1,7 @@
 // Answers come back in fragments: any few at a time, in any order, and perhaps more than once.
 import json { Json }
 import server/http { Request, Response, SignedIn }
+import server/rules
 import server/saved_state { Tx }
 import server/verbs { Verbs }
 import ./state { State, database }
@@ -34,7 +35,10 @@ fn receive(caller: SignedIn<Text>, request: Request, fragment: Fragment) -> Resp
   claim before settle_all(_, _, answers) { answers == fragment.answers.map(sent => sent.decoded()) }
 
   returned = fragment.answers.map(sent => sent.decoded())
-  database.write(request, caller, (state, tx) => {
+
+  // A repeat is safe without a key, and stored replies could use up the room that answers need.
+  worker = rules.caller(caller).ignore_idempotency_key()
+  database.write(request, worker, (state, tx) => {
     claim settle_all called
 
     tx.allow_when_full()  // A deadline doesn't wait for the operator to free some space.

@@ -109,16 +109,18 @@ test "work is still paid when the disk is too full for a new job" with scenarios
 test "a stranger's fragments don't use up the room that's kept for answers" with scenarios {
   set_time_limit(120s)
   with_server(() => {
-    _ = post_job(requester("shop", 9_000), 3, 3_000)
-    (amina, stranger) = (sign_up("amina"), sign_up("stranger"))
+    (shop, amina, stranger) = (requester("shop", 90_000), sign_up("amina"), sign_up("stranger"))
+    _ = post_job(shop, 3, 3_000)
     ids = task_ids(ask(amina))
     main_host().edit_disk(disk => { disk.free_bytes = 0 })
-    nonsense = List.filled<Text>(1_000, "?")
-    for key in 0..200 {
+    expect post_job(shop, 1_000, 1).status() == 507  // This opens the store's reserve.
+
+    nonsense = List.filled<Text>(100, "?")
+    for key in 0..1_000 {
       _ = answer(stranger.with_header("idempotency-key", "{key}"), nonsense)
     }
 
-    expect answer(amina, ids, "y".repeat(2_000)).status() == 200 and balance(amina) == 9_000
+    expect answer(amina, ids).status() == 200 and balance(amina) == 9_000
   })
 }
 

@@ -5,6 +5,7 @@ import server/http { Request, SignedIn }
 import server/rules
 import server/verbs { Verbs }
 import ./access
+import ./headroom
 import ./state { database }
 import ./units { max_file_bytes }
 
@@ -18,6 +19,7 @@ pub fn add_routes(edit router: http.Router<Text>) {
 data Uploaded is Json { sha256: Text, bytes: Int }
 
 fn upload(caller: SignedIn<Text>, edit out: http.Stream, request: Request) {
+  memory = headroom.measure()
   attachments.receive(
     request,
     rules.caller(caller),
@@ -27,6 +29,7 @@ fn upload(caller: SignedIn<Text>, edit out: http.Stream, request: Request) {
     database,
     (state, tx) => {
       access.check_may_upload(state, tx.user_id)
+      memory.check()
       tx.user_id
     },
     (state, tx, file) => {

@@ -9,6 +9,7 @@ import server/rate
 import server/saved_state { Tx }
 import server/verbs { Verbs }
 import ./access
+import ./headroom
 import ./offer { Candidate, FileRef, Offer, Phone, Terms }
 import ./planner
 import ./policy { Policy }
@@ -55,7 +56,9 @@ fn create(caller: SignedIn<Text>, request: Request, report: Report) -> Response 
     state => shortlist.for_phone(state, caller.id, phone, limit_for(state, caller.id)),
   )
 
+  memory = headroom.measure()
   database.write(request, caller, (state, tx) => {
+    memory.check()
     http.json_of(201, give_pack(edit state, edit tx, report, shortlisted))
   })
 }

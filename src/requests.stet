@@ -5,6 +5,7 @@ import server/http { Request, Response, SignedIn }
 import server/saved_state { Tx }
 import server/verbs { Verbs }
 import ./access
+import ./headroom
 import ./offer { FileRef }
 import ./paging { Page, Wanted }
 import ./state { Job, State, database }
@@ -28,7 +29,9 @@ type TaskList = List<NewTask> where 1 <= it.size <= 1_000
 data NewJob is Json { title: Title, pay_kobo: Pay, tasks: TaskList }
 
 fn create(caller: SignedIn<Text>, request: Request, new: NewJob) -> Response {
+  memory = headroom.measure()
   database.write(request, caller, (state, tx) => {
+    memory.check()
     (id, job) = (tx.new_id(), Job { title: new.title, pay: new.pay_kobo })
     state.jobs.insert((tx.user_id, id), job)
     for wanted in new.tasks { add_task(edit state, edit tx, id, job.pay, wanted) }
