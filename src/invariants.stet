@@ -46,6 +46,12 @@ pub State is saved_state.Stored {
     )
     proved require kept_tasks
 
+    kept_cancels = tx.keeps_rule(
+      "a task is canceled only with its job, and for good",
+      cancels_follow_jobs(before, after),
+    )
+    proved require kept_cancels
+
     kept_sizes = tx.keeps_rule(
       "a task's files are its requester's uploads, at their real sizes",
       new_tasks_have_real_files(before, after),
@@ -147,6 +153,14 @@ fn tasks_are_as_posted(before: State, after: State, tx: Tx) -> Bool {
     task = row else return false
     earlier = was else return task.requester == tx.user_id
     task == Task { ..earlier, status: task.status }
+  })
+}
+
+fn cancels_follow_jobs(before: State, after: State) -> Bool {
+  after.tasks.all_changes(before.tasks, (_, was, row) => {
+    if was?.status is some(:canceled) { return row == was }
+    task = row else return true
+    task.status is not :canceled or after.jobs.get((task.requester, task.job))?.is_canceled == true
   })
 }
 

@@ -77,7 +77,9 @@ fn cancel(caller: SignedIn<Text>, request: Request, id: Str) -> Response {
     job = Job { ..access.job(state, tx.user_id, id), is_canceled: true }
     state.jobs.put((tx.user_id, id), job)
     for task_id in state.tasks.all_with_key(it => it.job, id).keys() {
-      if state.task(task_id).status is :waiting { state.refund(task_id) }
+      task = state.task(task_id)
+      if task.job != id or task.requester != tx.user_id { panic("a job lists only its own tasks") }
+      if task.status is :waiting { state.refund(task_id) }
     }
 
     http.json_of(200, view(state, id, job))

@@ -12,7 +12,8 @@ fn sample() -> State {
   state.transfers.put("in", Transfer { member: "shop", direction: :deposit, kobo: 1_000 })
   state.accounts.put("shop", Account { deposited: 1_000 })
   state.files.put(("shop", "photo"), attachments.fake_file("photo"))
-  for id in ["waiting", "held", "answered", "lapsed"] { add_task(edit state, id) }
+  for id in ["waiting", "held", "answered", "lapsed", "canceled"] { add_task(edit state, id) }
+  state.refund("canceled")
   give(edit state, "bello", "lapsed")
   set_status(edit state, "lapsed", :waiting)
   set_status(edit state, "held", :held(Hold { worker: "amina", pack: "pack", deadline: noon }))
@@ -200,6 +201,25 @@ test "a requester can't cut a task's pay" {
   })
 
   expect broken == "a task and its pay stay as its requester posted them"
+}
+
+test "a task is canceled only with its job, and stays canceled" {
+  rule = "a task is canceled only with its job, and for good"
+  expect broken_by("bello", state => state.refund("waiting")) == rule
+
+  with_its_job = broken_by("shop", state => {
+    state.jobs.put(("shop", "job"), Job { title: "Rice", pay: 100, is_canceled: true })
+    state.refund("waiting")
+  })
+
+  expect with_its_job is none
+
+  revived = broken_by("bello", state => {
+    set_status(edit state, "canceled", :waiting)
+    _ = state.accounts.update("shop", account => { account.committed += 100 })
+  })
+
+  expect revived == rule
 }
 
 test "a hold lasts through its deadline and five minutes' grace" {
