@@ -40,6 +40,7 @@ fn receive(caller: SignedIn<Text>, request: Request, fragment: Fragment) -> Resp
   worker = rules.caller(caller).ignore_idempotency_key()
   database.write(request, worker, (state, tx) => {
     claim settle_all called
+    claim succeeds and result.status == 200  // A refusal would undo the payments.
 
     tx.allow_when_full()  // A deadline doesn't wait for the operator to free some space.
     outcomes = settle_all(edit state, tx, returned)

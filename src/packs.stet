@@ -43,11 +43,30 @@ fn Report.phone(self, policy: Policy) -> Phone {
   Phone { terms, stored: Set.of<Text>(@stored_files) }
 }
 
+// A search for a smaller phone, or at a higher price or margin, would miss work that suits this
+// one.
+spec fn is_as_reported(phone: Phone, report: Report, policy: Policy) -> Bool {
+  phone.terms.free_bytes == report.free_bytes
+    and phone.terms.allowance_bytes == report.allowance_bytes
+    and phone.terms.kobo_per_mb == (report.kobo_per_mb else policy.kobo_per_mb)
+    and phone.terms.margin == policy.margin
+    and every file in report.stored_files { phone.stored.has(file) }
+}
+
 // Each report leads to a search of every waiting task.
 const reports = rate.Rate { name: "reports", n: 30, per: 1m }
 
 fn create(caller: SignedIn<Text>, request: Request, report: Report) -> Response {
   claim before give_pack(_, _, given, _) { given == report }
+  claim before give_pack(_, _, _, ids) {
+    any shortlist.for_phone returned listed { ids == listed }
+  }
+
+  claim before shortlist.for_phone(_, worker, searched_for, _) {
+    worker == caller.id and any settings.Given<Policy>.get() returned in_force {
+      is_as_reported(searched_for, report, in_force)
+    }
+  }
 
   rate.enforce(reports, caller.id)
   phone = report.phone(settings.Given<Policy>.get())
@@ -93,6 +112,15 @@ fn give_pack(edit state: State, edit tx: Tx, report: Report, shortlisted: [Text]
         result.downloads.has(file)
           == (is_needed(old state, saved.offer.task_ids, file)
             and not report.stored_files.any(stored => stored == file.sha256))
+      }
+  }
+
+  claim before choose(_, worker, ids, phone, limit) {
+    worker == (old tx).user_id
+      and ids == shortlisted
+      and limit > 0
+      and any settings.Given<Policy>.get() returned in_force {
+        is_as_reported(phone, report, in_force)
       }
   }
 
