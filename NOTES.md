@@ -13,7 +13,20 @@ SPEC.md is silent on these. Each says what the service does until the owner deci
 - **What does "paid" mean?** The worker's balance goes up. Real money moves outside the service, and
   the operator records each deposit and payout.
 - **What if the service is down at a deadline?** Work counts as returned when it reaches the
-  service. An outage doesn't extend a deadline.
+  service. An outage doesn't extend a deadline, and an upload that outlasts the five minutes' grace
+  isn't paid. A late answer could be paid instead, if nobody else has taken its task.
+- **What if the disk fills?** Only fragments of a few short answers are saved, while a small reserve
+  lasts, so work can go unpaid. The operator has to watch the disk, or deadlines could be put off.
+- **How many tasks may a requester store?** Any number, and canceled ones are kept. So posting and
+  canceling, at no cost, can fill the memory and stop new jobs and packs. A quota would prevent it.
+- **May anyone join?** Yes, and each new account may hold five tasks for a day, and have the whole
+  queue searched 30 times a minute. With 100,000 tasks waiting, 25 accounts can keep others from
+  getting packs. The operator could approve workers instead.
+- **May a first pack have more than five tasks, to meet the margin?** No. So at the default margin,
+  a newcomer gets nothing from tasks that pay 400 kobo or less, and can't earn a larger pack.
+- **Must a pack be found whenever one exists?** No. The search can miss one that takes a particular
+  mix of jobs, and the worker is then told `no_pack`. An exact search would be far slower.
+- **May a worker know when a task was posted?** Yes, since its id shows that.
 
 ## Rules that must always hold
 1. A pack never makes me download more than the free space or the allowance that my phone stated.
@@ -34,6 +47,8 @@ SPEC.md is silent on these. Each says what the service does until the owner deci
 - A pack can't be handed back early. Its worker gets another once it's finished or has expired.
 - Of tasks that are equally good, the oldest goes first.
 - A task gets one answer, and the first one stands. Requesters aren't told who gave it.
+- Half an emoji in an answer is saved as the replacement character, U+FFFD.
+- `POST /answers` ignores an `Idempotency-Key`, so a repeat gets `already_paid`.
 - A task that suits no phone waits, with its pay set aside, until its job is canceled.
 - A task that names a file twice needs it once.
 - Accounts, files, jobs and answers are never deleted.

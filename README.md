@@ -45,7 +45,7 @@ call $amina /earnings    # {"earned_kobo":2500,"data_cost_kobo":1,"net_kobo":249
 | A worker | `POST /packs` | Takes `free_bytes` and `allowance_bytes`, and optionally `stored_files` (SHA-256 hashes) and `kobo_per_mb` |
 | | `GET /packs/:id` | The pack again, with the tasks that are still to do |
 | | `GET /files/:sha256` | A file that one of those tasks needs. Resume with `Range` and `If-Range` |
-| | `POST /answers` | Gives an outcome for each: `paid`, `already_paid`, `not_held` (too late, or not theirs) or `invalid` (blank or too long) |
+| | `POST /answers` | Gives an outcome for each: `paid`, `already_paid`, `not_held` (too late, or not theirs) or `invalid` (blank, too long or not text) |
 | | `GET /earnings`, `GET /packs` | Earnings after data costs, in total and by pack, newest first |
 | A requester | `POST /files` | Stores the body, once they've made a deposit |
 | | `POST /jobs` | Posts tasks, and sets `pay_kobo` aside for each |
@@ -53,7 +53,7 @@ call $amina /earnings    # {"earned_kobo":2500,"data_cost_kobo":1,"net_kobo":249
 | | `GET /jobs/:id/tasks` | Each task, with its answer |
 | | `POST /jobs/:id/cancel` | Refunds waiting tasks now, and held ones if they expire |
 | The operator | `POST /transfers` | Records a `deposit` or a `payout`, once for each `reference` |
-| | `GET /accounts` | Everyone's balance |
+| | `GET /accounts` | The balance of everyone whose money has moved |
 
 A list takes `?limit=` and `?from=`, which is the last page's `next`. A refusal has an `error` code
 and a `message`. `POST /packs` gives 409 with `no_pack` if it finds nothing that fits and pays,
@@ -74,7 +74,10 @@ A phone that loses the reply can repeat its `Idempotency-Key`, or find the pack 
 A file may have 100 MB, and a requester's files 1 GiB. A job may have 1,000 tasks, each with 16
 files, a prompt of 1,000 bytes and an answer of 2,000. A phone may list about 14,000 files, and ask
 30 times a minute. Rows are kept in memory and journaled to disk. Each request for a pack looks at
-every waiting task, which took 0.17 s with 100,000 of them.
+every waiting task, which took 0.2 to 0.4 s with 100,000 of them.
+
+Each held task keeps 6 KB of memory free for its answer. New files, jobs and packs get 507 once the
+rows and that room come to 70% of `STET_MEMORY`, which is the machine's memory unless it's set.
 
 ## What's proved and what's tested
 
@@ -85,6 +88,7 @@ timeout or a failed save, after which a phone has to send its request again.
 - A new pack's pay is the sum of its stored tasks' pay, and covers its data cost plus the operator's
   margin. Its bytes add up from those tasks' text and its listed downloads.
 - A task's files are its requester's uploads, at their real sizes. Its pay never changes.
+- A task is canceled only if its requester has canceled its job, and it stays canceled.
 - A task becomes held only by a new pack that lists it, and all of that pack's tasks are held for
   its worker. Nobody comes to hold two packs, or their own task.
 - A pack gets the operator's time, and no task is taken away until five minutes after its deadline.
@@ -100,11 +104,13 @@ timeout or a failed save, after which a phone has to send its request again.
 - If someone else's waiting task would fit and pay by itself, they find a pack, which leaves the
   worker at least as much. This supposes that no task changes between the two steps, that no stored
   task names a file twice, and that files with the same hash have the same size. Finding a pack
-  that takes several tasks to meet the margin is only tested, and can fail.
+  that takes several tasks to meet the margin can fail. It's only tested, on queues where each job
+  has enough tasks of one size to fill a pack.
 
 **Proved of `POST /answers`** (src/answers.stet): for each task that the worker holds, the first
-answer in a fragment that isn't blank or too long is saved and paid in full, whatever else the
-fragment has. No other answer is paid.
+answer in a fragment that isn't blank or too long is saved and paid in full, whatever its other
+answers are. No other answer is paid. Reading the fragment is only tested. One that's malformed, or
+has over 1,000 answers or 3 MB, is refused whole.
 
 **Proved of `GET /earnings` and `GET /packs`** (src/earnings.stet): each figure comes from the
 caller's own account, one of their packs, or an index's total for them or that pack. That those
@@ -114,8 +120,9 @@ totals and a page's cursor give nothing else away is only tested.
 
 **Only tested:** reading the settings; the JSON of requests and replies; that 1,000 bytes covers the
 headers; which tasks are favored; sizing from a worker's history; that holds do expire; an upload
-that takes nearly all of the grace; a job's progress; and crashes, power cuts, a full disk, retries
-and races. Drawn queues go through the shortlist and the planner together, and drawn actions compare
-the server with a plain list of tasks. Who may see what is tested route by route, and by playing a
-scene with and without a secret and comparing all that outsiders are sent. Those scenes cover
-`GET /earnings` and `GET /packs`, which the access test reports as not tested.
+that takes nearly all of the grace; a job's progress; resuming a download; and crashes, power cuts,
+full memory, a full disk, retries and races. Drawn queues go through the shortlist and the planner
+together, and drawn actions compare the server with a plain list of tasks. Who may see what is
+tested route by route, and by playing a scene with and without a secret and comparing all that
+outsiders are sent. Those scenes cover `GET /earnings` and `GET /packs`, which the access test
+reports as not tested.
