@@ -116,7 +116,8 @@ has over 1,000 answers or 3 MB, is refused whole.
 caller's own account, one of their packs, or an index's total for them or that pack. That those
 totals and a page's cursor give nothing else away is only tested.
 
-**Checked on every call:** that a pack's tasks are still waiting as they're handed out.
+**Checked on every call:** that a pack's tasks are still waiting as they're handed out, and that the
+tasks found for a job that's being canceled are its own.
 
 **Only tested:** reading the settings; the JSON of requests and replies; that 1,000 bytes covers the
 headers; which tasks are favored; sizing from a worker's history; that holds do expire; an upload
