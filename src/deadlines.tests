@@ -74,3 +74,35 @@ test "a late answer that races with the end of its hold is paid to one worker" w
     expect balance(amina) + balance(bello) == 9_000
   })
 }
+
+test "work is paid in the hour after an outage, and the rest is then taken back" with scenarios {
+  is_canceled = each(false, true)
+  with_server(() => {
+    (shop, amina, bello) = (requester("shop", 9_000), sign_up("amina"), sign_up("bello"))
+    clip = add_file(shop, "clip")
+    job = post_job(shop, 3, 3_000, [clip]).text_at("id")
+    pack = ask(amina)
+    ids = task_ids(pack)
+    if is_canceled { _ = shop.post("/jobs/{job}/cancel", "") }
+
+    kill()
+    move_clock(26h)
+    start([])
+    wait(59m)
+    expect amina.get("/packs").text_at("items.0.status") == "open"
+    expect amina.get("/packs/{pack.text_at("id")}").body == pack.body  // with the same deadline
+    expect amina.get("/files/{clip}").body == "clip"
+    expect ask(bello).text_at("error") == "no_pack"
+    expect answer(amina, ids[..2]).json_at("outcomes") == `["paid","paid"]`
+    expect balance(shop) == 0
+
+    wait(2m)
+    expect answer(amina, ids[2..]).json_at("outcomes") == `["not_held"]`
+    expect balance(amina) == 6_000
+    if is_canceled {
+      expect ask(bello).text_at("error") == "no_pack" and balance(shop) == 3_000
+    } else {
+      expect task_ids(ask(bello)) == ids[2..] and balance(shop) == 0
+    }
+  })
+}
