@@ -59,7 +59,7 @@ pub State is saved_state.Stored {
     proved require kept_sizes
 
     kept_holds = tx.keeps_rule(
-      "a task isn't taken from its worker until five minutes after the deadline",
+      "a hold lasts five minutes past its deadline, and through the service's first hour",
       holds_last(before, after, tx),
     )
     proved require kept_holds
@@ -175,12 +175,13 @@ fn new_tasks_have_real_files(before: State, after: State) -> Bool {
   })
 }
 
-// README.md promises five minutes. This doesn't call `lapses_at`, so a shorter grace would break
-// it.
+// README.md promises five minutes and an hour. This doesn't use task.stet's figures, so shortening
+// one of those would break it.
 fn holds_last(before: State, after: State, tx: Tx) -> Bool {
   after.tasks.all_changes(before.tasks, (_, was, task) => {
     some(:held(hold)) = was?.status else return true
-    task == was or task?.status is some(:answered(_)) or tx.now >= hold.deadline + 5m
+    has_lapsed = tx.now >= hold.deadline + 5m and tx.now >= settings.Given<Startup>.get().at + 1h
+    task == was or task?.status is some(:answered(_)) or has_lapsed
   })
 }
 

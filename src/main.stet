@@ -18,6 +18,7 @@ import ./packs
 import ./policy
 import ./requests
 import ./state { database, operator_role }
+import ./task { Startup }
 import ./transfers
 
 fn add_routes(edit router: http.Router<Text>) {
@@ -45,7 +46,9 @@ fn main() {
 
   // Check the settings first, since opening the data may upgrade it, and that can't be undone.
   http_config.validate(host)
-  with saved_state.Store = database.open(), settings.Given = settings.give(pack_policy) {
+  with saved_state.Store = database.open(),
+      settings.Given = settings.give(pack_policy),
+      settings.Given = settings.give(Startup { at: Clock.now() }) {  // once the data is loaded
     members.add_admin_from_env("OPERATOR_NAME", "OPERATOR_PASSWORD", database, operator_role)
     cores.each(config.core_count(port), _ => {
       http.serve(

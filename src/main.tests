@@ -48,12 +48,14 @@ type Action =
   | answer_some(Worker)
   | answer_all(Worker)
   | cancel_latest
+  | wait_40_minutes
   | wait_13_hours
   | power_cut
+  | day_long_outage
 
 type Actions = List<Action> where it.size <= 16
 
-type Fate = waiting | held(by: Worker, hours: Int) | done(by: Worker) | refunded
+type Fate = waiting | held(by: Worker, minutes: Int) | done(by: Worker) | refunded
 data ModelTask { id: Text, job: Text, fate: Fate = :waiting, is_canceled: Bool = false }
 
 fn ModelTask.is_held_by(self, worker: Worker) -> Bool { @fate is :held(by, _) and by == worker }
@@ -102,16 +104,18 @@ fn check_answers(edit model: List<ModelTask>, worker: Worker, client: TestClient
   }
 }
 
-fn ModelTask.age(edit self, more_hours: Int) {
-  :held(by, hours) = @fate else return
-  @fate = if hours + more_hours <= 24 { :held(by, hours + more_hours) } else { :waiting }
+// `uptime` is the minutes that the service has been up for, at the end of these.
+fn ModelTask.age(edit self, more_minutes: Int, uptime: Int) {
+  :held(by, minutes) = @fate else return
+  is_kept = minutes + more_minutes < 24 * 60 + 5 or uptime < 60
+  @fate = if is_kept { :held(by, minutes + more_minutes) } else { :waiting }
 }
 
 test "the server agrees with a plain list of tasks" (actions: Actions) with scenarios {
   set_time_limit(5m)
   with_server(() => {
     (shop, workers) = (requester("shop", 200_000), [sign_up("amina"), sign_up("bello")])
-    var model = post_three(shop) + post_three(shop), packs_taken = [0, 0]
+    var model = post_three(shop) + post_three(shop), packs_taken = [0, 0], uptime = 0
     for action in actions {
       match action {
         :post => model += post_three(shop)
@@ -125,14 +129,21 @@ test "the server agrees with a plain list of tasks" (actions: Actions) with scen
             if task.job == job { task.is_canceled = true }
           }
         }
-        :wait_13_hours => {
-          move_clock(13h)
+        :wait_40_minutes | :wait_13_hours => {
+          minutes = if action is :wait_13_hours { 13 * 60 } else { 40 }
+          move_clock(1m * minutes)
           wait(5s)
-          for edit task in model { task.age(13) }
+          uptime += minutes
+          for edit task in model { task.age(minutes, uptime) }
         }
-        :power_cut => {
+        :power_cut | :day_long_outage => {
+          minutes = if action is :day_long_outage { 25 * 60 } else { 0 }
           power_loss()
+          move_clock(1m * minutes)
           start([])
+          wait(5s)
+          uptime = 0
+          for edit task in model { task.age(minutes, uptime) }
         }
       }
 

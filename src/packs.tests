@@ -1,7 +1,7 @@
 import tasks
 import server/scenarios { Reply, kill, move_clock, start, wait }
 import ./scenes { add_file, ask, post_job, post_tasks, requester, sign_up, task_ids, with_server }
-import ./task { Status }
+import ./task { Startup, Status }
 
 fn size_on_wire(reply: Reply) -> Int {
   "HTTP/1.1 201 Created\r\n\r\n".size + reply.header_text.size + reply.body.size
@@ -258,7 +258,8 @@ test "from any queue, a pack fits, pays, keeps the rules and is no worse than an
     .filter(((size, gain)) => size <= budget and gain >= margin)
 
   var after = copy before, tx = saved_state.fake_tx("amina", Moment.epoch())
-  with settings.Given = settings.give(policy) {
+  with settings.Given = settings.give(policy),
+      settings.Given = settings.give(Startup { at: Moment.epoch() }) {
     shortlisted = shortlist.for_phone(before, "amina", report.phone(policy), 5)
     pack = give_pack(edit after, edit tx, report, shortlisted) catch refusal {
       expect singles.is_empty() and "{refusal.text()}".contains("No waiting work")

@@ -10,7 +10,7 @@ import server/store
 import ./offer { Candidate, Offer }
 import ./policy { Policy }
 import ./sizing { TaskLimit }
-import ./task { Hold, Status, Task, TaskIndexes }
+import ./task { Hold, Startup, Status, Task, TaskIndexes }
 import ./units { Kobo, Pay }
 
 // A member's money. Any member may work, and one who has a deposit may request work too.

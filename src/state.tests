@@ -44,12 +44,17 @@ fn broken_by(
   make_edit: fn(edit State),
   now: Moment = noon,
   policy: Policy = lenient,
+  started: Moment = noon - 24h,
 ) -> Text? {
   before = sample()
   var after = copy before
   var tx = saved_state.fake_tx(member, now, if member == "operator" { operator_role } else { 0 })
   make_edit(edit after)
-  with settings.Given = settings.give(policy) { saved_state.run_rules(before, after, edit tx) }
+  with settings.Given = settings.give(policy),
+      settings.Given = settings.give(Startup { at: started }) {
+    saved_state.run_rules(before, after, edit tx)
+  }
+
   tx.broken_rule.map(broken => "{broken.text()}")
 }
 
@@ -222,10 +227,28 @@ test "a task is canceled only with its job, and stays canceled" {
   expect revived == rule
 }
 
+const hold_rule =
+  "a hold lasts five minutes past its deadline, and through the service's first hour"
+
 test "a hold lasts through its deadline and five minutes' grace" {
   status = each(Status.waiting, :held(Hold { worker: "amina", pack: "pack", deadline: noon - 1h }))
   now = each(noon, noon + 5m - 1ms)
-  expect broken_by("", state => set_status(edit state, "held", status), now)
-    == "a task isn't taken from its worker until five minutes after the deadline"
+  expect broken_by("", state => set_status(edit state, "held", status), now) == hold_rule
   expect broken_by("", state => set_status(edit state, "held", :waiting), noon + 5m) is none
+}
+
+fn release_held(edit state: State) { set_status(edit state, "held", :waiting) }
+
+fn refund_held(edit state: State) {
+  state.jobs.put(("shop", "job"), Job { title: "Rice", pay: 100, is_canceled: true })
+  state.refund("held")
+}
+
+test "a hold lasts through the service's first hour, even if its job is canceled" {
+  started = each(noon - 50m, noon + 26h)
+  (early, on_time) = (started + 1h - 1ms, started + 1h)
+  expect broken_by("", release_held, early, started: started) == hold_rule
+  expect broken_by("shop", refund_held, early, started: started) == hold_rule
+  expect broken_by("", release_held, on_time, started: started) is none
+  expect broken_by("shop", refund_held, on_time, started: started) is none
 }

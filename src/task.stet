@@ -15,6 +15,9 @@ const grace = 5m
 
 pub fn Hold.lapses_at(self) -> Moment { @deadline + grace }
 
+// When the service last started.
+pub data Startup { at: Moment }
+
 pub type AnswerText = Text where not it.is_blank() and it.size <= 2_000
 pub data Answer { worker: Text, pack: Text, text: AnswerText, at: Moment }
 
