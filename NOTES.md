@@ -12,9 +12,6 @@ SPEC.md is silent on these. Each says what the service does until the owner deci
   can join, so nothing yet stops someone from being paid for nonsense.
 - **What does "paid" mean?** The worker's balance goes up. Real money moves outside the service, and
   the operator records each deposit and payout.
-- **What if the service is down at a deadline?** Work counts as returned when it reaches the
-  service. An outage doesn't extend a deadline, and an upload that outlasts the five minutes' grace
-  isn't paid. A late answer could be paid instead, if nobody else has taken its task.
 - **What if the disk fills?** Only fragments of a few short answers are saved, while a small reserve
   lasts, so work can go unpaid. The operator has to watch the disk, or deadlines could be put off.
 - **How many tasks may a requester store?** Any number, and canceled ones are kept. So posting and
@@ -38,12 +35,17 @@ SPEC.md is silent on these. Each says what the service does until the owner deci
 5. The money for a task is set aside before it's offered, and nobody spends more than they have.
 6. Nobody else sees my packs, my jobs or their answers. My files go only to workers on my tasks.
 7. I'm never told that there's no work while a task that I may take would fit and pay by itself.
+8. After the service starts, I have a full hour to return the work that I still hold, and each task
+   is paid only once.
 
 ## Other rules
 - A megabyte is 1,000,000 bytes, and a pack's data cost is rounded up to a whole kobo.
 - A pack's whole data cost counts against its worker's earnings as soon as it's given. It's an
   estimate, and is never taken from their balance.
 - The phone's report is trusted. It should list only files that it holds whole.
+- Work counts as returned when it reaches the service, so an upload that outlasts its hold isn't
+  paid, even if nobody else has taken the task.
+- The first hour begins once the data is loaded, and every start begins another.
 - A pack can't be handed back early. Its worker gets another once it's finished or has expired.
 - Of tasks that are equally good, the oldest goes first.
 - A task gets one answer, and the first one stands. Requesters aren't told who gave it.

@@ -70,6 +70,8 @@ A phone that loses the reply can repeat its `Idempotency-Key`, or find the pack 
   size, up to 200. Letting one expire cuts the limit by the share that was left undone, but by no
   more than half, and not below 5.
 - **Its deadline** has five minutes' grace for a slow upload. Unanswered tasks then go to others.
+  No task is taken back in the first hour after the service starts, so that phones can return the
+  work that an outage held up. The deadline that's shown doesn't change.
 
 A file may have 100 MB, and a requester's files 1 GiB. A job may have 1,000 tasks, each with 16
 files, a prompt of 1,000 bytes and an answer of 2,000. A phone may list about 14,000 files, and ask
@@ -91,7 +93,8 @@ timeout or a failed save, after which a phone has to send its request again.
 - A task is canceled only if its requester has canceled its job, and it stays canceled.
 - A task becomes held only by a new pack that lists it, and all of that pack's tasks are held for
   its worker. Nobody comes to hold two packs, or their own task.
-- A pack gets the operator's time, and no task is taken away until five minutes after its deadline.
+- A pack gets the operator's time, and no task is taken away until five minutes after its deadline,
+  or in the first hour after the start. Noting when the service started is only tested.
 - Earnings grow by just the pay of the tasks that a worker answers, and an answer never changes.
 - Each task's pay is set aside from its requester's balance, and no balance goes below zero.
 

@@ -23,8 +23,9 @@ test "tasks go to others only after five minutes' grace, even across a restart" 
     ids = task_ids(ask(amina))
 
     kill()
-    move_clock(24h + 5m - 10s)
+    move_clock(23h)
     start(["PACK_HOURS=1"])  // A pack keeps the deadline that it was given.
+    move_clock(1h + 5m - 10s)
     wait(5s)
     expect ask(bello).text_at("error") == "no_pack"
     expect answer(amina, ids[..1]).json_at("outcomes") == `["paid"]`
@@ -46,7 +47,7 @@ test "unanswered tasks go to someone else, even if the server was down at the ti
     kill()
     move_clock(25h)
     start([])
-    wait(5s)
+    wait(1h + 5s)
     expect amina.get("/files/{clip}").status() == 404
     expect task_ids(ask(bello)) == ids[1..]
     expect answer(amina, ids).json_at("outcomes") == `["already_paid","not_held","not_held"]`
@@ -104,5 +105,26 @@ test "work is paid in the hour after an outage, and the rest is then taken back"
     } else {
       expect task_ids(ask(bello)) == ids[2..] and balance(shop) == 0
     }
+  })
+}
+
+test "each start gives a whole hour, even to a hold that was yet to lapse" with scenarios {
+  with_server(() => {
+    _ = post_job(requester("shop", 9_000), 3, 3_000)
+    amina = sign_up("amina")
+    ids = task_ids(ask(amina))
+
+    kill()
+    move_clock(23h + 50m)
+    start([])
+    wait(1h - 10s)
+    expect answer(amina, ids[..1]).json_at("outcomes") == `["paid"]`
+
+    start([])
+    wait(1h - 10s)
+    expect answer(amina, ids[..2]).json_at("outcomes") == `["already_paid","paid"]`
+    wait(15s)
+    expect answer(amina, ids[2..]).json_at("outcomes") == `["not_held"]`
+    expect balance(amina) == 6_000
   })
 }

@@ -18,6 +18,10 @@ pub fn Hold.lapses_at(self) -> Moment { @deadline + grace }
 // When the service last started.
 pub data Startup { at: Moment }
 
+// No hold lapses before this, since phones couldn't return their work while the service was down.
+// It's rounded up because the time of a change is in whole milliseconds.
+pub fn Startup.first_hour_end(self) -> Moment { (@at + 1h).round_up(1ms) }
+
 pub type AnswerText = Text where not it.is_blank() and it.size <= 2_000
 pub data Answer { worker: Text, pack: Text, text: AnswerText, at: Moment }
 
