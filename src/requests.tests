@@ -1,5 +1,5 @@
 import tasks
-import server/scenarios { anonymous, move_clock, wait }
+import server/scenarios { anonymous, move_clock, start, wait }
 import server/two_worlds
 import ./scenes {
   add_file, answer, ask, balance, post_job, requester, sign_up, task_ids, with_server,
@@ -30,6 +30,28 @@ test "two jobs can't spend the same money" with scenarios {
     shop = requester("shop", 1_000)
     statuses = simulate(only: [], () => tasks.map_index(2, _ => post_job(shop, 2, 500).status()))
     expect statuses.sorted() == [201, 402] and balance(shop) == 0
+  })
+}
+
+test "posting takes a deposit, and room in the quota of unanswered tasks" with scenarios {
+  with_server(() => {
+    start(["TASK_QUOTA=10"])
+    (shop, amina) = (requester("shop", 100_000), sign_up("amina"))
+    _ = shop.post("/jobs/{post_job(shop, 6, 500).text_at("id")}/cancel", "")
+    refusal = post_job(shop, 5, 500)
+    expect refusal.status() == 409 and refusal.text_at("error") == "task_quota"
+    expect balance(shop) == 100_000 and shop.get("/jobs").int_at("items.size") == 1
+    expect post_job(shop, 4, 3_000).status() == 201
+
+    ids = task_ids(ask(amina))
+    expect ids.size == 4 and post_job(shop, 1, 500).status() == 409
+    _ = answer(amina, ids[..2])
+    expect post_job(shop, 3, 500).status() == 409 and post_job(shop, 2, 500).status() == 201
+    expect post_job(requester("rival", 5_000), 10, 500).status() == 201
+
+    own_job = post_job(amina, 1, 500)
+    expect own_job.status() == 402 and own_job.text_at("error") == "no_deposit"
+    expect balance(amina) == 6_000
   })
 }
 
