@@ -58,6 +58,18 @@ pub State is saved_state.Stored {
     )
     proved require kept_sizes
 
+    kept_depositors = tx.keeps_rule(
+      "only a member with a deposit adds a task",
+      posters_have_deposits(before, after),
+    )
+    proved require kept_depositors
+
+    kept_quota = tx.keeps_rule(
+      "a new task doesn't take its requester past the quota",
+      new_tasks_are_within_quota(before, after),
+    )
+    proved require kept_quota
+
     kept_holds = tx.keeps_rule(
       "a hold lasts five minutes past its deadline, and through the service's first hour",
       holds_last(before, after, tx),
@@ -173,6 +185,26 @@ fn new_tasks_have_real_files(before: State, after: State) -> Bool {
         and upload.blob.size == file.bytes
     )
   })
+}
+
+fn posters_have_deposits(before: State, after: State) -> Bool {
+  after.tasks.all_new_values(
+    before.tasks,
+    task => task.requester,
+    member => after.account(member).deposited > 0,
+  )
+}
+
+// An answer is final, so only a new task adds to the count. One that's already stored carries on,
+// whatever the quota.
+fn new_tasks_are_within_quota(before: State, after: State) -> Bool {
+  after.tasks.all_new_values(
+    before.tasks,
+    task => task.requester,
+    member => {
+      after.tasks.count_by(it => it.unanswered, member) <= settings.Given<Policy>.get().task_quota
+    },
+  )
 }
 
 // README.md promises five minutes and an hour. This doesn't use task.stet's figures, so shortening

@@ -41,13 +41,13 @@ fn main() {
   system.private_file_modes()  // so that this machine's other users can't read what it saves
   host = settings.host("HOST") else "127.0.0.1"
   port = settings.port("PORT") else 8080
-  pack_policy = policy.from_settings()
+  in_force = policy.from_settings()
   http_config = http.Config { max_body: 65_536, staff_role: operator_role }
 
   // Check the settings first, since opening the data may upgrade it, and that can't be undone.
   http_config.validate(host)
   with saved_state.Store = database.open(),
-      settings.Given = settings.give(pack_policy),
+      settings.Given = settings.give(in_force),
       settings.Given = settings.give(Startup { at: Clock.now() }) {  // once the data is loaded
     members.add_admin_from_env("OPERATOR_NAME", "OPERATOR_PASSWORD", database, operator_role)
     cores.each(config.core_count(port), _ => {

@@ -36,7 +36,7 @@ fn add_task(edit state: State, id: Str) {
   _ = state.accounts.update("shop", account => { account.committed += 100 })
 }
 
-const lenient = Policy { margin: 0, kobo_per_mb: 0, time_allowed: 0s }
+const lenient = Policy { margin: 0, kobo_per_mb: 0, time_allowed: 0s, task_quota: 100 }
 
 // Returns the name of the first rule that a member's edit of the sample breaks.
 fn broken_by(
@@ -88,6 +88,27 @@ test "a task is paid for by its requester" {
     == "each task's pay is set aside by its requester"
   expect broken_by("amina", state => state.jobs.put(("shop", "job"), Job { title: "", pay: 1 }))
     == "only its requester changes a job, and it's never removed"
+}
+
+test "earnings alone don't let a member add a task" {
+  broken = broken_by("amina", state => {
+    state.tasks.put("new", Task { ..state.task("waiting"), requester: "amina" })
+    _ = state.accounts.update("amina", account => { account.committed += 100 })
+  })
+
+  expect broken == "only a member with a deposit adds a task"
+}
+
+fn broken_with_quota(task_quota: Int, member: Str, make_edit: fn(edit State)) -> Text? {
+  broken_by(member, make_edit, policy: Policy { ..lenient, task_quota })
+}
+
+test "the quota counts waiting, held and canceled tasks, and stops only new ones" {
+  expect broken_with_quota(5, "shop", state => add_task(edit state, "new")) is none
+  expect broken_with_quota(4, "shop", state => add_task(edit state, "new"))
+    == "a new task doesn't take its requester past the quota"
+  expect broken_with_quota(1, "bello", state => give(edit state, "bello", "waiting")) is none
+  expect broken_with_quota(1, "amina", state => answer_as(edit state, "held", "amina", 100)) is none
 }
 
 fn broken_by_needing(file: FileRef) -> Text? {

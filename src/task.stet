@@ -66,6 +66,7 @@ pub data TaskIndexes {
   waiting_with: store.Index<Text>,   // waiting tasks, by each of their files
   holder: store.Index<Text>,         // held tasks, by worker
   answered_in: store.Index<Text>,    // answered tasks and their pay, by pack
+  unanswered: store.Index<Text>,     // waiting, held and canceled tasks, by requester
   lapses: store.Due,
 }
 
@@ -76,10 +77,17 @@ pub TaskIndexes is store.Indexes<Text, Task> {
         == ((old @holder).has(worker) or (task.status is :held(held) and held.worker == worker))
     }
 
+    claim every member: Text {
+      @unanswered.has(member)
+        == ((old @unanswered).has(member)
+          or (task.status is not :answered(_) and task.requester == member))
+    }
+
     claim if task.status is :waiting { @waiting.has(whole_queue) }
 
     @job.add(task.job)
     @stage.add((task.stage().name, task.job))
+    if task.status is not :answered(_) { @unanswered.add(task.requester) }
     match task.status {
       :waiting => {
         @waiting.add(whole_queue)
