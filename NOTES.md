@@ -14,8 +14,6 @@ SPEC.md is silent on these. Each says what the service does until the owner deci
   the operator records each deposit and payout.
 - **What if the disk fills?** Only fragments of a few short answers are saved, while a small reserve
   lasts, so work can go unpaid. The operator has to watch the disk, or deadlines could be put off.
-- **How many tasks may a requester store?** Any number, and canceled ones are kept. So posting and
-  canceling, at no cost, can fill the memory and stop new jobs and packs. A quota would prevent it.
 - **May anyone join?** Yes, and each new account may hold five tasks for a day, and have the whole
   queue searched 30 times a minute. With 100,000 tasks waiting, 25 accounts can keep others from
   getting packs. The operator could approve workers instead.
@@ -37,6 +35,7 @@ SPEC.md is silent on these. Each says what the service does until the owner deci
 7. I'm never told that there's no work while a task that I may take would fit and pay by itself.
 8. After the service starts, I have a full hour to return the work that I still hold, and each task
    is paid only once.
+9. No job that I post takes me past my quota of unanswered tasks.
 
 ## Other rules
 - A megabyte is 1,000,000 bytes, and a pack's data cost is rounded up to a whole kobo.
@@ -52,5 +51,7 @@ SPEC.md is silent on these. Each says what the service does until the owner deci
 - Half an emoji in an answer is saved as the replacement character, U+FFFD.
 - `POST /answers` ignores an `Idempotency-Key`, so a repeat gets `already_paid`.
 - A task that suits no phone waits, with its pay set aside, until its job is canceled.
+- A deposit counts for good, even once it's spent or paid out. So does a canceled task, toward the
+  quota, and only a higher `TASK_QUOTA` makes up for it.
 - A task that names a file twice needs it once.
 - Accounts, files, jobs and answers are never deleted.

@@ -16,6 +16,7 @@ a time, and each is paid as it arrives. Money is in kobo.
 | `MARGIN_KOBO` | 2000 | The least that a pack pays beyond its data cost |
 | `KOBO_PER_MB` | 50 | The price of data, for a phone that reports none |
 | `PACK_HOURS` | 24 | The time from getting a pack to its deadline |
+| `TASK_QUOTA` | 50000 | The most tasks without an answer that a member may have, whether waiting, held or canceled |
 
 In another shell, take one task from its requester's deposit to its worker's pay:
 
@@ -48,7 +49,7 @@ call $amina /earnings    # {"earned_kobo":2500,"data_cost_kobo":1,"net_kobo":249
 | | `POST /answers` | Gives an outcome for each: `paid`, `already_paid`, `not_held` (too late, or not theirs) or `invalid` (blank, too long or not text) |
 | | `GET /earnings`, `GET /packs` | Earnings after data costs, in total and by pack, newest first |
 | A requester | `POST /files` | Stores the body, once they've made a deposit |
-| | `POST /jobs` | Posts tasks, and sets `pay_kobo` aside for each |
+| | `POST /jobs` | Posts tasks, once they've made a deposit, and sets `pay_kobo` aside for each |
 | | `GET /jobs`, `GET /jobs/:id` | How many tasks are waiting, held, answered and canceled |
 | | `GET /jobs/:id/tasks` | Each task, with its answer |
 | | `POST /jobs/:id/cancel` | Refunds waiting tasks now, and held ones if they expire |
@@ -59,6 +60,9 @@ A list takes `?limit=` and `?from=`, which is the last page's `next`. A refusal 
 and a `message`. `POST /packs` gives 409 with `no_pack` if it finds nothing that fits and pays,
 `pack_open` if the worker has a pack to finish, or `try_again` if others have just taken its tasks.
 A phone that loses the reply can repeat its `Idempotency-Key`, or find the pack in `GET /packs`.
+
+`POST /jobs` refuses a job whole, with 402 `no_deposit`, 409 `task_quota` or 402 `low_balance`,
+which it checks in that order. Jobs that are already stored carry on, whatever the quota.
 
 ## How a pack is made
 
@@ -90,6 +94,7 @@ timeout or a failed save, after which a phone has to send its request again.
 - A new pack's pay is the sum of its stored tasks' pay, and covers its data cost plus the operator's
   margin. Its bytes add up from those tasks' text and its listed downloads.
 - A task's files are its requester's uploads, at their real sizes. Its pay never changes.
+- A task is added only for a member who has made a deposit, and never takes them past their quota.
 - A task is canceled only if its requester has canceled its job, and it stays canceled.
 - A task becomes held only by a new pack that lists it, and all of that pack's tasks are held for
   its worker. Nobody comes to hold two packs, or their own task.

@@ -4,10 +4,18 @@ import server/attachments
 import ./state { Job, Pack, State }
 import ./task { Task }
 
-// Anyone can join, so a member may store files only once the operator has had money from them.
-pub fn check_may_upload(state: State, member: Str) {
+// Anyone can join, so a member may store files and jobs only once the operator has had money from
+// them.
+pub fn check_has_deposit(state: State, member: Str) {
   if state.account(member).deposited == 0 {
-    fail error.new(402, "Make a deposit before you upload files.", code: "no_deposit")
+    fail error.new(402, "Make a deposit before you upload files or post jobs.", code: "no_deposit")
+  }
+}
+
+// Canceled tasks count, since they cost their requester nothing and are still stored.
+pub fn check_quota(state: State, member: Str, new_tasks: Size, quota: Int) {
+  if state.count_unanswered(member) + new_tasks > quota {
+    fail error.conflict("You may have at most {quota} tasks without an answer.", code: "task_quota")
   }
 }
 

@@ -99,7 +99,7 @@ fn settle_all(edit state: State, tx: Tx, answers: [Returned]) -> List<Outcome> f
       }
     }
 
-    invariant outcomes.size == done
+    invariant outcomes.size == done and state.tasks.size() == start.tasks.size()
     invariant every i in 0..done {
       (outcomes[i] is :paid) == is_first_owed(start, worker, answers, i)
     }

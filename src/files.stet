@@ -28,7 +28,7 @@ fn upload(caller: SignedIn<Text>, edit out: http.Stream, request: Request) {
     edit out,
     database,
     (state, tx) => {
-      access.check_may_upload(state, tx.user_id)
+      access.check_has_deposit(state, tx.user_id)
       memory.check()
       tx.user_id
     },

@@ -66,7 +66,7 @@ pub State is saved_state.Stored {
 
     kept_quota = tx.keeps_rule(
       "a new task doesn't take its requester past the quota",
-      new_tasks_are_within_quota(before, after),
+      new_tasks_are_within_quota(before, after, tx),
     )
     proved require kept_quota
 
@@ -195,16 +195,11 @@ fn posters_have_deposits(before: State, after: State) -> Bool {
   )
 }
 
-// An answer is final, so only a new task adds to the count. One that's already stored carries on,
-// whatever the quota.
-fn new_tasks_are_within_quota(before: State, after: State) -> Bool {
-  after.tasks.all_new_values(
-    before.tasks,
-    task => task.requester,
-    member => {
-      after.tasks.count_by(it => it.unanswered, member) <= settings.Given<Policy>.get().task_quota
-    },
-  )
+// By the other rules, a member adds only their own tasks, none is removed and an answer is final.
+// Tasks that are already stored carry on, whatever the quota.
+fn new_tasks_are_within_quota(before: State, after: State, tx: Tx) -> Bool {
+  after.tasks.size() == before.tasks.size()
+    or after.count_unanswered(tx.user_id) <= settings.Given<Policy>.get().task_quota
 }
 
 // README.md promises five minutes and an hour. This doesn't use task.stet's figures, so shortening

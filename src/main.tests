@@ -55,6 +55,8 @@ type Action =
 
 type Actions = List<Action> where it.size <= 16
 
+type Quota = Int where 6 <= it <= 54  // The largest has room for every post.
+
 type Fate = waiting | held(by: Worker, minutes: Int) | done(by: Worker) | refunded
 data ModelTask { id: Text, job: Text, fate: Fate = :waiting, is_canceled: Bool = false }
 
@@ -64,6 +66,14 @@ fn post_three(shop: TestClient) -> List<ModelTask> {
   job = post_job(shop, 3, 3_000).text_at("id")
   listed = shop.get("/jobs/{job}/tasks")
   List.filled_by(3, i => ModelTask { id: listed.text_at("items.{i}.id"), job })
+}
+
+fn check_post(edit model: List<ModelTask>, shop: TestClient, quota: Quota) {
+  if model.count(task => task.fate is not :done(_)) + 3 > quota {
+    expect post_job(shop, 3, 3_000).text_at("error") == "task_quota"
+  } else {
+    model += post_three(shop)
+  }
 }
 
 // Returns whether the worker got a pack.
@@ -111,14 +121,16 @@ fn ModelTask.age(edit self, more_minutes: Int, uptime: Int) {
   @fate = if is_kept { :held(by, minutes + more_minutes) } else { :waiting }
 }
 
-test "the server agrees with a plain list of tasks" (actions: Actions) with scenarios {
+test "the server agrees with a plain list of tasks" (actions: Actions, quota: Quota)
+    with scenarios {
   set_time_limit(5m)
   with_server(() => {
+    start(["TASK_QUOTA={quota}"])
     (shop, workers) = (requester("shop", 200_000), [sign_up("amina"), sign_up("bello")])
     var model = post_three(shop) + post_three(shop), packs_taken = [0, 0], uptime = 0
     for action in actions {
       match action {
-        :post => model += post_three(shop)
+        :post => check_post(edit model, shop, quota)
         :ask(who) => if check_ask(edit model, who, workers[Int(who)]) { packs_taken[Int(who)] += 1 }
         :answer_some(who) => check_answers(edit model, who, workers[Int(who)], 2)
         :answer_all(who) => check_answers(edit model, who, workers[Int(who)], 1)

@@ -1,6 +1,7 @@
 // A requester's side of the work: posting jobs, and following their progress.
 import error
 import json { Json }
+import settings
 import server/http { Request, Response, SignedIn }
 import server/saved_state { Tx }
 import server/verbs { Verbs }
@@ -8,6 +9,7 @@ import ./access
 import ./headroom
 import ./offer { FileRef }
 import ./paging { Page, Wanted }
+import ./policy { Policy }
 import ./state { Job, State, database }
 import ./task { Prompt, Stage, Task }
 import ./units { FileSize, Pay, Sha256 }
@@ -31,12 +33,26 @@ data NewJob is Json { title: Title, pay_kobo: Pay, tasks: TaskList }
 fn create(caller: SignedIn<Text>, request: Request, new: NewJob) -> Response {
   memory = headroom.measure()
   database.write(request, caller, (state, tx) => {
+    access.check_has_deposit(state, tx.user_id)
+    access.check_quota(state, tx.user_id, new.tasks.size, settings.Given<Policy>.get().task_quota)
     memory.check()
     (id, job) = (tx.new_id(), Job { title: new.title, pay: new.pay_kobo })
     state.jobs.insert((tx.user_id, id), job)
-    for wanted in new.tasks { add_task(edit state, edit tx, id, job.pay, wanted) }
+    add_tasks(edit state, edit tx, id, job.pay, new.tasks)
     http.json_of(201, view(state, id, job))
   })
+}
+
+fn add_tasks(edit state: State, edit tx: Tx, job: Str, pay: Pay, tasks: [NewTask]) {
+  spec requester = tx.user_id
+  spec start = state
+  for done, new in tasks {
+    invariant state.account(requester).deposited == start.account(requester).deposited
+    invariant state.tasks.rows_with(it => it.unanswered, requester).size()
+      <= start.tasks.rows_with(it => it.unanswered, requester).size() + done
+
+    add_task(edit state, edit tx, job, pay, new)
+  }
 }
 
 // Adds a task, and sets its pay aside.
@@ -76,7 +92,10 @@ fn cancel(caller: SignedIn<Text>, request: Request, id: Str) -> Response {
   database.write(request, caller, (state, tx) => {
     job = Job { ..access.job(state, tx.user_id, id), is_canceled: true }
     state.jobs.put((tx.user_id, id), job)
+    spec start = state
     for task_id in state.tasks.all_with_key(it => it.job, id).keys() {
+      invariant state.tasks.size() == start.tasks.size()
+
       task = state.task(task_id)
       if task.job != id or task.requester != tx.user_id { panic("a job lists only its own tasks") }
       if task.status is :waiting { state.refund(task_id) }

@@ -1,5 +1,5 @@
 import tasks
-import server/scenarios { anonymous, move_clock, start, wait }
+import server/scenarios { anonymous, kill, move_clock, start, wait }
 import server/two_worlds
 import ./scenes {
   add_file, answer, ask, balance, post_job, requester, sign_up, task_ids, with_server,
@@ -52,6 +52,45 @@ test "posting takes a deposit, and room in the quota of unanswered tasks" with s
     own_job = post_job(amina, 1, 500)
     expect own_job.status() == 402 and own_job.text_at("error") == "no_deposit"
     expect balance(amina) == 6_000
+  })
+}
+
+test "a job's deposit is checked first, then its quota, and then its balance" with scenarios {
+  with_server(() => {
+    start(["TASK_QUOTA=1"])
+    shop = requester("shop", 100)
+    expect post_job(sign_up("amina"), 2, 500).text_at("error") == "no_deposit"
+    expect post_job(shop, 2, 500).text_at("error") == "task_quota"
+    expect post_job(shop, 1, 500).text_at("error") == "low_balance"
+  })
+}
+
+test "two jobs can't use the same room in the quota" with scenarios {
+  with_server(() => {
+    start(["TASK_QUOTA=3"])
+    shop = requester("shop", 2_000)
+    statuses = simulate(only: [], () => tasks.map_index(2, _ => post_job(shop, 2, 500).status()))
+    expect statuses.sorted() == [201, 409] and balance(shop) == 1_000
+  })
+}
+
+test "a stored job carries on under a lower quota, and still counts toward it" with scenarios {
+  with_server(() => {
+    (shop, amina) = (requester("shop", 9_000), sign_up("amina"))
+    job = post_job(shop.with_header("idempotency-key", "k"), 8, 1_000)
+    start(["TASK_QUOTA=1"])
+    expect post_job(shop.with_header("idempotency-key", "k"), 8, 1_000).body == job.body
+    expect post_job(shop, 1, 1_000).text_at("error") == "task_quota"
+    expect answer(amina, task_ids(ask(amina))).int_at("balance_kobo") == 5_000
+    expect shop.post("/jobs/{job.text_at("id")}/cancel", "").int_at("canceled") == 3
+  })
+}
+
+test "the server won't start with a quota of 0" with scenarios {
+  with_server(() => {
+    kill()
+    refusal = scenarios.run_command("TASK_QUOTA=0")
+    expect refusal.exit_code == 2 and refusal.stderr.contains("TASK_QUOTA")
   })
 }
 

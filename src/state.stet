@@ -74,6 +74,10 @@ pub const database = saved_state.Database<State>.new()
 // A member has no row until their money first moves.
 pub fn State.account(self, member: Str) -> Account { @accounts.get(member) else Account {} }
 
+pub fn State.count_unanswered(self, requester: Str) -> Int {
+  @tasks.count_by(it => it.unanswered, requester)
+}
+
 // For an id that came from the store, and not from a caller.
 pub fn State.task(self, id: Str) -> Task { @tasks.get(id) else panic("tasks are never removed") }
 

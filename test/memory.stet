@@ -62,7 +62,7 @@ fn take_packs(workers: [web.Client]) -> List<Pack> {
 }
 
 fn main() {
-  server = start([exec.Variable { name: "STET_MEMORY", value: "128M" }])
+  server = start([exec.Variable { name: "STET_MEMORY", value: "128M" }, steps.large_quota()])
   shop = funded_shop()
   workers = List.filled_by(30, i => veteran(shop, "worker{i}"))
   for _ in workers { _ = shop.post("/jobs", :json(job(200, "Clear?"))) }

@@ -41,7 +41,7 @@ fn work(worker: web.Client, allowance: Int, stored: [Text]) -> Int {
 }
 
 fn main() {
-  var server = steps.start()
+  var server = steps.start([steps.large_quota()])
   shop = steps.funded_shop()
   (_, amina) = steps.enter("/join", "amina")
 

@@ -14,6 +14,9 @@ pub data Balance is json.Json { balance_kobo: Int }
 
 pub const pay = 10_000
 
+// Lets one requester fill the memory or the queue.
+pub fn large_quota() -> exec.Variable { exec.Variable { name: "TASK_QUOTA", value: "1000000000" } }
+
 // Starts the server, and waits until it says that it's ready.
 pub fn start(take more_settings: List<exec.Variable> = []) -> exec.Child {
   program = settings.program("PROGRAM") else panic("PROGRAM isn't set")
