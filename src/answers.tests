@@ -95,6 +95,15 @@ test "a good answer is paid from the very end of the longest fragment" with scen
   })
 }
 
+test "a fragment of 1,001 answers is refused, and pays nothing" with scenarios {
+  with_server(() => {
+    _ = post_job(requester("shop", 3_000), 1, 3_000)
+    amina = sign_up("amina")
+    task = task_ids(ask(amina))[0]
+    expect answer(amina, List.filled(1_001, task)).status() == 400 and balance(amina) == 0
+  })
+}
+
 test "work is still paid when the disk is too full for a new job" with scenarios {
   with_server(() => {
     (shop, amina) = (requester("shop", 90_000), sign_up("amina"))

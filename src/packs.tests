@@ -127,6 +127,20 @@ test "the smallest and largest reports are handled" with scenarios {
   })
 }
 
+test "a phone may ask 30 times a minute, and that doesn't stop another" with scenarios {
+  with_server(() => {
+    (amina, bello) = (sign_up("amina"), sign_up("bello"))
+    for _ in 0..30 { expect ask(amina).text_at("error") == "no_pack" }
+    expect ask(amina).status() == 429
+    expect ask(bello).text_at("error") == "no_pack"
+
+    wait(50s)
+    expect ask(amina).status() == 429
+    wait(15s)
+    expect ask(amina).text_at("error") == "no_pack"
+  })
+}
+
 test "phones that ask at once get different tasks, and one pack each" with scenarios {
   with_server(() => {
     _ = post_job(requester("shop", 100_000), 15, 1_000)

@@ -50,6 +50,12 @@ fn post_and_cancel(shop: web.Client) {
   }
 }
 
+// The store itself would still take a file this small, so only the check of headroom refuses it.
+fn check_upload_is_refused(shop: web.Client) {
+  call = web.Request { method: "POST", body: :bytes("application/octet-stream", "abc") }
+  if shop.send("/files", call).status() != some(507) { panic("an upload took the answers' room") }
+}
+
 // Takes packs until the server has no room for another.
 fn take_packs(workers: [web.Client]) -> List<Pack> {
   var packs = List<Pack>()
@@ -70,6 +76,7 @@ fn main() {
   early = take_packs(workers[..10])
   if early.size != 10 { panic("a pack was refused though there was room") }
   post_and_cancel(shop)
+  check_upload_is_refused(shop)
   late = take_packs(workers[10..])
 
   // Every pack that was given is paid in full, even with the longest answers.
