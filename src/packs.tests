@@ -1,6 +1,8 @@
 import tasks
 import server/scenarios { Reply, kill, move_clock, start, wait }
-import ./scenes { add_file, ask, post_job, post_tasks, requester, sign_up, task_ids, with_server }
+import ./scenes {
+  add_file, add_sized_file, ask, post_job, post_tasks, requester, sign_up, task_ids, with_server,
+}
 import ./task { Startup, Status }
 
 fn size_on_wire(reply: Reply) -> Int {
@@ -61,6 +63,33 @@ test "a job that fits and pays isn't hidden by a bulkier one and a cheaper one" 
     _ = post_job(shop, 5, 100)
     pack = ask(sign_up("amina"), free: 58_000)
     expect pack.status() == 201 and pack.int_at("pay_kobo") == 2_500
+  })
+}
+
+// Posts a job whose tasks share a catalog, and each have a photo of their own. Returns their ids.
+fn post_with_photos(
+  shop: scenarios.TestClient,
+  count: Size,
+  pay: Int,
+  catalog_bytes: Size,
+  photo_bytes: Size,
+) -> List<Text> {
+  shared_file = add_sized_file(shop, "catalog", catalog_bytes)
+  needs: List<List<Text>> =
+    List.filled_by(count, i => [shared_file, add_sized_file(shop, "photo {i}", photo_bytes)])
+  job = post_tasks(shop, pay, needs, prompt: "Sealed? yes or no").text_at("id")
+  listed = shop.get("/jobs/{job}/tasks?limit={count}")
+  List.filled_by(count, i => listed.text_at("items.{i}.id"))
+}
+
+test "a job that nearly fills the phone isn't hidden by one better-paid task" with scenarios {
+  with_server(() => {
+    shop = requester("shop", 100_000)
+    ids = post_with_photos(shop, 8, 500, 1_500_000, 250_000)
+    _ = post_with_photos(shop, 1, 600, 500_000, 60_000)
+    pack = ask(sign_up("amina"), 3_000_000, 3_000_000)
+    expect pack.status() == 201 and task_ids(pack) == ids[..5]
+    expect pack.int_at("pay_kobo") == 2_500 and pack.int_at("data_cost_kobo") == 138
   })
 }
 

@@ -42,6 +42,11 @@ pub fn add_file(owner: TestClient, contents: Str) -> Text {
   owner.post("/files", contents, :text).text_at("sha256")
 }
 
+// A file of this size, whose contents begin with its name.
+pub fn add_sized_file(owner: TestClient, name: Str, bytes: Size) -> Text {
+  add_file(owner, name.pad_end(bytes))
+}
+
 data NewTask is json.Json { prompt: Text, files: List<Text> }
 
 // Posts a job with a task for each list of files.
