@@ -373,3 +373,48 @@ test "where each job could fill a pack, a mix is no worse than any one job" (
     expect found is some(made) and made.net() >= best
   }
 }
+
+// A job has a few kinds of task, and any number of each. Its catalogs may be other jobs' too.
+data Kind { catalog: Catalog?, photo_kb: u8 }
+type Kinds = List<Kind> where 1 <= it.size <= 3
+type Copies = Int where 1 <= it <= 12
+data UnevenJob { base_pay: u8, kinds: Kinds, copies: Copies }
+
+// A job's tasks have the same ids whether or not the others are there.
+fn add_uneven_job(edit state: State, number: Size, job: UnevenJob) {
+  for i in 0..job.kinds.size * job.copies {
+    (id, kind) = ("{number}-{i.zero_pad(2)}", job.kinds[i % job.kinds.size])
+    var files: List<FileRef> = [FileRef { sha256: id, bytes: Int(kind.photo_kb) * 1_000 }]
+    if kind.catalog is some(shared_file) { files.push(catalog(shared_file)) }
+    pay = 200 + Int(job.base_pay)
+    state.tasks.put(id, Task { job: "{number}", requester: "shop", pay, prompt: "?", files })
+  }
+}
+
+fn pack_from(state: State, terms: Terms, limit: TaskLimit) -> Offer? {
+  shortlist_and_choose(state, "amina", Phone { terms, stored: Set() }, limit)
+}
+
+test "if one job alone would give a pack, so does any queue that it's in" (
+  jobs: [UnevenJob; 3],
+  kobo_per_mb: Small,
+) {
+  set_time_limit(120s)
+  var queue = State {}
+  for number, job in jobs { add_uneven_job(edit queue, number, job) }
+
+  for number, job in jobs {
+    var alone = State {}
+    add_uneven_job(edit alone, number, job)
+    for budget in 200_000..=2_000_000 by 200_000 {
+      easy = Terms { free_bytes: budget, allowance_bytes: budget, kobo_per_mb, margin: 0 }
+      best = pack_from(alone, easy, 5) else continue
+
+      // The phone and the margin leave nothing to spare, so that no worse pack will do.
+      tight = Terms { ..easy, free_bytes: best.download_bytes, margin: best.net() }
+      if pack_from(alone, tight, 5) is not none {
+        expect pack_from(queue, tight, 5) is some(made) and made.task_ids.size <= 5
+      }
+    }
+  }
+}
