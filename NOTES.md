@@ -19,8 +19,6 @@ SPEC.md is silent on these. Each says what the service does until the owner deci
   getting packs. The operator could approve workers instead.
 - **May a first pack have more than five tasks, to meet the margin?** No. So at the default margin,
   a newcomer gets nothing from tasks that pay 400 kobo or less, and can't earn a larger pack.
-- **Must a pack be found whenever one exists?** No. The search can miss one that takes a particular
-  mix of jobs, and the worker is then told `no_pack`. An exact search would be far slower.
 - **May a worker know when a task was posted?** Yes, since its id shows that.
 
 ## Rules that must always hold
@@ -36,6 +34,7 @@ SPEC.md is silent on these. Each says what the service does until the owner deci
 8. After the service starts, I have a full hour to return the work that I still hold, and each task
    is paid only once.
 9. No job that I post takes me past my quota of unanswered tasks.
+10. I'm never told that there's no work while one job alone would give me a pack.
 
 ## Other rules
 - A megabyte is 1,000,000 bytes, and a pack's data cost is rounded up to a whole kobo.
@@ -47,6 +46,7 @@ SPEC.md is silent on these. Each says what the service does until the owner deci
 - The first hour begins once the data is loaded, and every start begins another.
 - A pack can't be handed back early. Its worker gets another once it's finished or has expired.
 - Of tasks that are equally good, the oldest goes first.
+- A worker also gets `try_again` if their limit changed while their pack was being looked for.
 - A task gets one answer, and the first one stands. Requesters aren't told who gave it.
 - Half an emoji in an answer is saved as the replacement character, U+FFFD.
 - `POST /answers` ignores an `Idempotency-Key`, so a repeat gets `already_paid`.

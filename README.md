@@ -69,7 +69,10 @@ which it checks in that order. Jobs that are already stored carry on, whatever t
 - **Its bytes** are each new file once, the text of its tasks, and 1,000 bytes for the pack and for
   each file, to cover HTTP headers. TCP, TLS and repeated downloads aren't counted.
 - **Its tasks** are chosen to leave the worker the most after data costs, so stored files are free
-  and shared ones are cheap. The search is greedy, and may miss the very best pack.
+  and shared ones are cheap. The search is greedy, and may miss the very best pack. If the jobs
+  together give no pack, each is tried by itself, oldest first. So nobody gets `no_pack` while one
+  job would give them a pack were it the only one waiting. A pack that takes a mix of jobs may still
+  be missed.
 - **Its size** is at most 5 tasks at first. Finishing a pack raises that limit to twice the pack's
   size, up to 200. Letting one expire cuts the limit by the share that was left undone, but by no
   more than half, and not below 5.

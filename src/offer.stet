@@ -25,6 +25,11 @@ pub data Terms {
 
 pub fn Terms.budget(self) -> Int { min(@free_bytes, @allowance_bytes) }
 
+// Whether a pack of this many bytes would fit, and leave the margin out of this pay.
+pub fn Terms.allow(self, bytes: ByteCount, pay: Kobo) -> Bool {
+  bytes <= @budget() and pay - cost_of(bytes, @kobo_per_mb) >= @margin
+}
+
 // `stored` has the hashes of the files that are already on the phone.
 pub data Phone { terms: Terms, stored: Set<Text> }
 
@@ -113,12 +118,10 @@ pub fn make(tasks: [Candidate], phone: Phone) -> Offer? {
   download_bytes = pack_overhead
     + tasks.sum(task => task.text_bytes)
     + downloads.sum(file => file.download_bytes())
-  if tasks.is_empty() or download_bytes > terms.budget() { return none }
-
   pay = tasks.sum(task => task.pay)
-  data_cost = cost_of(download_bytes, terms.kobo_per_mb)
-  if pay - data_cost < terms.margin { return none }
+  if tasks.is_empty() or not terms.allow(download_bytes, pay) { return none }
 
+  data_cost = cost_of(download_bytes, terms.kobo_per_mb)
   Offer { terms, task_ids: tasks.map(task => task.id), downloads, download_bytes, pay, data_cost }
 }
 

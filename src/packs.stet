@@ -13,7 +13,7 @@ import ./headroom
 import ./offer { Candidate, FileRef, Offer, Phone, Terms }
 import ./planner
 import ./policy { Policy }
-import ./shortlist
+import ./search { Found }
 import ./single
 import ./sizing { TaskLimit }
 import ./state { Pack, State, database }
@@ -58,11 +58,11 @@ const reports = rate.Rate { name: "reports", n: 30, per: 1m }
 
 fn create(caller: SignedIn<Text>, request: Request, report: Report) -> Response {
   claim before give_pack(_, _, given, _) { given == report }
-  claim before give_pack(_, _, _, ids) {
-    any shortlist.for_phone returned listed { ids == listed }
+  claim before give_pack(_, _, _, used) {
+    any search.for_phone returned result_of_search { used == result_of_search }
   }
 
-  claim before shortlist.for_phone(_, worker, searched_for, _) {
+  claim before search.for_phone(_, worker, searched_for, _) {
     worker == caller.id and any settings.Given<Policy>.get() returned in_force {
       is_as_reported(searched_for, report, in_force)
     }
@@ -70,21 +70,21 @@ fn create(caller: SignedIn<Text>, request: Request, report: Report) -> Response 
 
   rate.enforce(reports, caller.id)
   phone = report.phone(settings.Given<Policy>.get())
-  shortlisted = database.read(
+  found = database.read(
     request,
-    state => shortlist.for_phone(state, caller.id, phone, limit_for(state, caller.id)),
+    state => search.for_phone(state, caller.id, phone, limit_for(state, caller.id)),
   )
 
   memory = headroom.measure()
   database.write(request, caller, (state, tx) => {
     memory.check()
-    http.json_of(201, give_pack(edit state, edit tx, report, shortlisted))
+    http.json_of(201, give_pack(edit state, edit tx, report, found))
   })
 }
 
 // This starts from the report and the policy, since the proof of a change knows nothing of what was
 // worked out before it.
-fn give_pack(edit state: State, edit tx: Tx, report: Report, shortlisted: [Text]) -> PackView {
+fn give_pack(edit state: State, edit tx: Tx, report: Report, found: Found) -> PackView {
   claim if succeeds {
     any settings.Given<Policy>.get() returned in_force { suits(result, report, in_force) }
   }
@@ -115,9 +115,9 @@ fn give_pack(edit state: State, edit tx: Tx, report: Report, shortlisted: [Text]
       }
   }
 
-  claim before choose(_, worker, ids, phone, limit) {
+  claim before choose(_, worker, used, phone, limit) {
     worker == (old tx).user_id
-      and ids == shortlisted
+      and used == found
       and limit > 0
       and any settings.Given<Policy>.get() returned in_force {
         is_as_reported(phone, report, in_force)
@@ -146,7 +146,7 @@ fn give_pack(edit state: State, edit tx: Tx, report: Report, shortlisted: [Text]
   id = tx.new_id()
   task_limit = limit_for(state, tx.user_id)
   pack = Pack {
-    offer: choose(state, tx.user_id, shortlisted, report.phone(policy), task_limit),
+    offer: choose(state, tx.user_id, found, report.phone(policy), task_limit),
     deadline: tx.now + policy.time_allowed,
     task_limit,
   }
@@ -185,16 +185,16 @@ fn limit_for(state: State, worker: Str) -> TaskLimit {
   sizing.next_limit(last.task_limit, last.offer.task_ids.size, answered)
 }
 
-// Plans with those of the shortlisted tasks that nobody has taken since the list was made.
-fn choose(state: State, worker: Str, shortlisted: [Text], phone: Phone, limit: Size) -> Offer {
+// Plans with those of the tasks that nobody has taken since they were found.
+fn choose(state: State, worker: Str, found: Found, phone: Phone, limit: Size) -> Offer {
   claim if succeeds { matches_store(state, result, phone) }
   claim if succeeds {
     every id in result.task_ids { access.is_open_to(state, worker, id) }
   }
 
-  claim if succeeds and offer.has_no_repeats(shortlisted) { offer.has_no_repeats(result.task_ids) }
+  claim if succeeds and offer.has_no_repeats(found.ids) { offer.has_no_repeats(result.task_ids) }
   claim if has_sound_files(state) and limit > 0 {
-    every id in shortlisted {
+    every id in found.ids {
       if access.is_open_to(state, worker, id)
           and state.candidate(id) is some(task)
           and single.makes_a_pack(task, phone) {
@@ -203,15 +203,14 @@ fn choose(state: State, worker: Str, shortlisted: [Text], phone: Phone, limit: S
     }
   }
 
-  available = state.tasks.get_all(shortlisted).filter(((_, task)) => access.may_take(worker, task))
-  candidates = available.map(((id, task)) => task.candidate(id))
+  candidates = search.candidates(state, worker, found.ids)
   prove every one in candidates {
     is_stored(state, one) and access.is_open_to(state, worker, one.id)
   }
 
   prove if has_sound_files(state) { single.are_well_formed(candidates) }
-  prove if offer.has_no_repeats(shortlisted) { planner.have_distinct_ids(candidates) }
-  prove every id in shortlisted {
+  prove if offer.has_no_repeats(found.ids) { planner.have_distinct_ids(candidates) }
+  prove every id in found.ids {
     if access.is_open_to(state, worker, id) and state.candidate(id) is some(task) {
       candidates.has(task)
     }
@@ -230,7 +229,8 @@ fn choose(state: State, worker: Str, shortlisted: [Text], phone: Phone, limit: S
     return made
   }
 
-  if available.size < shortlisted.size {
+  // A worker's limit changes if their last answers arrive during the search.
+  if not found.ids.is_empty() or found.task_limit != limit {
     fail error.conflict("Others have just taken those tasks. Ask again.", code: "try_again")
   }
 

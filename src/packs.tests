@@ -203,12 +203,23 @@ test "a phone is told to ask again if its shortlist has gone to others" {
   phone = Phone { terms, stored: Set() }
   var state = State {}
   state.tasks.put("t", Task { job: "job", requester: "shop", pay: 100, prompt: "?", files: [] })
-  shortlisted = shortlist.for_phone(state, "amina", phone, 5)
-  expect choose(state, "amina", shortlisted, phone, 5).task_ids == ["t"]
+  found = search.for_phone(state, "amina", phone, 5)
+  expect choose(state, "amina", found, phone, 5).task_ids == ["t"]
 
   hold = Hold { worker: "bello", pack: "pack", deadline: Moment.epoch() }
   state.tasks.put("t", Task { ..state.task("t"), status: :held(hold) })
-  expect choose(state, "amina", shortlisted, phone, 5) fails e
+  expect choose(state, "amina", found, phone, 5) fails e and "{e.text()}".contains("Ask again")
+}
+
+test "a phone is told to ask again if its limit grew during the search" {
+  terms = Terms { free_bytes: 90_000, allowance_bytes: 90_000, kobo_per_mb: 0, margin: 40 }
+  phone = Phone { terms, stored: Set() }
+  var state = State {}
+  for i in 0..40 {
+    state.tasks.put("{i}", Task { job: "job", requester: "shop", pay: 1, prompt: "?", files: [] })
+  }
+
+  expect choose(state, "amina", search.for_phone(state, "amina", phone, 20), phone, 40) fails e
     and "{e.text()}".contains("Ask again")
 }
 
@@ -303,8 +314,8 @@ test "from any queue, a pack fits, pays, keeps the rules and is no worse than an
   var after = copy before, tx = saved_state.fake_tx("amina", Moment.epoch())
   with settings.Given = settings.give(policy),
       settings.Given = settings.give(Startup { at: Moment.epoch() }) {
-    shortlisted = shortlist.for_phone(before, "amina", report.phone(policy), 5)
-    pack = give_pack(edit after, edit tx, report, shortlisted) catch refusal {
+    found = search.for_phone(before, "amina", report.phone(policy), 5)
+    pack = give_pack(edit after, edit tx, report, found) catch refusal {
       expect singles.is_empty() and "{refusal.text()}".contains("No waiting work")
       return
     }
@@ -320,7 +331,7 @@ test "from any queue, a pack fits, pays, keeps the rules and is no worse than an
     expect singles.all(((_, gain)) => gain <= net)
 
     // A place is left empty only if no shortlisted task would both fit and leave the worker more.
-    for other in shortlisted.filter(id => ids.size < 5 and not ids.has(id)) {
+    for other in found.ids.filter(id => ids.size < 5 and not ids.has(id)) {
       (more_bytes, more_net) = bytes_and_net(before, ids + [other], stored, kobo_per_mb)
       expect more_bytes > budget or more_net <= net
     }
@@ -369,7 +380,7 @@ test "where each job could fill a pack, a mix is no worse than any one job" (
 
     if best == 0 { continue }
     terms = Terms { free_bytes: budget, allowance_bytes: budget, kobo_per_mb, margin: best }
-    found = shortlist_and_choose(state, "amina", Phone { terms, stored: Set() }, 5)
+    found = search_and_choose(state, "amina", Phone { terms, stored: Set() }, 5)
     expect found is some(made) and made.net() >= best
   }
 }
@@ -392,7 +403,7 @@ fn add_uneven_job(edit state: State, number: Size, job: UnevenJob) {
 }
 
 fn pack_from(state: State, terms: Terms, limit: TaskLimit) -> Offer? {
-  shortlist_and_choose(state, "amina", Phone { terms, stored: Set() }, limit)
+  search_and_choose(state, "amina", Phone { terms, stored: Set() }, limit)
 }
 
 test "if one job alone would give a pack, so does any queue that it's in" (

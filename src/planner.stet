@@ -10,9 +10,9 @@ import ./units { KoboPerMb, Pay, bytes_per_mb }
 // What adding one task to a pack would pay, and what it would take to download.
 pub type Prospect {
   pay: Pay,
-  new_bytes: Int,   // all that it needs and the phone lacks
-  own_bytes: Int,   // the part of that which no other task needs
-  fair_bytes: Int,  // its part of `new_bytes`, if each file is split among the tasks that need it
+  pub readonly new_bytes: Int,   // all that it needs and the phone lacks
+  pub readonly own_bytes: Int,   // the part of that which no other task needs
+  pub readonly fair_bytes: Int,  // its part of that, if each file is split among those that need it
 }
 
 // `count_users` returns how many tasks need a file, including this one.

@@ -1,5 +1,4 @@
-// Narrows all the waiting tasks down to those that are worth planning with. This is the slow part
-// of making a pack, so it only reads, and other workers' answers don't have to wait for it.
+// Narrows all the waiting tasks down to those that are worth planning with.
 part proofs/shortlist
 
 import ./access

@@ -1,10 +1,10 @@
-// What the shortlist and the planner prove together, in terms of the stored tasks.
+// What the search and the planner prove together, in terms of the stored tasks.
 part of packs
 
 // If any waiting task would make a pack by itself, the phone is offered one that leaves its worker
 // as much. Nothing calls this. It takes the two steps of `POST /packs`, with no change between
 // them.
-pub fn shortlist_and_choose(state: State, worker: Str, phone: Phone, limit: TaskLimit) -> Offer? {
+pub fn search_and_choose(state: State, worker: Str, phone: Phone, limit: TaskLimit) -> Offer? {
   claim if has_sound_files(state) {
     every id: Text {
       if access.is_open_to(state, worker, id) and state.candidate(id) is some(task) {
@@ -13,8 +13,8 @@ pub fn shortlist_and_choose(state: State, worker: Str, phone: Phone, limit: Task
     }
   }
 
-  shortlisted = shortlist.for_phone(state, worker, phone, limit)
-  choose(state, worker, shortlisted, phone, limit) catch _ { return none }
+  found = search.for_phone(state, worker, phone, limit)
+  choose(state, worker, found, phone, limit) catch _ { return none }
 }
 
 // No task names a file twice, and files with the same hash have the same size.
