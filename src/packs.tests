@@ -93,6 +93,46 @@ test "a job that nearly fills the phone isn't hidden by one better-paid task" wi
   })
 }
 
+test "a newcomer gets just enough cheap tasks to meet the margin, if they fit" with scenarios {
+  with_server(() => {
+    ids = post_with_photos(requester("shop", 100_000), 60, 300, 3_000_000, 60_000)
+    amina = sign_up("amina")
+    expect ask(amina, 3_450_000, 3_450_000).text_at("error") == "no_pack"
+
+    pack = ask(amina, 20_000_000, 20_000_000)
+    expect pack.status() == 201 and task_ids(pack) == ids[..8]
+    expect pack.int_at("pay_kobo") == 2_400 and pack.int_at("data_cost_kobo") == 175
+
+    _ = scenes.answer(amina, ids[..8])
+    expect task_ids(ask(amina, 20_000_000, 20_000_000)).size == 16
+  })
+}
+
+test "a pack goes over its worker's limit to 25 tasks, and no further" with scenarios {
+  with_server(() => {
+    (shop, amina) = (requester("shop", 100_000), sign_up("amina"))
+    cheaper = post_job(shop, 60, 80).text_at("id")
+    expect ask(amina).text_at("error") == "no_pack"
+
+    _ = shop.post("/jobs/{cheaper}/cancel", "")
+    _ = post_job(shop, 60, 81)
+    pack = ask(amina)
+    expect pack.status() == 201 and task_ids(pack).size == 25
+  })
+}
+
+test "a pack goes over its worker's limit only if there's none within it" with scenarios {
+  with_server(() => {
+    shop = requester("shop", 100_000)
+    for (count, pay) in [(60, 300), (2, 600)] { _ = post_job(shop, count, pay) }
+    first = ask(sign_up("amina"))
+    expect task_ids(first).size == 5 and first.int_at("pay_kobo") == 2 * 600 + 3 * 300
+    second = ask(sign_up("bello"))
+    expect second.status() == 201
+    expect task_ids(second).size == 7 and second.int_at("pay_kobo") == 7 * 300
+  })
+}
+
 test "a file counts once, though a task names it twice and two requesters upload it"
     with scenarios {
   with_server(() => {
