@@ -382,10 +382,10 @@ test "from any queue, a pack fits, pays, keeps the rules and is no worse than an
 // more, so that no job is best in every way.
 data EvenJob { base_pay: u8, photo_kb: u8, catalog_kb: u8? }
 
-fn five_tasks_of_each(jobs: [EvenJob]) -> State {
+fn even_queue(jobs: [EvenJob], tasks_in_each: Size) -> State {
   var state = State {}
   for number, job in jobs {
-    for _ in 0..5 {
+    for _ in 0..tasks_in_each {
       id = state.tasks.size().zero_pad(5)
       state.tasks.put(id, Task {
         job: "{number}",
@@ -408,7 +408,7 @@ test "where each job could fill a pack, a mix is no worse than any one job" (
   kobo_per_mb: Small,
 ) {
   set_time_limit(120s)
-  state = five_tasks_of_each(jobs)
+  state = even_queue(jobs, 5)
   for budget in 100_000..=1_000_000 by 50_000 {
     var best = 0
     for ids in state.tasks.all().keys().chunks(5) {
@@ -459,13 +459,51 @@ test "if one job alone would give a pack, so does any queue that it's in" (
     add_uneven_job(edit alone, number, job)
     for budget in 200_000..=2_000_000 by 200_000 {
       easy = Terms { free_bytes: budget, allowance_bytes: budget, kobo_per_mb, margin: 0 }
-      best = pack_from(alone, easy, 5) else continue
+      for places in [5, 25] {
+        best = pack_from(alone, easy, places) else continue
 
-      // The phone and the margin leave nothing to spare, so that no worse pack will do.
-      tight = Terms { ..easy, free_bytes: best.download_bytes, margin: best.net() }
-      if pack_from(alone, tight, 5) is not none {
-        expect pack_from(queue, tight, 5) is some(made) and made.task_ids.size <= 5
+        // The phone and the margin leave nothing to spare, so that no worse pack will do.
+        tight = Terms { ..easy, free_bytes: best.download_bytes, margin: best.net() }
+        by_itself = pack_from(alone, tight, 5) else continue
+        most = if by_itself.task_ids.size <= 5 { 5 } else { 25 }
+        expect pack_from(queue, tight, 5) is some(made) and made.task_ids.size <= most
       }
+    }
+  }
+}
+
+type SmallLimit = Int where 5 <= it <= 28
+data OneJobPack { tasks: Int, bytes: Int, net: Int }
+
+test "a pack goes over its limit when it has to, and by no more than the margin needs" (
+  jobs: [EvenJob; 3],
+  limit: SmallLimit,
+  kobo_per_mb: Small,
+) {
+  set_time_limit(120s)
+  state = even_queue(jobs, 30)
+
+  // A job's tasks are alike, so these are all of the packs that one job could make.
+  var options = List<OneJobPack>()
+  for ids in state.tasks.all().keys().chunks(30) {
+    for tasks in 1..=30 {
+      (bytes, net) = bytes_and_net(state, ids[..tasks], [], kobo_per_mb)
+      options.push(OneJobPack { tasks, bytes, net })
+    }
+  }
+
+  for option in options {
+    (budget, margin) = (option.bytes, max(option.net, 0))
+    possible = options.filter(one => one.bytes <= budget and one.net >= margin)
+    terms = Terms { free_bytes: budget, allowance_bytes: budget, kobo_per_mb, margin }
+    found = pack_from(state, terms, limit)
+    if possible.any(one => one.tasks <= max(limit, 25)) { expect found is not none }
+
+    ids = found?.task_ids else continue
+    if ids.size <= limit { continue }
+    expect ids.size <= 25 and possible.all(one => one.tasks > limit)
+    for spare in ids {
+      expect bytes_and_net(state, ids.filter(id => id != spare), [], kobo_per_mb).1 < margin
     }
   }
 }
