@@ -17,8 +17,6 @@ SPEC.md is silent on these. Each says what the service does until the owner deci
 - **May anyone join?** Yes, and each new account may hold five tasks for a day, and have the whole
   queue searched 30 times a minute. With 100,000 tasks waiting, 25 accounts can keep others from
   getting packs. The operator could approve workers instead.
-- **May a first pack have more than five tasks, to meet the margin?** No. So at the default margin,
-  a newcomer gets nothing from tasks that pay 400 kobo or less, and can't earn a larger pack.
 - **May a worker know when a task was posted?** Yes, since its id shows that.
 
 ## Rules that must always hold
@@ -46,6 +44,8 @@ SPEC.md is silent on these. Each says what the service does until the owner deci
 - The first hour begins once the data is loaded, and every start begins another.
 - A pack can't be handed back early. Its worker gets another once it's finished or has expired.
 - Of tasks that are equally good, the oldest goes first.
+- A pack that's over its worker's limit has no task that it could meet the margin without. It comes
+  from the mix of jobs if it can, and otherwise from the oldest job that has one.
 - A worker also gets `try_again` if their limit changed while their pack was being looked for.
 - A task gets one answer, and the first one stands. Requesters aren't told who gave it.
 - Half an emoji in an answer is saved as the replacement character, U+FFFD.

@@ -73,9 +73,10 @@ which it checks in that order. Jobs that are already stored carry on, whatever t
   together give no pack, each is tried by itself, oldest first. So nobody gets `no_pack` while one
   job would give them a pack were it the only one waiting. A pack that takes a mix of jobs may still
   be missed.
-- **Its size** is at most 5 tasks at first. Finishing a pack raises that limit to twice the pack's
+- **Its size** is limited to 5 tasks at first. Finishing a pack raises that limit to twice the pack's
   size, up to 200. Letting one expire cuts the limit by the share that was left undone, but by no
-  more than half, and not below 5.
+  more than half, and not below 5. If no pack is found within the limit, one may go over it, to 25
+  tasks at most, with only as many as it takes to meet the margin.
 - **Its deadline** has five minutes' grace for a slow upload. Unanswered tasks then go to others.
   No task is taken back in the first hour after the service starts, so that phones can return the
   work that an outage held up. The deadline that's shown doesn't change.

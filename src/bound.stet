@@ -1,13 +1,14 @@
-// Rules out a job that can't make a pack, which is far quicker than planning with it. A wrong
-// "no" would hide work, so each figure here errs in the job's favor.
+// Rules out a job that can't make a pack, which is far quicker than planning with it. A mistake
+// would hide work, so each figure here errs in the job's favor.
 import ./offer { Candidate, Phone }
 import ./planner { Prospect }
 
-// Returns false only if no choice of up to `task_limit` of these tasks would both fit and pay.
-pub fn may_make_a_pack(tasks: [Candidate], phone: Phone, task_limit: Size) -> Bool {
-  top_pay = tasks.max_by(task => task.pay)?.pay else return false
+// Any pack of up to `task_limit` of these tasks has at least this many. If this returns none, no
+// such pack would both fit and pay.
+pub fn fewest_tasks(tasks: [Candidate], phone: Phone, task_limit: Size) -> Int? {
+  top_pay = tasks.max_by(task => task.pay)?.pay else return none
   most = min(tasks.size, task_limit)
-  if most * top_pay < phone.terms.margin { return false }
+  if most * top_pay < phone.terms.margin { return none }
 
   var users = Map<Str, Int>()
   for task in tasks {
@@ -27,8 +28,8 @@ pub fn may_make_a_pack(tasks: [Candidate], phone: Phone, task_limit: Size) -> Bo
     fair_total += fair[at]
     own_total += own[at]
     bytes = offer.pack_overhead + max(fair_total, own_total + shared[at])
-    if phone.terms.allow(bytes, (at + 1) * top_pay) { return true }
+    if phone.terms.allow(bytes, (at + 1) * top_pay) { return at + 1 }
   }
 
-  false
+  none
 }

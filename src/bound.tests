@@ -29,8 +29,10 @@ test "tasks that hold a pack are never ruled out, even with nothing to spare" (
   made = offer.make(chosen, Phone { terms: roomy, stored }) else return
 
   tight = Phone { terms: terms_of(made.download_bytes, made.net(), kobo_per_mb), stored }
-  expect may_make_a_pack(sketches.map(one => one.task()), tight, chosen.size + spare_places)
-  expect may_make_a_pack(chosen, tight, chosen.size)
+  for tasks in [sketches.map(one => one.task()), chosen] {
+    expect fewest_tasks(tasks, tight, chosen.size + spare_places) is some(fewest)
+      and fewest <= chosen.size
+  }
 }
 
 test "tasks with one catalog and equal photos are ruled out by a byte or a kobo" {
@@ -45,8 +47,7 @@ test "tasks with one catalog and equal photos are ruled out by a byte or a kobo"
   })
 
   // Eight of them take 3,490,800 bytes, which cost 175 kobo.
-  (bytes, margin, is_possible) =
-    each((3_490_800, 2_225, true), (3_490_799, 2_225, false), (3_490_800, 2_226, false))
-  phone = Phone { terms: terms_of(bytes, margin), stored: Set() }
-  expect may_make_a_pack(tasks, phone, 25) == is_possible
+  expect fewest_tasks(tasks, Phone { terms: terms_of(3_490_800, 2_225), stored: Set() }, 25) == 8
+  terms = each(terms_of(3_490_799, 2_225), terms_of(3_490_800, 2_226))
+  expect fewest_tasks(tasks, Phone { terms, stored: Set() }, 25) is none
 }

@@ -216,7 +216,12 @@ fn choose(state: State, worker: Str, found: Found, phone: Phone, limit: Size) ->
     }
   }
 
-  if planner.plan(candidates, phone, limit) is some(made) {
+  var planned = planner.plan(candidates, phone, limit)
+  if planned is none and found.may_go_over {
+    planned = planner.plan_smallest(candidates, phone, sizing.max_over_limit)
+  }
+
+  if planned is some(made) {
     prove every chosen: List<Candidate> {
       if made.is_for(chosen, phone) and every one in chosen { is_stored(state, one) } {
         matches_store(state, made, phone)

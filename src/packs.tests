@@ -133,6 +133,16 @@ test "a pack goes over its worker's limit only if there's none within it" with s
   })
 }
 
+test "newcomers who ask at once each get just enough cheap tasks, from any jobs" with scenarios {
+  with_server(() => {
+    shop = requester("shop", 100_000)
+    for _ in 0..7 { _ = post_job(shop, 3, 300) }
+    workers = [sign_up("amina"), sign_up("bello"), sign_up("chidi")]
+    given = simulate(only: [], () => tasks.map_index(3, i => ask(workers[i]))).map(task_ids)
+    expect given.all(ids => ids.size == 7) and Set.of(given.flat_map(ids => ids)).size == 21
+  })
+}
+
 test "a file counts once, though a task names it twice and two requesters upload it"
     with scenarios {
   with_server(() => {
@@ -251,6 +261,20 @@ test "a phone is told to ask again if its shortlist has gone to others" {
   expect choose(state, "amina", found, phone, 5) fails e and "{e.text()}".contains("Ask again")
 }
 
+test "a phone asks again, and doesn't go over its limit, if the better-paid tasks have gone" {
+  terms = Terms { free_bytes: 9_000, allowance_bytes: 9_000, kobo_per_mb: 0, margin: 100 }
+  phone = Phone { terms, stored: Set() }
+  var state = State {}
+  for i, pay in [100] + List.filled(10, 10) {
+    state.tasks.put("{i}", Task { job: "{pay}", requester: "shop", pay, prompt: "?", files: [] })
+  }
+
+  found = search.for_phone(state, "amina", phone, 5)
+  state.tasks.put("0", Task { ..state.task("0"), status: :canceled })
+  expect choose(state, "amina", found, phone, 5) fails e and "{e.text()}".contains("Ask again")
+  expect search_and_choose(state, "amina", phone, 5)?.task_ids.size == 10
+}
+
 test "a phone is told to ask again if its limit grew during the search" {
   terms = Terms { free_bytes: 90_000, allowance_bytes: 90_000, kobo_per_mb: 0, margin: 40 }
   phone = Phone { terms, stored: Set() }
@@ -364,11 +388,17 @@ test "from any queue, a pack fits, pays, keeps the rules and is no worse than an
     expect tx.broken_rule is none
 
     ids = pack.tasks.map(task => task.id)
-    expect ids.size <= 5 and Set.of(ids).size == ids.size and ids.all(id => open.has(id))
+    expect ids.size <= 25 and Set.of(ids).size == ids.size and ids.all(id => open.has(id))
     (bytes, net) = bytes_and_net(before, ids, stored, kobo_per_mb)
     expect pack.download_bytes == bytes and bytes <= budget
     expect pack.pay_kobo - pack.data_cost_kobo == net and net >= margin
     expect singles.all(((_, gain)) => gain <= net)
+
+    // A pack is over the limit only if it needs every one of its tasks.
+    for spare in ids.filter(_ => ids.size > 5) {
+      expect singles.is_empty()
+      expect bytes_and_net(before, ids.filter(id => id != spare), stored, kobo_per_mb).1 < margin
+    }
 
     // A place is left empty only if no shortlisted task would both fit and leave the worker more.
     for other in found.ids.filter(id => ids.size < 5 and not ids.has(id)) {
@@ -421,7 +451,7 @@ test "where each job could fill a pack, a mix is no worse than any one job" (
     if best == 0 { continue }
     terms = Terms { free_bytes: budget, allowance_bytes: budget, kobo_per_mb, margin: best }
     found = search_and_choose(state, "amina", Phone { terms, stored: Set() }, 5)
-    expect found is some(made) and made.net() >= best
+    expect found is some(made) and made.net() >= best and made.task_ids.size <= 5
   }
 }
 

@@ -127,12 +127,40 @@ pub fn plan(tasks: [Candidate], phone: Phone, task_limit: Size) -> Offer? {
       beats_every_single(best, tasks, phone)
     }
 
-    made = offer.make(fill(tasks, phone, task_limit, ranking), phone) else continue
+    made = offer.make(fill(tasks, phone, task_limit, ranking, :full), phone) else continue
     if best is some(rival) and not is_better(made, rival) { continue }
     best = made
   }
 
   best
+}
+
+// Like `plan`, but takes only as many tasks as the margin needs, and as few as it can.
+pub fn plan_smallest(tasks: [Candidate], phone: Phone, task_limit: Size) -> Offer? {
+  var best: Offer? = none
+  for ranking in Ranking.all {
+    chosen = fill(tasks, phone, task_limit, ranking, :margin_is_met)
+    made = without_spares(chosen, phone) else continue
+    if best is some(rival) and not is_smaller(made, rival) { continue }
+    best = made
+  }
+
+  best
+}
+
+// An early task may turn out not to be needed, once later ones have paid for their shared file.
+fn without_spares(take tasks: List<Candidate>, phone: Phone) -> Offer? {
+  if offer.make(tasks, phone) is none { return none }
+  while last_spare(tasks, phone) is some(at) { tasks.remove(at) }
+  offer.make(tasks, phone)
+}
+
+fn last_spare(tasks: [Candidate], phone: Phone) -> Int? {
+  for at in reverse 0..tasks.size {
+    if offer.make(tasks[..at] + tasks[at + 1..], phone) is not none { return at }
+  }
+
+  none
 }
 
 pub spec fn is_drawn_from(made: Offer, tasks: [Candidate], phone: Phone) -> Bool {
@@ -164,11 +192,24 @@ fn is_better(one: Offer, other: Offer) -> Bool {
   (one.net(), -one.download_bytes) > (other.net(), -other.download_bytes)
 }
 
+fn is_smaller(one: Offer, other: Offer) -> Bool {
+  if one.task_ids.size == other.task_ids.size { return is_better(one, other) }
+  one.task_ids.size < other.task_ids.size
+}
+
 // For each file that's in neither the phone nor the pack, the positions of the tasks that need it.
 type Users = Map<Text, List<Int>>
 
-// Takes the best task that's left until none fits. Each makes those that share its files cheaper.
-fn fill(tasks: [Candidate], phone: Phone, task_limit: Size, ranking: Ranking) -> List<Candidate> {
+type Until = full | margin_is_met
+
+// Takes the best task that's left, while one fits. Each makes those that share its files cheaper.
+fn fill(
+  tasks: [Candidate],
+  phone: Phone,
+  task_limit: Size,
+  ranking: Ranking,
+  until: Until,
+) -> List<Candidate> {
   spec is_sound = are_well_formed(tasks)
   claim result.size <= task_limit
   claim every task in result { tasks.has(task) }
@@ -214,6 +255,11 @@ fn fill(tasks: [Candidate], phone: Phone, task_limit: Size, ranking: Ranking) ->
     prove if is_sound {
       gain_of(chosen, phone)
         == gain_of(earlier, phone) + taken.certain_gain(phone.terms.kobo_per_mb)
+    }
+
+    if until is :margin_is_met
+        and phone.terms.allow(phone.terms.budget() - room.bytes, chosen.sum(task => task.pay)) {
+      break
     }
 
     share_files(edit left, edit users, tasks, at)

@@ -81,6 +81,14 @@ test "a task that costs more than it pays isn't added to a good pack" {
   expect planned([task("good", 900, []), task("bad", 50, [("x", 1_000)])], 2) == "good"
 }
 
+test "the smallest pack leaves out an early task that it turns out not to need" {
+  group = ["a", "b", "c", "d"].map(id => task(id, 300, [("catalog", 3_000)]))
+  phone = Phone { terms: Terms { ..roomy, margin: 590 }, stored: Set() }
+  tasks = [task("stray", 280, [])] + group
+  expect without_spares(tasks[..4], phone)?.task_ids == ["a", "b", "c"]
+  expect plan_smallest(tasks, phone, 25)?.task_ids == ["a", "b", "c"]
+}
+
 expect planned([], 5) == "nothing"
 
 // Sketches draw on six files, so that tasks often share them.

@@ -6,12 +6,12 @@ import ./bound
 import ./offer { Candidate, Phone, has_no_repeats }
 import ./planner
 import ./shortlist
-import ./sizing { TaskLimit }
+import ./sizing { TaskLimit, max_over_limit }
 import ./state { State }
 import ./task { Stage, whole_queue }
 
 // The tasks to plan a pack with, oldest first. There are none if no pack was found.
-pub data Found { ids: List<Text>, task_limit: TaskLimit }
+pub data Found { ids: List<Text>, task_limit: TaskLimit, may_go_over: Bool = false }
 
 pub fn for_phone(state: State, worker: Str, phone: Phone, task_limit: TaskLimit) -> Found {
   // A job is planned whole when it's alone, just as it is below, so others can't change the answer.
@@ -21,18 +21,29 @@ pub fn for_phone(state: State, worker: Str, phone: Phone, task_limit: TaskLimit)
     shortlist.for_phone(state, worker, phone, task_limit)
   }
 
-  if planner.plan(candidates(state, worker, mix), phone, task_limit) is not none {
-    return Found { ids: mix, task_limit }
-  }
+  mixed = candidates(state, worker, mix)
+  if planner.plan(mixed, phone, task_limit) is not none { return Found { ids: mix, task_limit } }
 
+  // These are used only if no job has a pack within the limit.
+  var over_limit = if can_go_over(mixed, phone) { mix } else { List<Text>() }
   for job in waiting_jobs(state) {
     ids = state.tasks.all_with_key(it => it.stage, (Stage.waiting.name, job)).keys()
     tasks = candidates(state, worker, ids)
-    if not bound.may_make_a_pack(tasks, phone, task_limit) { continue }
-    if planner.plan(tasks, phone, task_limit) is not none { return Found { ids, task_limit } }
+    fewest = bound.fewest_tasks(tasks, phone, max(task_limit, max_over_limit)) else continue
+    if fewest <= task_limit and planner.plan(tasks, phone, task_limit) is not none {
+      return Found { ids, task_limit }
+    }
+
+    if over_limit.is_empty() and fewest <= max_over_limit and can_go_over(tasks, phone) {
+      over_limit = ids
+    }
   }
 
-  Found { ids: [], task_limit }
+  Found { ids: over_limit, task_limit, may_go_over: true }
+}
+
+fn can_go_over(tasks: [Candidate], phone: Phone) -> Bool {
+  planner.plan_smallest(tasks, phone, max_over_limit) is not none
 }
 
 fn is_one_job_waiting(state: State) -> Bool {

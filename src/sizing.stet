@@ -4,12 +4,15 @@
 pub const first_limit = 5
 pub const max_limit = 200
 
-// It never falls below a newcomer's. A smaller pack might never meet the margin, and its worker
-// would then have no way to earn a larger one.
+// If no pack is found within a worker's limit, one may have this many tasks, to meet the margin.
+pub const max_over_limit = 25
+
+// It never falls below a newcomer's.
 pub type TaskLimit = Int where first_limit <= it <= max_limit
 
 // `given` and `answered` count the tasks of the last pack, which was made under `limit`. That pack
-// may have been small for lack of work or of bytes, which isn't held against the worker.
+// may have been small for lack of work or of bytes, which isn't held against the worker. It may
+// also have gone over the limit.
 pub fn next_limit(limit: TaskLimit, given: Size, answered: Size) -> TaskLimit {
   claim if answered >= given { result >= limit } else { result < limit or result == first_limit }
   claim if answered == given == limit { result == min(2 * limit, 200) }
@@ -23,6 +26,8 @@ pub fn next_limit(limit: TaskLimit, given: Size, answered: Size) -> TaskLimit {
 }
 
 expect next_limit(5, 5, 5) == 10
+expect next_limit(5, 8, 8) == 16
+expect next_limit(10, 20, 15) == 7
 expect next_limit(160, 160, 160) == 200
 expect next_limit(40, 3, 3) == 40
 expect next_limit(40, 40, 30) == 30
