@@ -121,13 +121,14 @@ pub fn plan(tasks: [Candidate], phone: Phone, task_limit: Size) -> Offer? {
   spec can_plan = are_well_formed(tasks) and task_limit > 0
   claim if can_plan { beats_every_single(result, tasks, phone) }
 
+  start = Start(tasks, phone.stored)
   var best: Offer? = none
   for done, ranking in Ranking.all {
     invariant if can_plan and Ranking.all[..done].has(:certain_gain) {
       beats_every_single(best, tasks, phone)
     }
 
-    made = offer.make(fill(tasks, phone, task_limit, ranking, :full), phone) else continue
+    made = offer.make(fill(tasks, start, phone, task_limit, ranking, :full), phone) else continue
     if best is some(rival) and not is_better(made, rival) { continue }
     best = made
   }
@@ -137,9 +138,10 @@ pub fn plan(tasks: [Candidate], phone: Phone, task_limit: Size) -> Offer? {
 
 // Like `plan`, but takes only as many tasks as the margin needs, and as few as it can.
 pub fn plan_smallest(tasks: [Candidate], phone: Phone, task_limit: Size) -> Offer? {
+  start = Start(tasks, phone.stored)
   var best: Offer? = none
   for ranking in Ranking.all {
-    chosen = fill(tasks, phone, task_limit, ranking, :margin_is_met)
+    chosen = fill(tasks, start, phone, task_limit, ranking, :margin_is_met)
     made = without_spares(chosen, phone) else continue
     if best is some(rival) and not is_smaller(made, rival) { continue }
     best = made
@@ -200,16 +202,29 @@ fn is_smaller(one: Offer, other: Offer) -> Bool {
 // For each file that's in neither the phone nor the pack, the positions of the tasks that need it.
 type Users = Map<Text, List<Int>>
 
+// How things stand before any task is taken. It's worked out once for all of the rankings.
+type Start { users: Users, left: List<Prospect?> }
+
+fn Start.new(tasks: [Candidate], stored: Set<Text>) -> Start {
+  claim result.is_for(tasks, stored)
+
+  users = users_of_missing_files(tasks, stored)
+  left = prospects(tasks, stored, users)
+  Start { users, left }
+}
+
 type Until = full | margin_is_met
 
 // Takes the best task that's left, while one fits. Each makes those that share its files cheaper.
 fn fill(
   tasks: [Candidate],
+  start: Start,
   phone: Phone,
   task_limit: Size,
   ranking: Ranking,
   until: Until,
 ) -> List<Candidate> {
+  proved require start.is_for(tasks, phone.stored)
   spec is_sound = are_well_formed(tasks)
   claim result.size <= task_limit
   claim every task in result { tasks.has(task) }
@@ -220,8 +235,8 @@ fn fill(
   spec is_certain = is_sound and ranking is :certain_gain
   claim if is_certain and task_limit > 0 { gains_most(result, tasks, phone) }
 
-  var users = users_of_missing_files(tasks, phone.stored)
-  var left = prospects(tasks, phone.stored, users)
+  var users = copy start.users, left = copy start.left
+  var ceilings = List.filled(left.size, F64.infinity())
   var room = Room(phone.terms, task_limit), chosen = List<Candidate>()
   prove every task in tasks {
     task.text_bytes + pending_bytes(task.files, users) == single.bytes(task, phone.stored)
@@ -239,7 +254,7 @@ fn fill(
     invariant if chosen.is_empty() { are_alone(left, tasks, phone.stored) } else { room.bytes >= 0 }
     invariant if is_certain and not chosen.is_empty() { gains_most(chosen, tasks, phone) }
 
-    at = best_of(left, ranking, room, phone.terms.kobo_per_mb) else break
+    at = best_of(left, edit ceilings, ranking, room, phone.terms.kobo_per_mb) else break
     taken = left[at].take() else panic("only a task that's left has a score")
     prove if is_sound {
       pending_bytes(tasks[at].files, users) == added_bytes(tasks[at].files, chosen, phone.stored)
@@ -262,6 +277,7 @@ fn fill(
       break
     }
 
+    lift_ceilings(edit ceilings, users, tasks[at])
     share_files(edit left, edit users, tasks, at)
   }
 
@@ -344,7 +360,23 @@ fn users_of_missing_files(tasks: [Candidate], stored: Set<Text>) -> Users {
   users
 }
 
-fn best_of(left: [Prospect?], ranking: Ranking, room: Room, kobo_per_mb: KoboPerMb) -> Int? {
+// The tasks that share a file with this one are about to get cheaper, so they may be worth more.
+fn lift_ceilings(edit ceilings: [F64], users: Users, taken: Candidate) {
+  for file in taken.files {
+    sharers = users.get(file.sha256) else continue
+    for sharer in sharers { ceilings[sharer] = F64.infinity() }
+  }
+}
+
+// A task's ceiling is what it was last worth. That can only fall as the room shrinks, so most tasks
+// needn't be scored again.
+fn best_of(
+  left: [Prospect?],
+  edit ceilings: [F64],
+  ranking: Ranking,
+  room: Room,
+  kobo_per_mb: KoboPerMb,
+) -> Int? {
   claim if result is some(found) { left.get(found) is some(some(winner)) and winner.fits(room) }
   claim if ranking is :certain_gain and every entry in left { (entry?.new_bytes else 0) >= 0 } {
     gain_at(left, result, kobo_per_mb) >= 0 and every entry in left {
@@ -364,8 +396,14 @@ fn best_of(left: [Prospect?], ranking: Ranking, room: Room, kobo_per_mb: KoboPer
         }
     }
 
+    // A certain gain is as quick to work out again.
+    to_beat = best?.1.0 else -F64.max_value()
+    if ranking is not :certain_gain and ceilings[at] < to_beat { continue }
+
     prospect = entry else continue
+    ceilings[at] = -F64.infinity()
     score = prospect.score(ranking, room, kobo_per_mb) else continue
+    ceilings[at] = score.0
     if best is some((_, top)) and score <= top { continue }
     best = (at, score)
   }

@@ -135,3 +135,37 @@ test "a pack adds up, repeats no task, and is no worse than any single task" (
   expect bytes == made.download_bytes and bytes <= terms.allowance_bytes
   expect (chosen.sum(one => one.pay) - margin) * 1_000_000 >= bytes * kobo_per_mb
 }
+
+// Scores every task again before each choice.
+fn plain_fill(tasks: [Candidate], phone: Phone, task_limit: Size, ranking: Ranking) -> List<Text> {
+  var start = Start(tasks, phone.stored), room = Room(phone.terms, task_limit), ids = List<Text>()
+  loop {
+    var ceilings = List.filled(tasks.size, F64.infinity())
+    at = best_of(start.left, edit ceilings, ranking, room, phone.terms.kobo_per_mb) else return ids
+    taken = start.left[at].take() else panic("only a task that's left has a score")
+    room = Room { tasks: room.tasks - 1, bytes: room.bytes - taken.new_bytes }
+    ids.push(tasks[at].id)
+    share_files(edit start.left, edit start.users, tasks, at)
+  }
+}
+
+test "passing over tasks by their ceilings changes no choice" (
+  sketches: List<(Sketch, u8)>,
+  budget: Small,
+  kobo_per_mb: Small,
+  extra: u8,
+) {
+  terms = Terms { ..roomy, allowance_bytes: budget * 5_000, kobo_per_mb }
+  phone = Phone { terms, stored: Set() }
+  tasks = List.filled_by(sketches.size, at => {
+    (sketch, photo_kb) = sketches[at]
+    var one = task("{at}", sketch.pay + 1, [("photo {at}", photo_kb)])
+    one.files.append(sketch.files.map(numbered))
+    one
+  })
+
+  for ranking in Ranking.all {
+    chosen = fill(tasks, Start(tasks, phone.stored), phone, 1 + Int(extra), ranking, :full)
+    expect chosen.map(one => one.id) == plain_fill(tasks, phone, 1 + Int(extra), ranking)
+  }
+}

@@ -27,15 +27,14 @@ pub fn for_phone(state: State, worker: Str, phone: Phone, task_limit: TaskLimit)
   // These are used only if no job has a pack within the limit.
   var over_limit = if can_go_over(mixed, phone) { mix } else { List<Text>() }
   for job in waiting_jobs(state) {
-    ids = state.tasks.all_with_key(it => it.stage, (Stage.waiting.name, job)).keys()
-    tasks = candidates(state, worker, ids)
+    tasks = candidates_in(state, worker, job)
     fewest = bound.fewest_tasks(tasks, phone, max(task_limit, max_over_limit)) else continue
     if fewest <= task_limit and planner.plan(tasks, phone, task_limit) is not none {
-      return Found { ids, task_limit }
+      return Found { ids: tasks.map(task => task.id), task_limit }
     }
 
     if over_limit.is_empty() and fewest <= max_over_limit and can_go_over(tasks, phone) {
-      over_limit = ids
+      over_limit = tasks.map(task => task.id)
     }
   }
 
@@ -61,6 +60,19 @@ fn waiting_jobs(state: State) -> List<Text> {
   }
 
   jobs.into_list()
+}
+
+// Those of a job's tasks that the worker may take.
+fn candidates_in(state: State, worker: Str, job: Str) -> List<Candidate> {
+  var found = List<Candidate>()
+  for row in state.tasks.all_with_key(it => it.stage, (Stage.waiting.name, job)) {
+    id = row.key()
+    row.read(task => {
+      if access.may_take(worker, task) { found.push(task.candidate(id)) }
+    })
+  }
+
+  found
 }
 
 // Those of these tasks that the worker may take.

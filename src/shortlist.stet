@@ -70,7 +70,7 @@ fn rank(state: State, worker: Str, phone: Phone, room: Room, wanted: Wanted) -> 
     and has_true_gains(board, state, worker, phone)
     and every id: Text { covers(board, gain(state, worker, phone, id)) }
 
-  var boards = Ranking.all.map(ranking => Leaders { ranking, wanted })
+  var boards = Ranking.all.map(ranking => Leaders { ranking, wanted }), known = Map<Text, Int>()
   for row in state.tasks.all_with_key(it => it.waiting, whole_queue) {
     invariant boards.get(by_certain_gain) is some(board)
       and board.ranking is :certain_gain
@@ -82,8 +82,7 @@ fn rank(state: State, worker: Str, phone: Phone, room: Room, wanted: Wanted) -> 
     task = row.value()
     if not access.may_take(worker, task) { continue }
     candidate = task.candidate(row.key())
-    prospect =
-      Prospect(candidate, phone.stored, file => state.tasks.count_by(it => it.waiting_with, file))
+    prospect = Prospect(candidate, phone.stored, file => count_users(state, file, edit known))
     prove state.tasks.row(candidate.id) == task
     prove if state.candidate(candidate.id) is some(stored) { stored == candidate }
     spec amount = gain(state, worker, phone, candidate.id)
@@ -108,6 +107,14 @@ fn rank(state: State, worker: Str, phone: Phone, room: Room, wanted: Wanted) -> 
 
   for edit leaders in boards { leaders.trim() }
   boards
+}
+
+// Asking the index is the slowest step of a search, so `known` keeps the counts of shared files.
+fn count_users(state: State, sha256: Str, edit known: Map<Text, Int>) -> Int {
+  if known.get(sha256) is some(count) { return count }
+  count = state.tasks.count_by(it => it.waiting_with, sha256)
+  if count > 1 { known[sha256] = count }
+  count
 }
 
 data Entry { id: Text, score: Score }

@@ -47,11 +47,11 @@ pub fn enter(path: Url, name: Str) -> (Text, web.Client) {
   (joined.id, api)
 }
 
-pub fn funded_shop() -> web.Client {
-  (id, shop) = enter("/join", "shop")
+pub fn funded_shop(name: Str = "shop") -> web.Client {
+  (id, shop) = enter("/join", name)
   (_, operator) = enter("/login", "operator")
   deposit = json.object()
-    .put("reference", "r")
+    .put("reference", name)
     .put("member", id)
     .put("direction", "deposit")
     .put("kobo", 1_000_000_000_000)

@@ -63,6 +63,14 @@ spec fn are_alone(left: [Prospect?], tasks: [Candidate], stored: Set<Text>) -> B
   }
 }
 
+spec fn Start.is_for(self, tasks: [Candidate], stored: Set<Text>) -> Bool {
+  are_alone(@left, tasks, stored)
+    and (not are_well_formed(tasks) or lists_users(@users, tasks))
+    and every task in tasks {
+      every file in task.files { @users.has(file.sha256) == not stored.has(file.sha256) }
+    }
+}
+
 spec fn is_discounted(
   after: [Prospect?],
   before: [Prospect?],
