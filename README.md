@@ -97,6 +97,7 @@ timeout or a failed save, after which a phone has to send its request again.
 **Proved for every route and job,** and checked again before each save (src/invariants.stet):
 - A new pack's pay is the sum of its stored tasks' pay, and covers its data cost plus the operator's
   margin. Its bytes add up from those tasks' text and its listed downloads.
+- A pack has no more tasks than the limit that's saved with it, or else than 25.
 - A task's files are its requester's uploads, at their real sizes. Its pay never changes.
 - A task is added only for a member who has made a deposit, and never takes them past their quota.
 - A task is canceled only if its requester has canceled its job, and it stays canceled.
@@ -112,12 +113,13 @@ timeout or a failed save, after which a phone has to send its request again.
   report. Its data cost is those bytes at the phone's price, or else the operator's, rounded up.
 - Its downloads are just the files that its tasks need and the report doesn't list, each once.
 - The reply is made from the saved pack's figures and all of its tasks.
-- The shortlist and the planner choose only waiting tasks, and none twice.
+- The search and the planner choose only waiting tasks, and none twice.
 - If someone else's waiting task would fit and pay by itself, they find a pack, which leaves the
   worker at least as much. This supposes that no task changes between the two steps, that no stored
   task names a file twice, and that files with the same hash have the same size. Finding a pack
-  that takes several tasks to meet the margin can fail. It's only tested, on queues where each job
-  has enough tasks of one size to fill a pack.
+  that takes several tasks to meet the margin can fail. That no job is hidden by others is only
+  tested, by trying drawn jobs alone and together. So is that a pack goes over its limit only when
+  it has to, and then has no task to spare.
 
 **Proved of `POST /answers`** (src/answers.stet): for each task that the worker holds, the first
 answer in a fragment that isn't blank or too long is saved and paid in full, whatever its other
@@ -132,10 +134,11 @@ totals and a page's cursor give nothing else away is only tested.
 tasks found for a job that's being canceled are its own.
 
 **Only tested:** reading the settings; the JSON of requests and replies; that 1,000 bytes covers the
-headers; which tasks are favored; sizing from a worker's history; that holds do expire; an upload
-that takes nearly all of the grace; a job's progress; resuming a download; and crashes, power cuts,
-full memory, a full disk, retries and races. Drawn queues go through the shortlist and the planner
-together, and drawn actions compare the server with a plain list of tasks. Who may see what is
-tested route by route, and by playing a scene with and without a secret and comparing all that
+headers; which tasks are favored; sizing from a worker's history; that holds do expire; that a job
+within the quota is accepted, and the order of its refusals; the limits on reports and fragments; an
+upload that takes nearly all of the grace; a job's progress; resuming a download; and crashes, power
+cuts, full memory, a full disk, retries and races. Drawn queues go through the search and the
+planner together, and drawn actions compare the server with a plain list of tasks. Who may see what
+is tested route by route, and by playing a scene with and without a secret and comparing all that
 outsiders are sent. Those scenes cover `GET /earnings` and `GET /packs`, which the access test
 reports as not tested.

@@ -76,6 +76,12 @@ pub State is saved_state.Stored {
     )
     proved require kept_holds
 
+    kept_limits = tx.keeps_rule(
+      "a pack that's over its limit has at most 25 tasks",
+      packs_stay_near_their_limits(before, after),
+    )
+    proved require kept_limits
+
     kept_new_packs = tx.keeps_rule(
       "a new pack's tasks are held for its worker until its deadline",
       new_packs_hold_their_tasks(before, after),
@@ -209,6 +215,13 @@ fn holds_last(before: State, after: State, tx: Tx) -> Bool {
     some(:held(hold)) = was?.status else return true
     has_lapsed = tx.now >= hold.deadline + 5m and tx.now >= settings.Given<Startup>.get().at + 1h
     task == was or task?.status is some(:answered(_)) or has_lapsed
+  })
+}
+
+fn packs_stay_near_their_limits(before: State, after: State) -> Bool {
+  after.packs.all_changes(before.packs, (_, _, row) => {
+    pack = row else return true
+    pack.offer.task_ids.size <= max(pack.task_limit, 25)
   })
 }
 

@@ -13,7 +13,7 @@ import ./headroom
 import ./offer { Candidate, FileRef, Offer, Phone, Terms }
 import ./planner
 import ./policy { Policy }
-import ./search { Found }
+import ./search { Found, has_sound_files, is_stored }
 import ./single
 import ./sizing { TaskLimit }
 import ./state { Pack, State, database }
@@ -189,6 +189,10 @@ fn limit_for(state: State, worker: Str) -> TaskLimit {
 fn choose(state: State, worker: Str, found: Found, phone: Phone, limit: Size) -> Offer {
   claim if succeeds { matches_store(state, result, phone) }
   claim if succeeds {
+    planner.keeps_to(result, phone, if found.may_go_over { max(limit, 25) } else { limit })
+  }
+
+  claim if succeeds {
     every id in result.task_ids { access.is_open_to(state, worker, id) }
   }
 
@@ -204,33 +208,13 @@ fn choose(state: State, worker: Str, found: Found, phone: Phone, limit: Size) ->
   }
 
   candidates = search.candidates(state, worker, found.ids)
-  prove every one in candidates {
-    is_stored(state, one) and access.is_open_to(state, worker, one.id)
-  }
-
-  prove if has_sound_files(state) { single.are_well_formed(candidates) }
-  prove if offer.has_no_repeats(found.ids) { planner.have_distinct_ids(candidates) }
-  prove every id in found.ids {
-    if access.is_open_to(state, worker, id) and state.candidate(id) is some(task) {
-      candidates.has(task)
-    }
-  }
-
   var planned = planner.plan(candidates, phone, limit)
   if planned is none and found.may_go_over {
     planned = planner.plan_smallest(candidates, phone, sizing.max_over_limit)
   }
 
   if planned is some(made) {
-    prove every chosen: List<Candidate> {
-      if made.is_for(chosen, phone) and every one in chosen { is_stored(state, one) } {
-        matches_store(state, made, phone)
-      }
-    } by {
-      stored_tasks_add_up(state, made, chosen, phone)
-    }
-
-    prove matches_store(state, made, phone)
+    proof stored_tasks_add_up(state, made, candidates, phone)
     return made
   }
 

@@ -105,11 +105,7 @@ pub fn Prospect.score(self, ranking: Ranking, room: Room, kobo_per_mb: KoboPerMb
 
 // Returns none if it finds no pack that may be offered. Of equal tasks, the earlier is taken.
 pub fn plan(tasks: [Candidate], phone: Phone, task_limit: Size) -> Offer? {
-  claim if result is some(made) {
-    made.terms == phone.terms
-      and made.task_ids.size <= task_limit
-      and (made.data_cost - 1) * 1_000_000 < made.download_bytes * phone.terms.kobo_per_mb
-  }
+  claim if result is some(made) { keeps_to(made, phone, task_limit) }
 
   // The phone isn't left without a file that one of its tasks needs.
   claim if result is some(made) { has_every_file(made, tasks, phone) }
@@ -138,11 +134,16 @@ pub fn plan(tasks: [Candidate], phone: Phone, task_limit: Size) -> Offer? {
 
 // Like `plan`, but takes only as many tasks as the margin needs, and as few as it can.
 pub fn plan_smallest(tasks: [Candidate], phone: Phone, task_limit: Size) -> Offer? {
+  claim if result is some(made) { keeps_to(made, phone, task_limit) }
+  claim if result is some(made) { is_drawn_from(made, tasks, phone) }
+  claim if result is some(made) and have_distinct_ids(tasks) { has_no_repeats(made.task_ids) }
+
   start = Start(tasks, phone.stored)
   var best: Offer? = none
   for ranking in Ranking.all {
     chosen = fill(tasks, start, phone, task_limit, ranking, :margin_is_met)
-    made = without_spares(chosen, phone) else continue
+    if offer.make(chosen, phone) is none { continue }
+    made = offer.make(without_spares(chosen, phone), phone) else panic("what's left makes a pack")
     if best is some(rival) and not is_smaller(made, rival) { continue }
     best = made
   }
@@ -151,10 +152,13 @@ pub fn plan_smallest(tasks: [Candidate], phone: Phone, task_limit: Size) -> Offe
 }
 
 // An early task may turn out not to be needed, once later ones have paid for their shared file.
-fn without_spares(take tasks: List<Candidate>, phone: Phone) -> Offer? {
-  if offer.make(tasks, phone) is none { return none }
-  while last_spare(tasks, phone) is some(at) { tasks.remove(at) }
-  offer.make(tasks, phone)
+fn without_spares(tasks: [Candidate], phone: Phone) -> List<Candidate> {
+  claim result.size <= tasks.size and every task in result { tasks.has(task) }
+  claim if have_distinct_ids(tasks) { have_distinct_ids(result) }
+
+  var kept = copy tasks
+  while last_spare(kept, phone) is some(at) { kept.remove(at) }
+  kept
 }
 
 fn last_spare(tasks: [Candidate], phone: Phone) -> Int? {
@@ -163,6 +167,12 @@ fn last_spare(tasks: [Candidate], phone: Phone) -> Int? {
   }
 
   none
+}
+
+pub spec fn keeps_to(made: Offer, phone: Phone, task_limit: Int) -> Bool {
+  made.terms == phone.terms
+    and made.task_ids.size <= task_limit
+    and (made.data_cost - 1) * 1_000_000 < made.download_bytes * phone.terms.kobo_per_mb
 }
 
 pub spec fn is_drawn_from(made: Offer, tasks: [Candidate], phone: Phone) -> Bool {

@@ -85,7 +85,7 @@ test "the smallest pack leaves out an early task that it turns out not to need" 
   group = ["a", "b", "c", "d"].map(id => task(id, 300, [("catalog", 3_000)]))
   phone = Phone { terms: Terms { ..roomy, margin: 590 }, stored: Set() }
   tasks = [task("stray", 280, [])] + group
-  expect without_spares(tasks[..4], phone)?.task_ids == ["a", "b", "c"]
+  expect without_spares(tasks[..4], phone).map(one => one.id) == ["a", "b", "c"]
   expect plan_smallest(tasks, phone, 25)?.task_ids == ["a", "b", "c"]
 }
 

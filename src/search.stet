@@ -1,11 +1,14 @@
 // Finds tasks that would make a pack. The planner is greedy, so in a mix of jobs one can lead it
 // away from another. If the mix makes no pack, each job is therefore tried by itself. This is the
 // slow part of making a pack, so it only reads, and other workers' answers don't have to wait.
+part proofs/search
+
 import ./access
 import ./bound
 import ./offer { Candidate, Phone, has_no_repeats }
 import ./planner
 import ./shortlist
+import ./single
 import ./sizing { TaskLimit, max_over_limit }
 import ./state { State }
 import ./task { Stage, whole_queue }
@@ -14,13 +17,10 @@ import ./task { Stage, whole_queue }
 pub data Found { ids: List<Text>, task_limit: TaskLimit, may_go_over: Bool = false }
 
 pub fn for_phone(state: State, worker: Str, phone: Phone, task_limit: TaskLimit) -> Found {
-  // A job is planned whole when it's alone, just as it is below, so others can't change the answer.
-  mix = if is_one_job_waiting(state) {
-    state.tasks.all_with_key(it => it.waiting, whole_queue).keys()
-  } else {
-    shortlist.for_phone(state, worker, phone, task_limit)
-  }
+  claim has_no_repeats(result.ids)
+  claim if has_sound_files(state) { has_best_single(state, worker, phone, result.ids) }
 
+  mix = whole_mix(state, worker, phone, task_limit)
   mixed = candidates(state, worker, mix)
   if planner.plan(mixed, phone, task_limit) is not none { return Found { ids: mix, task_limit } }
 
@@ -30,15 +30,28 @@ pub fn for_phone(state: State, worker: Str, phone: Phone, task_limit: TaskLimit)
     tasks = candidates_in(state, worker, job)
     fewest = bound.fewest_tasks(tasks, phone, max(task_limit, max_over_limit)) else continue
     if fewest <= task_limit and planner.plan(tasks, phone, task_limit) is not none {
-      return Found { ids: tasks.map(task => task.id), task_limit }
+      return Found { ids: waiting_in(state, job), task_limit }
     }
 
     if over_limit.is_empty() and fewest <= max_over_limit and can_go_over(tasks, phone) {
-      over_limit = tasks.map(task => task.id)
+      over_limit = waiting_in(state, job)
     }
   }
 
   Found { ids: over_limit, task_limit, may_go_over: true }
+}
+
+// A job that's alone is planned whole, just as when it's tried by itself. With a shortlist, it
+// might make a pack that would be missed once other jobs were waiting.
+fn whole_mix(state: State, worker: Str, phone: Phone, task_limit: TaskLimit) -> List<Text> {
+  claim has_no_repeats(result)
+  claim has_best_single(state, worker, phone, result)
+
+  if is_one_job_waiting(state) {
+    state.tasks.all_with_key(it => it.waiting, whole_queue).keys()
+  } else {
+    shortlist.for_phone(state, worker, phone, task_limit)
+  }
 }
 
 fn can_go_over(tasks: [Candidate], phone: Phone) -> Bool {
@@ -62,7 +75,13 @@ fn waiting_jobs(state: State) -> List<Text> {
   jobs.into_list()
 }
 
-// Those of a job's tasks that the worker may take.
+fn waiting_in(state: State, job: Str) -> List<Text> {
+  claim has_no_repeats(result)
+
+  state.tasks.all_with_key(it => it.stage, (Stage.waiting.name, job)).keys()
+}
+
+// The `candidates` that are `waiting_in` a job. This is quicker, since it finds each row only once.
 fn candidates_in(state: State, worker: Str, job: Str) -> List<Candidate> {
   var found = List<Candidate>()
   for row in state.tasks.all_with_key(it => it.stage, (Stage.waiting.name, job)) {
@@ -77,6 +96,18 @@ fn candidates_in(state: State, worker: Str, job: Str) -> List<Candidate> {
 
 // Those of these tasks that the worker may take.
 pub fn candidates(state: State, worker: Str, ids: [Text]) -> List<Candidate> {
+  claim every one in result {
+    is_stored(state, one) and access.is_open_to(state, worker, one.id)
+  }
+
+  claim if has_sound_files(state) { single.are_well_formed(result) }
+  claim if has_no_repeats(ids) { planner.have_distinct_ids(result) }
+  claim every id in ids {
+    if access.is_open_to(state, worker, id) and state.candidate(id) is some(task) {
+      result.has(task)
+    }
+  }
+
   available = state.tasks.get_all(ids).filter(((_, task)) => access.may_take(worker, task))
   available.map(((id, task)) => task.candidate(id))
 }

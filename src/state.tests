@@ -152,6 +152,18 @@ test "only its worker takes a pack, and they hold its tasks" {
   expect broken_by("bello", state => give(edit state, "bello", "waiting")) is none
 }
 
+test "a pack can't go over its limit to more than 25 tasks" {
+  (size, task_limit, is_refused) = each((25, 5, false), (26, 5, true), (26, 26, false))
+  made = pack_of(List.filled(size, sample().task("waiting").candidate("waiting")))
+  broken = broken_by("bello", state => {
+    give(edit state, "bello", "waiting")
+    state.packs.put(("bello", "waiting"), Pack { ..made, task_limit })
+  })
+
+  expect broken
+    == if is_refused { some("a pack that's over its limit has at most 25 tasks") } else { none }
+}
+
 fn broken_under(policy: Policy) -> Text? {
   broken_by("bello", state => give(edit state, "bello", "waiting"), policy: policy)
 }

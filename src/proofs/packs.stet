@@ -17,25 +17,20 @@ pub fn search_and_choose(state: State, worker: Str, phone: Phone, limit: TaskLim
   choose(state, worker, found, phone, limit) catch _ { return none }
 }
 
-// No task names a file twice, and files with the same hash have the same size.
-spec fn has_sound_files(state: State) -> Bool {
-  every id: Text {
-    every other_id: Text {
-      if state.tasks.row(id) is some(task) and state.tasks.row(other_id) is some(other) {
-        offer.has_no_repeats(task.files) and single.sizes_agree(task.files, other.files)
-      }
+proof fn stored_tasks_add_up(state: State, made: Offer, tasks: [Candidate], phone: Phone) {
+  require planner.is_drawn_from(made, tasks, phone), every one in tasks { is_stored(state, one) }
+  claim matches_store(state, made, phone)
+
+  prove every chosen: List<Candidate> {
+    if made.is_for(chosen, phone) and every one in chosen { is_stored(state, one) } {
+      matches_store(state, made, phone)
     }
+  } by {
+    chosen_tasks_add_up(state, made, chosen, phone)
   }
 }
 
-spec fn is_stored(state: State, one: Candidate) -> Bool {
-  state.tasks.row(one.id) is some(task)
-    and one.pay == task.pay
-    and one.files == task.files
-    and state.listed_bytes(one.id) == one.text_bytes
-}
-
-proof fn stored_tasks_add_up(state: State, made: Offer, chosen: [Candidate], phone: Phone) {
+proof fn chosen_tasks_add_up(state: State, made: Offer, chosen: [Candidate], phone: Phone) {
   require made.is_for(chosen, phone), every one in chosen { is_stored(state, one) }
   claim matches_store(state, made, phone)
 }
