@@ -1,23 +1,7 @@
 # Notes
 
 ## Open questions
-SPEC.md is silent on these. Each says what the service does until the owner decides.
-
-- **Is the required margin an amount or a percentage?** It's an amount for each pack, which the
-  operator sets.
-- **Whose price of data counts?** The one that the phone reports, or else the operator's default.
-- **Do uploads count as data?** No. The spec speaks of downloads, so the phone's report and its
-  answers count toward neither the allowance nor the cost.
-- **May a requester refuse a bad answer?** No, since work that's on time is "always paid". Anyone
-  can join, so nothing yet stops someone from being paid for nonsense.
-- **What does "paid" mean?** The worker's balance goes up. Real money moves outside the service, and
-  the operator records each deposit and payout.
-- **What if the disk fills?** Only fragments of a few short answers are saved, while a small reserve
-  lasts, so work can go unpaid. The operator has to watch the disk, or deadlines could be put off.
-- **May anyone join?** Yes, and each new account may hold five tasks for a day, and have the whole
-  queue searched 30 times a minute. With 100,000 tasks waiting, 25 accounts can keep others from
-  getting packs. The operator could approve workers instead.
-- **May a worker know when a task was posted?** Yes, since its id shows that.
+None.
 
 ## Rules that must always hold
 1. A pack never makes me download more than the free space or the allowance that my phone stated.
@@ -35,6 +19,18 @@ SPEC.md is silent on these. Each says what the service does until the owner deci
 10. I'm never told that there's no work while one job alone would give me a pack.
 
 ## Other rules
+- The required margin is an amount for each pack, and not a percentage.
+- The price of data is the one that the phone reports, or else the operator's default.
+- The phone's report and its answers count toward neither its allowance nor its data cost.
+- A requester can't refuse an answer, even a bad one.
+- To be paid is to have one's balance go up. Real money moves outside the service, and the operator
+  records each deposit and payout.
+- If the disk fills, only fragments of a few short answers are saved, while a small reserve lasts.
+  Deadlines aren't put off, so the operator has to watch the disk.
+- Anyone may join and take packs, without the operator's approval.
+- A worker may know when a task was posted, since its id shows that.
+- A job "would give a pack" if the service would find one with only that job waiting. That search is
+  greedy too, so it can miss a pack in a job whose tasks share files unevenly.
 - A megabyte is 1,000,000 bytes, and a pack's data cost is rounded up to a whole kobo.
 - A pack's whole data cost counts against its worker's earnings as soon as it's given. It's an
   estimate, and is never taken from their balance.
