@@ -89,6 +89,20 @@ test "the smallest pack leaves out an early task that it turns out not to need" 
   expect plan_smallest(tasks, phone, 25)?.task_ids == ["a", "b", "c"]
 }
 
+test "the smallest pack has the fewest tasks, though more of them would leave more" {
+  group = ["a", "b", "c", "d"].map(id => task(id, 400, [("catalog", 7_000)]))
+  plain = ["e", "f", "g"].map(id => task(id, 220, []))
+  phone = Phone { terms: Terms { ..roomy, margin: 600 }, stored: Set() }
+  expect plan_smallest(group + plain, phone, 25)?.task_ids == ["e", "f", "g"]
+}
+
+test "no task is added once the margin is met, since it could lose what was gained" {
+  group = ["a", "b", "c", "d"].map(id => task(id, 300, [("catalog", 5_000)]))
+  lure = [task("e", 300, [("x", 4_000)]), task("too large", 300, [("x", 4_000), ("y", 60_000)])]
+  phone = Phone { terms: Terms { ..roomy, margin: 690 }, stored: Set() }
+  expect plan_smallest(group + lure, phone, 25)?.task_ids == ["a", "b", "c", "d"]
+}
+
 expect planned([], 5) == "nothing"
 
 // Sketches draw on six files, so that tasks often share them.
@@ -150,7 +164,7 @@ fn plain_fill(tasks: [Candidate], phone: Phone, task_limit: Size, ranking: Ranki
 }
 
 test "passing over tasks by their ceilings changes no choice" (
-  sketches: List<(Sketch, u8)>,
+  sketches: [(Sketch, u8); 20],
   budget: Small,
   kobo_per_mb: Small,
   extra: u8,
