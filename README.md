@@ -84,7 +84,9 @@ which it checks in that order. Jobs that are already stored carry on, whatever t
 A file may have 100 MB, and a requester's files 1 GiB. A job may have 1,000 tasks, each with 16
 files, a prompt of 1,000 bytes and an answer of 2,000. A phone may list about 14,000 files, and ask
 30 times a minute. Rows are kept in memory and journaled to disk. Each request for a pack looks at
-every waiting task, which took 0.2 to 0.4 s with 100,000 of them.
+every waiting task. With 100,000 of them, a pack or a refusal took 0.2 to 0.5 s. Queues built to be
+slow took 0.8 to 1.4 s: every job nearly made a pack, from files shared at random, and either each
+task had 16 files or the worker's limit was 200.
 
 Each held task keeps 6 KB of memory free for its answer. New files, jobs and packs get 507 once the
 rows and that room come to 70% of `STET_MEMORY`, which is the machine's memory unless it's set.
