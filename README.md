@@ -73,7 +73,7 @@ which it checks in that order. Jobs that are already stored carry on, whatever t
   together give no pack, each is tried by itself, oldest first. So nobody gets `no_pack` while one
   job would give them a pack were it the only one waiting. A pack that takes a mix of jobs may still
   be missed.
-- **Its size** is limited to 5 tasks at first. Finishing a pack raises that limit to twice the pack's
+- **Its size** has a limit of 5 tasks at first. Finishing a pack raises that to twice the pack's
   size, up to 200. Letting one expire cuts the limit by the share that was left undone, but by no
   more than half, and not below 5. If no pack is found within the limit, one may go over it, to 25
   tasks at most, with only as many as it takes to meet the margin.
@@ -99,14 +99,14 @@ timeout or a failed save, after which a phone has to send its request again.
 **Proved for every route and job,** and checked again before each save (src/invariants.stet):
 - A new pack's pay is the sum of its stored tasks' pay, and covers its data cost plus the operator's
   margin. Its bytes add up from those tasks' text and its listed downloads.
-- A pack has no more tasks than the limit that's saved with it, or else than 25.
+- A pack that's over the limit that's saved with it has at most 25 tasks.
 - A task's files are its requester's uploads, at their real sizes. Its pay never changes.
 - A task is added only for a member who has made a deposit, and never takes them past their quota.
 - A task is canceled only if its requester has canceled its job, and it stays canceled.
 - A task becomes held only by a new pack that lists it, and all of that pack's tasks are held for
   its worker. Nobody comes to hold two packs, or their own task.
-- A pack gets the operator's time, and no task is taken away until five minutes after its deadline,
-  or in the first hour after the start. Noting when the service started is only tested.
+- A pack gets the operator's time. No task is taken away until five minutes after its deadline, and
+  none in the first hour after the service starts. Noting when it started is only tested.
 - Earnings grow by just the pay of the tasks that a worker answers, and an answer never changes.
 - Each task's pay is set aside from its requester's balance, and no balance goes below zero.
 
