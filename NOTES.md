@@ -13,16 +13,24 @@ None.
 5. The money for a task is set aside before it's offered, and nobody spends more than they have.
 6. Nobody else sees my packs, my jobs or their answers. My files go only to workers on my tasks.
 7. I'm never told that there's no work while a task that I may take would fit and pay by itself.
+   I may not take those of a requester who bars me.
 8. After the service starts, I have a full hour to return the work that I still hold, and each task
    is paid only once.
 9. No job that I post takes me past my quota of unanswered tasks.
-10. I'm never told that there's no work while one job alone would give me a pack.
+10. I'm never told that there's no work while one job alone would give me a pack, unless its
+    requester bars me.
+11. Nothing that I'm sent as a worker depends on which tasks are checks or what they expect, except
+    that a bar keeps work out of my new packs.
+12. While a requester bars me, I'm given none of their tasks, but the work that I already hold is
+    still paid.
+13. Each of my tasks is redone once at most, however often I ask.
 
 ## Other rules
 - The required margin is an amount for each pack, and not a percentage.
 - The price of data is the one that the phone reports, or else the operator's default.
 - The phone's report and its answers count toward neither its allowance nor its data cost.
-- A requester can't refuse an answer, even a bad one.
+- A requester can't refuse an answer, even a wrong one. Text that isn't one of its task's choices
+  isn't an answer.
 - To be paid is to have one's balance go up. Real money moves outside the service, and the operator
   records each deposit and payout.
 - If the disk fills, only fragments of a few short answers are saved, while a small reserve lasts.
@@ -42,7 +50,8 @@ None.
 - Of tasks that are equally good, the oldest goes first.
 - A pack that's over its worker's limit has no task that it could meet the margin without. It comes
   from the mix of jobs if it can, and otherwise from the oldest job that has one.
-- A worker also gets `try_again` if their limit changed while their pack was being looked for.
+- A worker also gets `try_again` if their limit changed, or a bar on them was lifted, while their
+  pack was being looked for.
 - A task gets one answer, and the first one stands. Requesters aren't told who gave it.
 - Half an emoji in an answer is saved as the replacement character, U+FFFD.
 - `POST /answers` ignores an `Idempotency-Key`, so a repeat gets `already_paid`.
@@ -50,4 +59,14 @@ None.
 - A deposit counts for good, even once it's spent or paid out. So does a canceled task, toward the
   quota, and only a higher `TASK_QUOTA` makes up for it.
 - A task that names a file twice needs it once.
+- Choices are compared byte for byte, so "Yes" and "yes" are two. A null `choices` or `expected` is
+  the same as none, and replies leave out those and `redone_as` where there's none.
+- A task that has been redone is still `suspect` while its worker is barred, and keeps its
+  `redone_as` if the bar is lifted.
+- A copy may go to the worker who answered its original, once she's no longer barred. It can be
+  redone in its turn, from its own job.
+- A dropped check still shows its `expected`, and counts as right or wrong in its job, even if it's
+  answered later. Dropping can't be undone, and may start a bar, since right answers go too.
+- Copies that were made before a `drop-checks` are their own job's checks, and count until that
+  job's are dropped too.
 - Accounts, files, jobs and answers are never deleted.
