@@ -5,7 +5,7 @@ import server/rules
 import server/saved_state { Tx }
 import server/verbs { Verbs }
 import ./state { State, database }
-import ./task { Answer, AnswerText }
+import ./task { Answer, AnswerText, Choices }
 
 pub fn add_routes(edit router: http.Router<Text>) {
   // A phone that loses its signal just after sending has still returned its work.
@@ -48,12 +48,20 @@ fn receive(caller: SignedIn<Text>, request: Request, fragment: Fragment) -> Resp
   })
 }
 
-// Whether the worker holds this task, and their answer is neither blank nor too long.
+// Whether the worker holds this task, and their answer is one that it can take.
 spec fn is_owed(state: State, worker: Str, returned: Returned) -> Bool {
-  state.tasks.row(returned.task)?.status is some(:held(hold))
+  state.tasks.row(returned.task) is some(task)
+    and task.status is :held(hold)
     and hold.worker == worker
-    and not returned.answer.is_blank()
-    and returned.answer.size <= 2_000
+    and is_valid(returned.answer, task.choices)
+}
+
+spec fn is_valid(answer: Str, choices: Choices?) -> Bool {
+  not answer.is_blank()
+    and answer.size <= 2_000
+    and if choices is some(listed) {
+      any choice in listed { choice == answer }
+    }
 }
 
 spec fn pay_for(state: State, returned: Returned) -> Int {
@@ -138,7 +146,7 @@ spec fn total_owed(state: State, worker: Str, answers: [Returned], count: Int) -
 fn settle(edit state: State, tx: Tx, id: Str, sent: Str) -> Outcome {
   spec was = (old state).tasks.row(id)
   spec is_theirs = was?.status is some(:held(their_hold)) and their_hold.worker == tx.user_id
-  claim (result is :paid) == (is_theirs and not sent.is_blank() and sent.size <= 2_000)
+  claim (result is :paid) == (is_theirs and is_valid(sent, was?.choices))
   claim if result is :paid {
     state.account(tx.user_id).earned == (old state).account(tx.user_id).earned + (was?.pay else 0)
       and state.tasks.row(id)?.status is some(:answered(saved))
@@ -152,6 +160,7 @@ fn settle(edit state: State, tx: Tx, id: Str, sent: Str) -> Outcome {
   :held(hold) = task.status else return :not_held
   if hold.worker != tx.user_id { return :not_held }
   text = AnswerText.of(sent) else return :invalid
+  if not task.accepts(text) { return :invalid }
 
   var account = state.account(tx.user_id)
   account.earned += task.pay

@@ -1,6 +1,9 @@
 import tasks
 import server/scenarios { Reply, main_host, power_loss, start }
-import ./scenes { answer, ask, balance, post_job, requester, sign_up, task_ids, with_server }
+import ./scenes {
+  answer, ask, balance, post_job, post_questions, questions, requester, sign_up, task_ids,
+  with_server,
+}
 
 data TextFragment is Json { answers: List<Returned> }
 
@@ -40,6 +43,37 @@ test "a bad answer doesn't spoil its fragment, and can be sent again" with scena
     expect amina.post("/answers", json.encode(fragment)).json_at("outcomes")
       == `["invalid","invalid","not_held","not_held","paid"]`
     expect answer(amina, mine).int_at("balance_kobo") == 5_000
+  })
+}
+
+test "choices reach the phone, count toward its bytes, and are the only answers" with scenarios {
+  with_server(() => {
+    (shop, amina) = (requester("shop", 100_000), sign_up("amina"))
+    job = post_questions(shop, questions(5), pay: 500)
+    expect job.json_at("choices") == `["yes","no"]`
+    expect ask(sign_up("bello"), 1_599, 1_599).text_at("error") == "no_pack"
+
+    pack = ask(amina, 1_600, 1_600)
+    expect task_ids(pack).size == 5 and pack.int_at("download_bytes") == 1_600
+    for i in 0..5 { expect pack.json_at("tasks.{i}.choices") == `["yes","no"]` }
+
+    task = task_ids(pack)[0]
+    answers = ["Yes", "yes ", "x", "no", "x"].map(text => Returned { task, answer: text })
+    expect amina.post("/answers", json.encode(TextFragment { answers })).body
+      == `{"outcomes":["invalid","invalid","invalid","paid","already_paid"],"balance_kobo":500}`
+
+    expect answer(amina, task_ids(pack)[1..], "x").int_at("balance_kobo") == 500
+    expect shop.get("/jobs/{job.text_at("id")}").contains(`"held":4,"answered":1`)
+  })
+}
+
+test "a job without choices is sent without them, and takes any answer" with scenarios {
+  with_server(() => {
+    (shop, amina) = (requester("shop", 100_000), sign_up("amina"))
+    expect not post_questions(shop, questions(5), pay: 500, choices: none).contains("choices")
+    pack = ask(amina)
+    expect pack.int_at("download_bytes") == 1_485 and not pack.contains("choices")
+    expect answer(amina, task_ids(pack), "x").int_at("balance_kobo") == 2_500
   })
 }
 

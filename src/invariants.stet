@@ -40,6 +40,12 @@ pub State is saved_state.Stored {
     )
     proved require kept_answers
 
+    kept_choices = tx.keeps_rule(
+      "an answer is one of its task's choices, if it has any",
+      answers_are_choices(before, after),
+    )
+    proved require kept_choices
+
     kept_tasks = tx.keeps_rule(
       "a task and its pay stay as its requester posted them",
       tasks_are_as_posted(before, after, tx),
@@ -163,6 +169,14 @@ fn answers_are_final(before: State, after: State, tx: Tx) -> Bool {
     (some(:held(hold)), some(:answered(answer))) =>
       hold.worker == tx.user_id and answer.worker == hold.worker and answer.pack == hold.pack
     (_, status) => status is not some(:answered(_))
+  })
+}
+
+fn answers_are_choices(before: State, after: State) -> Bool {
+  after.tasks.all_changes(before.tasks, (_, was, task) => {
+    if was?.status is some(:answered(_)) { return true }
+    (some(:answered(answer)), some(choices)) = (task?.status, task?.choices) else return true
+    choices.any(choice => choice == answer.text)
   })
 }
 

@@ -171,6 +171,7 @@ spec fn lists(state: State, listings: [Listing], ids: [Text]) -> Bool {
       and listed.prompt == task.prompt
       and listed.pay_kobo == task.pay
       and listed.files == task.files.map(file => file.sha256)
+      and listed.choices == task.choices
   }
 }
 

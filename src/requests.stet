@@ -11,7 +11,7 @@ import ./offer { FileRef }
 import ./paging { Page, Wanted }
 import ./policy { Policy }
 import ./state { Job, State, database }
-import ./task { Prompt, Stage, Task }
+import ./task { Choices, Prompt, Stage, Task }
 import ./units { FileSize, Pay, Sha256 }
 
 pub fn add_routes(edit router: http.Router<Text>) {
@@ -28,7 +28,7 @@ data NewTask { prompt: Prompt, files: FileList = [] }
 type TaskList = List<NewTask> where 1 <= it.size <= 1_000
 
 // `pay_kobo` is for each task.
-data NewJob is Json { title: Title, pay_kobo: Pay, tasks: TaskList }
+data NewJob is Json { title: Title, pay_kobo: Pay, choices: Choices?, tasks: TaskList }
 
 fn create(caller: SignedIn<Text>, request: Request, new: NewJob) -> Response {
   memory = headroom.measure()
@@ -36,14 +36,14 @@ fn create(caller: SignedIn<Text>, request: Request, new: NewJob) -> Response {
     access.check_has_deposit(state, tx.user_id)
     access.check_quota(state, tx.user_id, new.tasks.size, settings.Given<Policy>.get().task_quota)
     memory.check()
-    (id, job) = (tx.new_id(), Job { title: new.title, pay: new.pay_kobo })
+    (id, job) = (tx.new_id(), Job { title: new.title, pay: new.pay_kobo, choices: new.choices })
     state.jobs.insert((tx.user_id, id), job)
-    add_tasks(edit state, edit tx, id, job.pay, new.tasks)
+    add_tasks(edit state, edit tx, id, job, new.tasks)
     http.json_of(201, view(state, id, job))
   })
 }
 
-fn add_tasks(edit state: State, edit tx: Tx, job: Str, pay: Pay, tasks: [NewTask]) {
+fn add_tasks(edit state: State, edit tx: Tx, job_id: Str, job: Job, tasks: [NewTask]) {
   spec requester = tx.user_id
   spec start = state
   for done, new in tasks {
@@ -51,21 +51,28 @@ fn add_tasks(edit state: State, edit tx: Tx, job: Str, pay: Pay, tasks: [NewTask
     invariant state.tasks.rows_with(it => it.unanswered, requester).size()
       <= start.tasks.rows_with(it => it.unanswered, requester).size() + done
 
-    add_task(edit state, edit tx, job, pay, new)
+    add_task(edit state, edit tx, job_id, job, new)
   }
 }
 
 // Adds a task, and sets its pay aside.
-fn add_task(edit state: State, edit tx: Tx, job: Str, pay: Pay, new: NewTask) {
+fn add_task(edit state: State, edit tx: Tx, job_id: Str, job: Job, new: NewTask) {
   id = tx.new_id()
   requester = tx.user_id
   files = uploaded_files(state, requester, new.files)
 
   var account = state.account(requester)
-  account.check_covers(pay)
-  account.committed += pay
+  account.check_covers(job.pay)
+  account.committed += job.pay
   state.accounts.put(requester, account)
-  state.tasks.insert(id, Task { job, requester, pay, prompt: new.prompt, files })
+  state.tasks.insert(id, Task {
+    job: job_id,
+    requester,
+    pay: job.pay,
+    prompt: new.prompt,
+    files,
+    choices: job.choices,
+  })
 }
 
 fn uploaded_files(state: State, requester: Str, names: [Sha256]) -> List<FileRef> {
@@ -109,6 +116,7 @@ data JobView is Json {
   id: Text,
   title: Text,
   pay_kobo: Pay,
+  choices: Choices?,
   tasks: Int,
   waiting: Int,
   held: Int,
@@ -126,6 +134,7 @@ fn view(state: State, id: Str, job: Job) -> JobView {
     id,
     title: job.title,
     pay_kobo: job.pay,
+    choices: job.choices,
     tasks: state.tasks.count_by(it => it.job, id),
     waiting: count(state, id, :waiting),
     held: count(state, id, :held),

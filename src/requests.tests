@@ -2,7 +2,8 @@ import tasks
 import server/scenarios { anonymous, kill, move_clock, start, wait }
 import server/two_worlds
 import ./scenes {
-  add_file, answer, ask, balance, post_job, requester, sign_up, task_ids, with_server,
+  add_file, answer, ask, balance, post_job, post_questions, questions, requester, sign_up, task_ids,
+  with_server,
 }
 
 test "posting a job sets its pay aside" with scenarios {
@@ -22,6 +23,30 @@ test "a job that's refused leaves nothing behind" with scenarios {
     expect post_job(shop, 1, 300, [not_mine]).text_at("error") == "unknown_file"
     expect post_job(shop, 0, 300).status() == 400 and post_job(shop, 1, 0).status() == 400
     expect shop.get("/jobs").int_at("items.size") == 0 and balance(shop) == 1_000
+  })
+}
+
+test "a job has 2 to 8 different choices, none blank or over 40 bytes" with scenarios {
+  with_server(() => {
+    shop = requester("shop", 100_000)
+    bad: List<List<Text>> = [
+      [],
+      ["yes"],
+      ["yes", "yes"],
+      ["yes", "no", "yes"],
+      ["yes", " "],
+      List.filled_by(9, i => "{i}"),
+      ["yes", "n".repeat(41)],
+      ["yes", "ɗ".repeat(20) + "n"],
+    ]
+    for choices in bad {
+      expect post_questions(shop, questions(1), choices: choices).status() == 400
+    }
+
+    expect shop.get("/jobs").int_at("items.size") == 0 and balance(shop) == 100_000
+
+    largest = List.filled_by(8, i => "{i}".repeat(40))
+    expect post_questions(shop, questions(1), choices: largest).status() == 201
   })
 }
 

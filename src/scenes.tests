@@ -72,6 +72,32 @@ pub fn post_job(owner: TestClient, count: Size, pay: Int, files: [Text] = []) ->
   post_tasks(owner, pay, List.filled(count, copy files))
 }
 
+pub data Question is json.Json { prompt: Text = "Sealed? yes or no" }
+
+// Posts a job of tasks that need no files.
+pub fn post_questions(
+  owner: TestClient,
+  questions: [Question],
+  pay: Int = 2_500,
+  choices: List<Text>? = ["yes", "no"],
+) -> Reply {
+  owner.post("/jobs", json.encode(Questions {
+    title: "Seals",
+    pay_kobo: pay,
+    choices,
+    tasks: questions,
+  }))
+}
+
+data Questions is json.Json {
+  title: Text,
+  pay_kobo: Int,
+  choices: List<Text>?,
+  tasks: List<Question>,
+}
+
+pub fn questions(count: Size) -> List<Question> { List.filled(count, Question {}) }
+
 data Report is json.Json {
   free_bytes: Int,
   allowance_bytes: Int,

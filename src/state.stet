@@ -10,7 +10,7 @@ import server/store
 import ./offer { Candidate, Offer }
 import ./policy { Policy }
 import ./sizing { TaskLimit }
-import ./task { Hold, Startup, Status, Task, TaskIndexes }
+import ./task { Choices, Hold, Startup, Status, Task, TaskIndexes }
 import ./units { Kobo, Pay }
 
 // A member's money. Any member may work, and one who has a deposit may request work too.
@@ -40,7 +40,7 @@ fn Transfer.kobo_if(self, direction: Direction) -> Kobo {
 }
 
 // Tasks that were posted together, each for the same pay.
-pub data Job { title: Text, pay: Pay, is_canceled: Bool = false }
+pub data Job { title: Text, pay: Pay, is_canceled: Bool = false, choices: Choices? = none }
 
 // An offer that a worker was given. It never changes, and its tasks say how far the work has got.
 pub data Pack { offer: Offer, deadline: Moment, task_limit: TaskLimit }

@@ -46,7 +46,17 @@ fn broken_by(
   policy: Policy = lenient,
   started: Moment = noon - 24h,
 ) -> Text? {
-  before = sample()
+  broken_in(sample(), member, make_edit, now, policy, started)
+}
+
+fn broken_in(
+  before: State,
+  member: Str,
+  make_edit: fn(edit State),
+  now: Moment = noon,
+  policy: Policy = lenient,
+  started: Moment = noon - 24h,
+) -> Text? {
   var after = copy before
   var tx = saved_state.fake_tx(member, now, if member == "operator" { operator_role } else { 0 })
   make_edit(edit after)
@@ -230,6 +240,18 @@ test "only its holder answers a task, for good" {
   id = each("waiting", "held", "answered")
   expect broken_by("bello", state => answer_as(edit state, id, "bello", 100)) == rule
   expect broken_by("shop", state => set_status(edit state, "answered", :waiting)) == rule
+}
+
+test "an answer to a task with choices is one of them" {
+  (choices, is_kept): (Choices, Bool) = each((["no", "yes"], true), (["Yes", "yes "], false))
+  var before = sample()
+  before.tasks.put("held", Task { ..before.task("held"), choices })
+  expect broken_in(before, "amina", state => answer_as(edit state, "held", "amina", 100))
+    == if is_kept {
+      none
+    } else {
+      some("an answer is one of its task's choices, if it has any")
+    }
 }
 
 test "a requester can't cut a task's pay" {

@@ -6,6 +6,17 @@ import ./units { Pay }
 
 pub type Prompt = Text where not it.is_blank() and it.size <= 1_000
 
+pub type Choice = Text where not it.is_blank() and it.size <= 40
+
+pub type Choices = List<Choice>
+  where 2 <= it.size <= 8 and are_different(it), "must be 2 to 8 different strings"
+
+fn are_different(choices: [Choice]) -> Bool {
+  every i in 0..choices.size {
+    every j in 0..i { choices[i] != choices[j] }
+  }
+}
+
 // A task's place in a worker's pack.
 pub data Hold { worker: Text, pack: Text, deadline: Moment }
 
@@ -34,6 +45,12 @@ pub data Task {
   prompt: Prompt,
   files: List<FileRef>,  // with no repeats
   status: Status = :waiting,
+  choices: Choices? = none,  // its job's
+}
+
+pub fn Task.accepts(self, text: Str) -> Bool {
+  choices = @choices else return true
+  choices.any(choice => choice == text)
 }
 
 pub fn Task.is_held_in(self, pack: Str) -> Bool { @status is :held(hold) and hold.pack == pack }
@@ -104,10 +121,22 @@ pub TaskIndexes is store.Indexes<Text, Task> {
 }
 
 // A task as a phone receives it.
-pub data Listing is Json { id: Text, prompt: Text, pay_kobo: Pay, files: List<Text> }
+pub data Listing is Json {
+  id: Text,
+  prompt: Text,
+  pay_kobo: Pay,
+  files: List<Text>,
+  choices: Choices?,
+}
 
 pub fn Task.listing(self, id: Str) -> Listing {
-  Listing { id, prompt: @prompt, pay_kobo: @pay, files: @files.map(file => file.sha256) }
+  Listing {
+    id,
+    prompt: @prompt,
+    pay_kobo: @pay,
+    files: @files.map(file => file.sha256),
+    choices: @choices,
+  }
 }
 
 pub fn Task.candidate(self, id: Str) -> Candidate {
