@@ -3,8 +3,8 @@ import server/access_test { Customer }
 import server/request_search
 import server/scenarios { TestClient, move_clock, power_loss, start, wait }
 import ./scenes {
-  add_file, answer, ask, balance, log_in, post_job, post_tasks, requester, sign_up, task_ids,
-  transfer, with_server,
+  add_file, answer, ask, balance, checks, log_in, post_job, post_questions, post_tasks, requester,
+  sign_up, task_ids, transfer, with_server,
 }
 
 // A customer here is a requester, and a worker who holds all of their remaining tasks.
@@ -14,6 +14,8 @@ fn set_up_customer(name: Str) -> Customer {
   photo = add_file(shop, "a photo of {name}")
   unwanted = post_job(shop, 1, 3_000, [photo]).text_at("id")
   _ = shop.post("/jobs/{unwanted}/cancel", "")
+  checked = post_questions(shop, checks(1, "no {name}"), choices: ["yes {name}", "no {name}"])
+  _ = shop.post("/jobs/{checked.text_at("id")}/cancel", "")
   _ = post_tasks(shop, 3_000, [[photo], [photo]], prompt: "Is this {name}?")
 
   // Any worker may take any requester's tasks, which would rightly mix two customers. So this phone

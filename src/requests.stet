@@ -11,7 +11,7 @@ import ./offer { FileRef }
 import ./paging { Page, Wanted }
 import ./policy { Policy }
 import ./state { Job, State, database }
-import ./task { Choices, Prompt, Stage, Task }
+import ./task { Choice, Choices, Prompt, Stage, Task, Verdict, is_a_choice }
 import ./units { FileSize, Pay, Sha256 }
 
 pub fn add_routes(edit router: http.Router<Text>) {
@@ -24,11 +24,12 @@ pub fn add_routes(edit router: http.Router<Text>) {
 
 type Title = Text where not it.is_blank() and it.size <= 200
 type FileList = List<Sha256> where it.size <= 16
-data NewTask { prompt: Prompt, files: FileList = [] }
+data NewTask { prompt: Prompt, files: FileList = [], expected: Choice? }
 type TaskList = List<NewTask> where 1 <= it.size <= 1_000
 
 // `pay_kobo` is for each task.
 data NewJob is Json { title: Title, pay_kobo: Pay, choices: Choices?, tasks: TaskList }
+  where tasks.all(new => is_a_choice(new.expected, choices)), "each `expected` must be a choice"
 
 fn create(caller: SignedIn<Text>, request: Request, new: NewJob) -> Response {
   memory = headroom.measure()
@@ -72,6 +73,7 @@ fn add_task(edit state: State, edit tx: Tx, job_id: Str, job: Job, new: NewTask)
     prompt: new.prompt,
     files,
     choices: job.choices,
+    expected: new.expected,
   })
 }
 
@@ -123,10 +125,16 @@ data JobView is Json {
   answered: Int,
   canceled: Int,
   is_canceled: Bool,
+  checks_right: Int,
+  checks_wrong: Int,
 }
 
 fn count(state: State, job: Str, stage: Stage) -> Int {
   state.tasks.count_by(it => it.stage, (stage.name, job))
+}
+
+fn count_checks(state: State, job: Str, verdict: Verdict) -> Int {
+  state.tasks.count_by(it => it.verdict, (verdict.name, job))
 }
 
 fn view(state: State, id: Str, job: Job) -> JobView {
@@ -141,6 +149,8 @@ fn view(state: State, id: Str, job: Job) -> JobView {
     answered: count(state, id, :answered),
     canceled: count(state, id, :canceled),
     is_canceled: job.is_canceled,
+    checks_right: count_checks(state, id, :right),
+    checks_wrong: count_checks(state, id, :wrong),
   }
 }
 
@@ -160,6 +170,7 @@ data TaskView is Json {
   id: Text,
   prompt: Text,
   files: List<Text>,
+  expected: Text?,
   stage: Stage,
   answer: Text?,
   answered_at: Moment?,
@@ -170,6 +181,7 @@ fn task_view(id: Str, task: Task) -> TaskView {
     id,
     prompt: task.prompt,
     files: task.files.map(file => file.sha256),
+    expected: task.expected,
     stage: task.stage(),
     answer: task.answer()?.text,
     answered_at: task.answer()?.at,

@@ -2,8 +2,8 @@ import tasks
 import server/scenarios { anonymous, kill, move_clock, start, wait }
 import server/two_worlds
 import ./scenes {
-  add_file, answer, ask, balance, post_job, post_questions, questions, requester, sign_up, task_ids,
-  with_server,
+  add_file, answer, ask, balance, checks, post_job, post_questions, questions, requester, sign_up,
+  task_ids, with_server,
 }
 
 test "posting a job sets its pay aside" with scenarios {
@@ -47,6 +47,32 @@ test "a job has 2 to 8 different choices, none blank or over 40 bytes" with scen
 
     largest = List.filled_by(8, i => "{i}".repeat(40))
     expect post_questions(shop, questions(1), choices: largest).status() == 201
+  })
+}
+
+test "a check expects one of its job's choices, or nothing is posted" with scenarios {
+  with_server(() => {
+    shop = requester("shop", 100_000)
+    for key in ["maybe", "Yes", ""] {
+      expect post_questions(shop, checks(2, "yes") + checks(1, key)).status() == 400
+    }
+
+    expect post_questions(shop, checks(1, "yes"), choices: none).status() == 400
+    expect shop.get("/jobs").int_at("items.size") == 0 and balance(shop) == 100_000
+  })
+}
+
+test "a check is paid whether it's right or wrong, and its job counts both" with scenarios {
+  with_server(() => {
+    (shop, amina) = (requester("shop", 100_000), sign_up("amina"))
+    job = post_questions(shop, checks(1, "no") + checks(3, "yes") + questions(1)).text_at("id")
+    ids = task_ids(ask(amina))
+    expect answer(amina, ids[..3] + ids[4..]).int_at("balance_kobo") == 10_000
+    expect shop.get("/jobs/{job}").contains(`"checks_right":2,"checks_wrong":1`)
+
+    listed = shop.get("/jobs/{job}/tasks")
+    expect listed.text_at("items.0.expected") == "no" and listed.text_at("items.0.answer") == "yes"
+    expect not listed.json_at("items.4").contains("expected") and balance(shop) == 87_500
   })
 }
 

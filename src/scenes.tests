@@ -72,7 +72,7 @@ pub fn post_job(owner: TestClient, count: Size, pay: Int, files: [Text] = []) ->
   post_tasks(owner, pay, List.filled(count, copy files))
 }
 
-pub data Question is json.Json { prompt: Text = "Sealed? yes or no" }
+pub data Question is json.Json { prompt: Text = "Sealed? yes or no", expected: Text? = none }
 
 // Posts a job of tasks that need no files.
 pub fn post_questions(
@@ -97,6 +97,10 @@ data Questions is json.Json {
 }
 
 pub fn questions(count: Size) -> List<Question> { List.filled(count, Question {}) }
+
+pub fn checks(count: Size, expected: Str) -> List<Question> {
+  List.filled(count, Question { expected })
+}
 
 data Report is json.Json {
   free_bytes: Int,

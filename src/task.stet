@@ -46,6 +46,12 @@ pub data Task {
   files: List<FileRef>,  // with no repeats
   status: Status = :waiting,
   choices: Choices? = none,  // its job's
+  expected: Choice? = none,  // This makes it a check, which no worker may find out.
+} where is_a_choice(expected, choices)
+
+pub fn is_a_choice(expected: Choice?, choices: Choices?) -> Bool {
+  key = expected else return true
+  choices is some(listed) and listed.has(key)
 }
 
 pub fn Task.accepts(self, text: Str) -> Bool {
@@ -59,6 +65,14 @@ pub fn Task.needs(self, sha256: Str) -> Bool { @files.any(file => file.sha256 ==
 
 pub fn Task.answer(self) -> Answer? {
   if @status is :answered(answer) { answer } else { none }
+}
+
+pub type Verdict = right | wrong
+
+// Only a check that has been answered has one.
+pub fn Task.verdict(self) -> Verdict? {
+  (:answered(answer), some(key)) = (@status, @expected) else return none
+  if answer.text == key { :right } else { :wrong }
 }
 
 // A Status without its details, for counting and for showing to a requester.
@@ -78,12 +92,13 @@ pub const whole_queue = ""
 
 pub data TaskIndexes {
   job: store.Index<Text>,
-  stage: store.Index<(Text, Text)>,  // by the stage's name, and then by job
-  waiting: store.Index<Text>,        // waiting tasks, all under `whole_queue`
-  waiting_with: store.Index<Text>,   // waiting tasks, by each of their files
-  holder: store.Index<Text>,         // held tasks, by worker
-  answered_in: store.Index<Text>,    // answered tasks and their pay, by pack
-  unanswered: store.Index<Text>,     // waiting, held and canceled tasks, by requester
+  stage: store.Index<(Text, Text)>,    // by the stage's name, and then by job
+  waiting: store.Index<Text>,          // waiting tasks, all under `whole_queue`
+  waiting_with: store.Index<Text>,     // waiting tasks, by each of their files
+  holder: store.Index<Text>,           // held tasks, by worker
+  answered_in: store.Index<Text>,      // answered tasks and their pay, by pack
+  unanswered: store.Index<Text>,       // waiting, held and canceled tasks, by requester
+  verdict: store.Index<(Text, Text)>,  // answered checks, by the verdict's name and then by job
   lapses: store.Due,
 }
 
@@ -105,6 +120,7 @@ pub TaskIndexes is store.Indexes<Text, Task> {
     @job.add(task.job)
     @stage.add((task.stage().name, task.job))
     if task.status is not :answered(_) { @unanswered.add(task.requester) }
+    if task.verdict() is some(verdict) { @verdict.add((verdict.name, task.job)) }
     match task.status {
       :waiting => {
         @waiting.add(whole_queue)
