@@ -6,6 +6,7 @@ import server/http { Request, Response, SignedIn }
 import server/saved_state { Tx }
 import server/verbs { Verbs }
 import ./access
+import ./bars
 import ./headroom
 import ./offer { FileRef }
 import ./paging { Page, Wanted }
@@ -40,7 +41,7 @@ fn create(caller: SignedIn<Text>, request: Request, new: NewJob) -> Response {
     (id, job) = (tx.new_id(), Job { title: new.title, pay: new.pay_kobo, choices: new.choices })
     state.jobs.insert((tx.user_id, id), job)
     add_tasks(edit state, edit tx, id, job, new.tasks)
-    http.json_of(201, view(state, id, job))
+    http.json_of(201, view(state, tx.user_id, id, job))
   })
 }
 
@@ -110,7 +111,7 @@ fn cancel(caller: SignedIn<Text>, request: Request, id: Str) -> Response {
       if task.status is :waiting { state.refund(task_id) }
     }
 
-    http.json_of(200, view(state, id, job))
+    http.json_of(200, view(state, tx.user_id, id, job))
   })
 }
 
@@ -127,6 +128,7 @@ data JobView is Json {
   is_canceled: Bool,
   checks_right: Int,
   checks_wrong: Int,
+  suspect: Int,
 }
 
 fn count(state: State, job: Str, stage: Stage) -> Int {
@@ -137,7 +139,7 @@ fn count_checks(state: State, job: Str, verdict: Verdict) -> Int {
   state.tasks.count_by(it => it.verdict, (verdict.name, job))
 }
 
-fn view(state: State, id: Str, job: Job) -> JobView {
+fn view(state: State, requester: Str, id: Str, job: Job) -> JobView {
   JobView {
     id,
     title: job.title,
@@ -151,17 +153,22 @@ fn view(state: State, id: Str, job: Job) -> JobView {
     is_canceled: job.is_canceled,
     checks_right: count_checks(state, id, :right),
     checks_wrong: count_checks(state, id, :wrong),
+    suspect: bars.suspects(state, requester, id).size,
   }
 }
 
 fn show(caller: SignedIn<Text>, request: Request, id: Str) -> JobView {
-  database.read(request, state => view(state, id, access.job(state, caller.id, id)))
+  database.read(request, state => view(state, caller.id, id, access.job(state, caller.id, id)))
 }
 
 fn list(caller: SignedIn<Text>, request: Request, wanted: Wanted) -> Page<JobView> {
   database.read(request, state => {
     newest_first = state.jobs.all().under(caller.id).reversed()
-    page = newest_first.page(wanted.from, wanted.limit, ((_, id), job) => view(state, id, job))
+    page = newest_first.page(
+      wanted.from,
+      wanted.limit,
+      ((_, id), job) => view(state, caller.id, id, job),
+    )
     Page { items: page.items, next: page.next }
   })
 }
@@ -174,9 +181,10 @@ data TaskView is Json {
   stage: Stage,
   answer: Text?,
   answered_at: Moment?,
+  suspect: Bool,
 }
 
-fn task_view(id: Str, task: Task) -> TaskView {
+fn task_view(state: State, id: Str, task: Task) -> TaskView {
   TaskView {
     id,
     prompt: task.prompt,
@@ -185,6 +193,7 @@ fn task_view(id: Str, task: Task) -> TaskView {
     stage: task.stage(),
     answer: task.answer()?.text,
     answered_at: task.answer()?.at,
+    suspect: bars.is_suspect(state, task),
   }
 }
 
@@ -194,7 +203,7 @@ fn list_tasks(caller: SignedIn<Text>, request: Request, id: Str, wanted: Wanted)
     _ = access.job(state, caller.id, id)
     page = state.tasks
       .all_with_key(it => it.job, id)
-      .page(wanted.from, wanted.limit, (task_id, task) => task_view(task_id, task))
+      .page(wanted.from, wanted.limit, (task_id, task) => task_view(state, task_id, task))
     Page { items: page.items, next: page.next }
   })
 }

@@ -99,6 +99,8 @@ pub data TaskIndexes {
   answered_in: store.Index<Text>,      // answered tasks and their pay, by pack
   unanswered: store.Index<Text>,       // waiting, held and canceled tasks, by requester
   verdict: store.Index<(Text, Text)>,  // answered checks, by the verdict's name and then by job
+  checked: store.Index<(Text, Text)>,  // answered checks, by requester and worker
+  failed: store.Index<(Text, Text)>,   // those of them that are wrong
   lapses: store.Due,
 }
 
@@ -120,7 +122,12 @@ pub TaskIndexes is store.Indexes<Text, Task> {
     @job.add(task.job)
     @stage.add((task.stage().name, task.job))
     if task.status is not :answered(_) { @unanswered.add(task.requester) }
-    if task.verdict() is some(verdict) { @verdict.add((verdict.name, task.job)) }
+    if (task.status, task.verdict()) is (:answered(given), some(verdict)) {
+      @verdict.add((verdict.name, task.job))
+      @checked.add((task.requester, given.worker))
+      if verdict is :wrong { @failed.add((task.requester, given.worker)) }
+    }
+
     match task.status {
       :waiting => {
         @waiting.add(whole_queue)

@@ -1,0 +1,71 @@
+import server/scenarios { TestClient }
+import ./scenes {
+  answer, ask, balance, checks, post_questions, questions, requester, sign_up, task_ids,
+  with_server,
+}
+
+fn count_suspects(shop: TestClient, job: Str) -> Int { shop.get("/jobs/{job}").int_at("suspect") }
+
+test "three wrong checks make all of a worker's answers suspect" with scenarios {
+  with_server(() => {
+    (shop, amina) = (requester("shop", 100_000), sign_up("amina"))
+    job = post_questions(shop, checks(3, "no") + questions(17)).text_at("id")
+    ids = task_ids(ask(amina))
+    expect answer(amina, ids[..2]).json_at("outcomes") == `["paid","paid"]`
+    expect count_suspects(shop, job) == 0
+    expect answer(amina, ids[2..3]).json_at("outcomes") == `["paid"]`
+    expect shop.get("/jobs/{job}").contains(`"checks_right":0,"checks_wrong":3,"suspect":3`)
+
+    _ = answer(amina, ids[3..])
+    expect balance(amina) == 12_500 and count_suspects(shop, job) == 5
+
+    bello = sign_up("bello")
+    _ = answer(bello, task_ids(ask(bello))[..2])
+    listed = shop.get("/jobs/{job}/tasks")
+    for i in 0..20 { expect listed.json_at("items.{i}.suspect") == "{i < 5}" }
+    expect shop.get("/jobs").int_at("items.0.suspect") == 5
+    expect not listed.contains(amina.get("/account").text_at("member"))
+  })
+}
+
+test "right answers in the pack that a worker holds can lift her bar" with scenarios {
+  with_server(() => {
+    (shop, amina) = (requester("shop", 100_000), sign_up("amina"))
+    job = post_questions(shop, checks(30, "yes")).text_at("id")
+    first = task_ids(ask(amina))
+    _ = answer(amina, first[..2], "no")
+    _ = answer(amina, first[2..])
+
+    second = task_ids(ask(amina))
+    expect second.size == 10
+    _ = answer(amina, second[..1], "no")
+    expect count_suspects(shop, job) == 6
+    _ = answer(amina, second[1..6])
+    expect count_suspects(shop, job) == 11
+    _ = answer(amina, second[6..7])  // Now exactly a quarter are wrong.
+    expect count_suspects(shop, job) == 0
+    _ = answer(amina, second[7..])
+    expect task_ids(ask(amina)).size == 15
+  })
+}
+
+test "a bar counts all of one requester's jobs, even canceled ones, and no other's" with scenarios {
+  is_one_requester = each(true, false)
+  with_server(() => {
+    (shop, amina) = (requester("shop", 100_000), sign_up("amina"))
+    other = if is_one_requester { shop } else { requester("rival", 100_000) }
+    plain = post_questions(shop, questions(2), choices: none).text_at("id")
+    canceled = post_questions(shop, checks(2, "no")).text_at("id")
+    last = post_questions(other, checks(1, "no")).text_at("id")
+    ids = task_ids(ask(amina))
+    _ = shop.post("/jobs/{canceled}/cancel", "")
+    expect answer(amina, ids).int_at("balance_kobo") == 12_500
+
+    counts = [
+      count_suspects(shop, plain),
+      count_suspects(shop, canceled),
+      count_suspects(other, last),
+    ]
+    expect counts == if is_one_requester { [2, 2, 1] } else { [0, 0, 0] }
+  })
+}
