@@ -1,6 +1,7 @@
 // Who may see and do what. Another member's row gets 404, as if it didn't exist.
 import error
 import server/attachments
+import ./bars
 import ./state { Job, Pack, State }
 import ./task { Task }
 
@@ -41,11 +42,14 @@ pub fn pack(state: State, member: Str, id: Str) -> Pack {
   error.found(state.packs.get((member, id)))
 }
 
-pub fn may_take(worker: Str, task: Task) -> Bool {
-  task.status is :waiting and task.requester != worker
+pub fn may_take(worker: Str, barred_by: Set<Text>, task: Task) -> Bool {
+  task.status is :waiting and task.requester != worker and not barred_by.has(task.requester)
 }
 
 // For claims, which shouldn't share a mistake in `may_take`.
 pub spec fn is_open_to(state: State, worker: Str, id: Str) -> Bool {
-  state.tasks.row(id) is some(task) and task.status is :waiting and task.requester != worker
+  state.tasks.row(id) is some(task)
+    and task.status is :waiting
+    and task.requester != worker
+    and not bars.is_barred(state, task.requester, worker)
 }

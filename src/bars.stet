@@ -16,6 +16,25 @@ pub fn is_barred(state: State, requester: Str, worker: Str) -> Bool {
   )
 }
 
+// The requesters who bar a worker. A search looks these up once, and not for each waiting task.
+pub fn against(state: State, worker: Str) -> Set<Text> {
+  claim are_against(state, worker, result)
+
+  var requesters = Set<Text>()
+  for row in state.tasks.all_with_key(it => it.failed_by, worker) {
+    requesters.add(row.value().requester)
+  }
+
+  requesters.retain(requester => is_barred(state, requester, worker))
+  requesters
+}
+
+pub spec fn are_against(state: State, worker: Str, barred_by: Set<Text>) -> Bool {
+  every requester: Text {
+    barred_by.has(requester) == is_barred(state, requester, worker)
+  }
+}
+
 pub fn is_suspect(state: State, task: Task) -> Bool {
   task.status is :answered(answer) and is_barred(state, task.requester, answer.worker)
 }

@@ -1,7 +1,7 @@
-import server/scenarios { TestClient }
+import server/scenarios { TestClient, start }
 import ./scenes {
-  answer, ask, balance, checks, post_questions, questions, requester, sign_up, task_ids,
-  with_server,
+  add_file, answer, ask, balance, checks, listed_ids, post_job, post_questions, questions,
+  requester, sign_up, task_ids, with_server,
 }
 
 fn count_suspects(shop: TestClient, job: Str) -> Int { shop.get("/jobs/{job}").int_at("suspect") }
@@ -67,5 +67,49 @@ test "a bar counts all of one requester's jobs, even canceled ones, and no other
       count_suspects(other, last),
     ]
     expect counts == if is_one_requester { [2, 2, 1] } else { [0, 0, 0] }
+
+    _ = post_questions(shop, questions(1))
+    next = ask(amina)
+    if is_one_requester {
+      expect next.text_at("error") == "no_pack"
+    } else {
+      expect task_ids(next).size == 1
+    }
+  })
+}
+
+test "a barred worker gets only other requesters' tasks, even after a restart" with scenarios {
+  with_server(() => {
+    (shop, amina) = (requester("shop", 100_000), sign_up("amina"))
+    no_work = ask(amina)
+    ids = listed_ids(shop, post_questions(shop, checks(3, "no") + questions(17)))
+    expect task_ids(ask(amina)) == ids[..5]
+    _ = answer(amina, ids[..5])
+    expect ask(amina).body == no_work.body and no_work.text_at("error") == "no_pack"
+
+    start([])
+    expect ask(amina).body == no_work.body
+    expect task_ids(ask(sign_up("bello"))) == ids[5..10]
+
+    rival = requester("rival", 100_000)
+    theirs = listed_ids(rival, post_questions(rival, questions(1)))
+    expect task_ids(ask(amina)) == theirs
+  })
+}
+
+test "a barred worker keeps her pack, with its files, deadline and pay" with scenarios {
+  with_server(() => {
+    (shop, amina) = (requester("shop", 100_000), sign_up("amina"))
+    photo = add_file(shop, "a photo")
+    job = post_questions(shop, checks(3, "no")).text_at("id")
+    _ = post_job(shop, 2, 2_500, [photo])
+    pack = ask(amina)
+    _ = answer(amina, listed_ids(shop, shop.get("/jobs/{job}")))
+    expect count_suspects(shop, job) == 3
+
+    rest = amina.get("/packs/{pack.text_at("id")}")
+    expect task_ids(rest).size == 2 and rest.text_at("deadline") == pack.text_at("deadline")
+    expect amina.get("/files/{photo}").body == "a photo"
+    expect answer(amina, task_ids(rest)).int_at("balance_kobo") == 12_500
   })
 }

@@ -119,6 +119,12 @@ pub State is saved_state.Stored {
     kept_apart = tx.keeps_rule("nobody holds their own task", nobody_holds_own_task(before, after))
     proved require kept_apart
 
+    kept_bars = tx.keeps_rule(
+      "nobody is given a task while its requester bars them",
+      new_holds_respect_bars(before, after),
+    )
+    proved require kept_bars
+
     kept_balances =
       tx.keeps_rule("nobody spends more than they have", nobody_is_overdrawn(before, after))
     proved require kept_balances
@@ -297,6 +303,13 @@ fn nobody_holds_own_task(before: State, after: State) -> Bool {
   after.tasks.all_changes(before.tasks, (_, _, task) => {
     some(:held(hold)) = task?.status else return true
     task?.requester != hold.worker
+  })
+}
+
+fn new_holds_respect_bars(before: State, after: State) -> Bool {
+  after.tasks.all_changes(before.tasks, (_, was, row) => {
+    (some(task), some(:held(hold))) = (was, row?.status) else return true
+    task.status == :held(hold) or not bars.is_barred(before, task.requester, hold.worker)
   })
 }
 

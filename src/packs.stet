@@ -9,6 +9,7 @@ import server/rate
 import server/saved_state { Tx }
 import server/verbs { Verbs }
 import ./access
+import ./bars
 import ./headroom
 import ./offer { Candidate, FileRef, Offer, Phone, Terms }
 import ./planner
@@ -219,8 +220,9 @@ fn choose(state: State, worker: Str, found: Found, phone: Phone, limit: Size) ->
     return made
   }
 
-  // A worker's limit changes if their last answers arrive during the search.
-  if not found.ids.is_empty() or found.task_limit != limit {
+  // A worker's limit changes if their last answers arrive during the search, and a bar may lift.
+  has_bar_lifted = found.barred_by.any(requester => not bars.is_barred(state, requester, worker))
+  if not found.ids.is_empty() or found.task_limit != limit or has_bar_lifted {
     fail error.conflict("Others have just taken those tasks. Ask again.", code: "try_again")
   }
 

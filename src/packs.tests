@@ -3,7 +3,7 @@ import server/scenarios { Reply, kill, move_clock, start, wait }
 import ./scenes {
   add_file, add_sized_file, ask, post_job, post_tasks, requester, sign_up, task_ids, with_server,
 }
-import ./task { Startup, Status }
+import ./task { Answer, AnswerText, Startup, Status }
 
 fn size_on_wire(reply: Reply) -> Int {
   "HTTP/1.1 201 Created\r\n\r\n".size + reply.header_text.size + reply.body.size
@@ -285,6 +285,39 @@ test "a phone is told to ask again if its limit grew during the search" {
 
   expect choose(state, "amina", search.for_phone(state, "amina", phone, 20), phone, 40) fails e
     and "{e.text()}".contains("Ask again")
+}
+
+// Has Amina answer some checks that expect "no".
+fn answer_checks(edit state: State, owner: Str, count: Size, text: AnswerText) {
+  answer = Answer { worker: "amina", pack: "pack", text, at: Moment.epoch() }
+  for _ in 0..count {
+    state.tasks.put("check {state.tasks.size()}", Task {
+      job: "checks",
+      requester: owner,
+      pay: 1,
+      prompt: "?",
+      files: [],
+      status: :answered(answer),
+      choices: ["yes", "no"],
+      expected: "no",
+    })
+  }
+}
+
+test "a phone is told to ask again if a bar started or was lifted during the search" {
+  terms = Terms { free_bytes: 9_000, allowance_bytes: 9_000, kobo_per_mb: 50, margin: 0 }
+  phone = Phone { terms, stored: Set() }
+  var state = State {}
+  state.tasks.put("t", Task { job: "job", requester: "shop", pay: 100, prompt: "?", files: [] })
+  before_bar = search.for_phone(state, "amina", phone, 5)
+  answer_checks(edit state, "shop", 3, "yes")
+  expect choose(state, "amina", before_bar, phone, 5) fails e and "{e.text()}".contains("Ask again")
+
+  barred = search.for_phone(state, "amina", phone, 5)
+  expect choose(state, "amina", barred, phone, 5) fails e
+    and "{e.text()}".contains("No waiting work")
+  answer_checks(edit state, "shop", 9, "no")
+  expect choose(state, "amina", barred, phone, 5) fails e and "{e.text()}".contains("Ask again")
 }
 
 // Drawn jobs share six catalogs, and a large one is longer than the shortlist.

@@ -102,6 +102,12 @@ pub fn checks(count: Size, expected: Str) -> List<Question> {
   List.filled(count, Question { expected })
 }
 
+// The ids of the tasks of the job in this reply, in the order that they were posted.
+pub fn listed_ids(owner: TestClient, job: Reply) -> List<Text> {
+  listed = owner.get("/jobs/{job.text_at("id")}/tasks?limit=200")
+  List.filled_by(listed.int_at("items.size"), i => listed.text_at("items.{i}.id"))
+}
+
 data Report is json.Json {
   free_bytes: Int,
   allowance_bytes: Int,

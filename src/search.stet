@@ -4,6 +4,7 @@
 part proofs/search
 
 import ./access
+import ./bars
 import ./bound
 import ./offer { Candidate, Phone, has_no_repeats }
 import ./planner
@@ -14,23 +15,31 @@ import ./state { State }
 import ./task { Stage, whole_queue }
 
 // The tasks to plan a pack with, oldest first. There are none if no pack was found.
-pub data Found { ids: List<Text>, task_limit: TaskLimit, may_go_over: Bool = false }
+pub data Found {
+  ids: List<Text>,
+  task_limit: TaskLimit,
+  may_go_over: Bool = false,
+  barred_by: Set<Text> = Set(),
+}
 
 pub fn for_phone(state: State, worker: Str, phone: Phone, task_limit: TaskLimit) -> Found {
   claim has_no_repeats(result.ids)
   claim if has_sound_files(state) { has_best_single(state, worker, phone, result.ids) }
 
+  barred_by = bars.against(state, worker)
   mix = whole_mix(state, worker, phone, task_limit)
   mixed = candidates(state, worker, mix)
-  if planner.plan(mixed, phone, task_limit) is not none { return Found { ids: mix, task_limit } }
+  if planner.plan(mixed, phone, task_limit) is not none {
+    return Found { ids: mix, task_limit, barred_by }
+  }
 
   // These are used only if no job has a pack within the limit.
   var over_limit = if can_go_over(mixed, phone) { mix } else { List<Text>() }
   for job in waiting_jobs(state) {
-    tasks = candidates_in(state, worker, job)
+    tasks = candidates_in(state, worker, barred_by, job)
     fewest = bound.fewest_tasks(tasks, phone, max(task_limit, max_over_limit)) else continue
     if fewest <= task_limit and planner.plan(tasks, phone, task_limit) is not none {
-      return Found { ids: waiting_in(state, job), task_limit }
+      return Found { ids: waiting_in(state, job), task_limit, barred_by }
     }
 
     if over_limit.is_empty() and fewest <= max_over_limit and can_go_over(tasks, phone) {
@@ -38,7 +47,7 @@ pub fn for_phone(state: State, worker: Str, phone: Phone, task_limit: TaskLimit)
     }
   }
 
-  Found { ids: over_limit, task_limit, may_go_over: true }
+  Found { ids: over_limit, task_limit, may_go_over: true, barred_by }
 }
 
 // A job that's alone is planned whole, just as when it's tried by itself. With a shortlist, it
@@ -82,12 +91,12 @@ fn waiting_in(state: State, job: Str) -> List<Text> {
 }
 
 // The `candidates` that are `waiting_in` a job. This is quicker, since it finds each row only once.
-fn candidates_in(state: State, worker: Str, job: Str) -> List<Candidate> {
+fn candidates_in(state: State, worker: Str, barred_by: Set<Text>, job: Str) -> List<Candidate> {
   var found = List<Candidate>()
   for row in state.tasks.all_with_key(it => it.stage, (Stage.waiting.name, job)) {
     id = row.key()
     row.read(task => {
-      if access.may_take(worker, task) { found.push(task.candidate(id)) }
+      if access.may_take(worker, barred_by, task) { found.push(task.candidate(id)) }
     })
   }
 
@@ -108,6 +117,8 @@ pub fn candidates(state: State, worker: Str, ids: [Text]) -> List<Candidate> {
     }
   }
 
-  available = state.tasks.get_all(ids).filter(((_, task)) => access.may_take(worker, task))
+  barred_by = bars.against(state, worker)
+  available =
+    state.tasks.get_all(ids).filter(((_, task)) => access.may_take(worker, barred_by, task))
   available.map(((id, task)) => task.candidate(id))
 }

@@ -54,5 +54,5 @@ test "a job that's alone is planned with the same tasks as when it's tried among
   expect for_phone(state, "amina", phone_with(1_000_000, 2_000), 5).ids == ids
 
   _ = add_job(edit state, 1, 10)
-  expect candidates_in(state, "amina", ids[0]) == candidates(state, "amina", ids)
+  expect candidates_in(state, "amina", Set(), ids[0]) == candidates(state, "amina", ids)
 }

@@ -2,6 +2,7 @@
 part proofs/shortlist
 
 import ./access
+import ./bars
 import ./offer { Phone, has_no_repeats }
 import ./planner { Prospect, Ranking, Room, Score }
 import ./single
@@ -25,7 +26,8 @@ pub fn for_phone(state: State, worker: Str, phone: Phone, task_limit: TaskLimit)
 
   // There are spares, since other workers may take some of these first.
   wanted = task_limit + 200
-  boards = rank(state, worker, phone, Room(phone.terms, task_limit), wanted)
+  barred_by = bars.against(state, worker)
+  boards = rank(state, worker, barred_by, phone, Room(phone.terms, task_limit), wanted)
 
   var ids = Set<Text>()
   for done, leaders in boards {
@@ -38,18 +40,20 @@ pub fn for_phone(state: State, worker: Str, phone: Phone, task_limit: TaskLimit)
     ids.add_all(sharers(state, best, phone, task_limit, wanted))
   }
 
-  oldest_first(state, worker, ids.into_list())
+  oldest_first(state, worker, barred_by, ids.into_list())
 }
 
 // This leaves out the worker's own tasks, which may be among the sharers.
-fn oldest_first(state: State, worker: Str, ids: [Text]) -> List<Text> {
+fn oldest_first(state: State, worker: Str, barred_by: Set<Text>, ids: [Text]) -> List<Text> {
+  proved require bars.are_against(state, worker, barred_by)
   claim every id: Text {
     result.has(id) == (ids.has(id) and access.is_open_to(state, worker, id))
   }
 
   claim result.is_sorted() and if has_no_repeats(ids) { has_no_repeats(result) }
 
-  open = ids.filter(id => state.tasks.get(id) is some(task) and access.may_take(worker, task))
+  open =
+    ids.filter(id => state.tasks.get(id) is some(task) and access.may_take(worker, barred_by, task))
   open.sorted()
 }
 
@@ -64,7 +68,15 @@ pub spec fn gain(state: State, worker: Str, phone: Phone, id: Str) -> Int {
 }
 
 // Finds the leaders by each ranking, in one pass over the waiting tasks.
-fn rank(state: State, worker: Str, phone: Phone, room: Room, wanted: Wanted) -> List<Leaders> {
+fn rank(
+  state: State,
+  worker: Str,
+  barred_by: Set<Text>,
+  phone: Phone,
+  room: Room,
+  wanted: Wanted,
+) -> List<Leaders> {
+  proved require bars.are_against(state, worker, barred_by)
   require room.tasks > 0 and room.bytes == phone.terms.budget() - offer.pack_overhead
   claim result.get(by_certain_gain) is some(board)
     and has_true_gains(board, state, worker, phone)
@@ -80,7 +92,7 @@ fn rank(state: State, worker: Str, phone: Phone, room: Room, wanted: Wanted) -> 
     }
 
     task = row.value()
-    if not access.may_take(worker, task) { continue }
+    if not access.may_take(worker, barred_by, task) { continue }
     candidate = task.candidate(row.key())
     prospect = Prospect(candidate, phone.stored, file => count_users(state, file, edit known))
     prove state.tasks.row(candidate.id) == task

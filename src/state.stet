@@ -7,6 +7,7 @@ import settings
 import server/attachments
 import server/saved_state { Tx }
 import server/store
+import ./bars
 import ./offer { Candidate, Offer }
 import ./policy { Policy }
 import ./sizing { TaskLimit }

@@ -228,6 +228,36 @@ test "a worker can't hold two packs, or their own task" {
     == "nobody holds their own task"
 }
 
+// In this sample, a worker has answered some of the shop's checks wrong.
+fn sample_with_failures(worker: Str, count: Size) -> State {
+  var state = sample()
+  for i in 0..count {
+    add_task(edit state, "check {i}")
+    check = Task { ..state.task("check {i}"), choices: ["yes", "no"], expected: "no" }
+    state.tasks.put("check {i}", check)
+    answer_as(edit state, "check {i}", worker, 100)
+  }
+
+  state
+}
+
+test "a barred worker is given no task, but may answer one that she holds" {
+  expect broken_in(
+    sample_with_failures("bello", 3),
+    "bello",
+    state => give(edit state, "bello", "waiting"),
+  ) == "nobody is given a task while its requester bars them"
+  expect broken_in(
+    sample_with_failures("bello", 2),
+    "bello",
+    state => give(edit state, "bello", "waiting"),
+  ) is none
+
+  before = sample_with_failures("amina", 3)
+  expect broken_in(before, "bello", state => give(edit state, "bello", "waiting")) is none
+  expect broken_in(before, "amina", state => answer_as(edit state, "held", "amina", 100)) is none
+}
+
 test "an answer is paid in full, once" {
   rule = "a worker has earned the pay of each task that they answered"
   expect broken_by("amina", state => answer_as(edit state, "held", "amina", 100)) is none

@@ -101,6 +101,7 @@ pub data TaskIndexes {
   verdict: store.Index<(Text, Text)>,  // answered checks, by the verdict's name and then by job
   checked: store.Index<(Text, Text)>,  // answered checks, by requester and worker
   failed: store.Index<(Text, Text)>,   // those of them that are wrong
+  failed_by: store.Index<Text>,        // the same, by worker alone
   lapses: store.Due,
 }
 
@@ -125,7 +126,10 @@ pub TaskIndexes is store.Indexes<Text, Task> {
     if (task.status, task.verdict()) is (:answered(given), some(verdict)) {
       @verdict.add((verdict.name, task.job))
       @checked.add((task.requester, given.worker))
-      if verdict is :wrong { @failed.add((task.requester, given.worker)) }
+      if verdict is :wrong {
+        @failed.add((task.requester, given.worker))
+        @failed_by.add(given.worker)
+      }
     }
 
     match task.status {
