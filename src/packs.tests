@@ -330,7 +330,7 @@ table JobSize | tasks: Size {
   large       | 420
 }
 
-type Standing = open | open_with_photos | own | held | canceled
+type Standing = open | open_with_photos | own | barred | held | canceled
 data DrawnJob { pay: Small, catalogs: Set<Catalog>, size: JobSize, standing: Standing }
 type DrawnJobs = List<DrawnJob> where it.size <= 6
 
@@ -342,7 +342,7 @@ fn queue_of(jobs: [DrawnJob]) -> State {
   var state = State {}
   for number, job in jobs {
     status: Status = match job.standing {
-      :open | :open_with_photos | :own => :waiting
+      :open | :open_with_photos | :own | :barred => :waiting
       :held => :held(Hold { worker: "bello", pack: "pack", deadline: Moment.epoch() })
       :canceled => :canceled
     }
@@ -351,7 +351,12 @@ fn queue_of(jobs: [DrawnJob]) -> State {
       id = state.tasks.size().zero_pad(5)
       var files = job.catalogs.map(catalog)
       if job.standing is :open_with_photos { files.push(FileRef { sha256: id, bytes: 50_000 }) }
-      owner = if job.standing is :own { "amina" } else { "shop" }
+      owner = match job.standing {
+        :own => "amina"
+        :barred => "strict shop"
+        else => "shop"
+      }
+
       state.tasks.put(id, Task {
         job: "{number}",
         requester: owner,
@@ -363,6 +368,7 @@ fn queue_of(jobs: [DrawnJob]) -> State {
     }
   }
 
+  answer_checks(edit state, "strict shop", 3, "yes")
   state
 }
 
@@ -439,6 +445,28 @@ test "from any queue, a pack fits, pays, keeps the rules and is no worse than an
       expect more_bytes > budget or more_net <= net
     }
   }
+}
+
+test "a barred worker's search goes as if that requester's tasks weren't waiting" (
+  jobs: DrawnJobs,
+  hidden: DrawnJob,
+  free: Small,
+  kobo_per_mb: Small,
+  margin: u8,
+) {
+  set_time_limit(120s)
+  queue = queue_of([DrawnJob { ..hidden, standing: :barred }] + jobs)
+  var without = copy queue
+  for id in queue.tasks.all().keys() {
+    if queue.task(id).requester == "strict shop" { without.tasks.remove(id) }
+  }
+
+  terms = Terms { free_bytes: free * 20_000, allowance_bytes: 20_000_000, kobo_per_mb, margin }
+  phone = Phone { terms, stored: Set() }
+  found = search.for_phone(queue, "amina", phone, 5)
+  expect Found { ..found, barred_by: Set() } == search.for_phone(without, "amina", phone, 5)
+  expect search_and_choose(queue, "amina", phone, 5)
+    == search_and_choose(without, "amina", phone, 5)
 }
 
 // Each of its tasks has a photo of its own, and all of them share a catalog. Larger photos pay

@@ -27,7 +27,7 @@ pub fn for_phone(state: State, worker: Str, phone: Phone, task_limit: TaskLimit)
   claim if has_sound_files(state) { has_best_single(state, worker, phone, result.ids) }
 
   barred_by = bars.against(state, worker)
-  mix = whole_mix(state, worker, phone, task_limit)
+  mix = whole_mix(state, worker, barred_by, phone, task_limit)
   mixed = candidates(state, worker, mix)
   if planner.plan(mixed, phone, task_limit) is not none {
     return Found { ids: mix, task_limit, barred_by }
@@ -52,26 +52,44 @@ pub fn for_phone(state: State, worker: Str, phone: Phone, task_limit: TaskLimit)
 
 // A job that's alone is planned whole, just as when it's tried by itself. With a shortlist, it
 // might make a pack that would be missed once other jobs were waiting.
-fn whole_mix(state: State, worker: Str, phone: Phone, task_limit: TaskLimit) -> List<Text> {
+fn whole_mix(
+  state: State,
+  worker: Str,
+  barred_by: Set<Text>,
+  phone: Phone,
+  task_limit: TaskLimit,
+) -> List<Text> {
+  proved require bars.are_against(state, worker, barred_by)
   claim has_no_repeats(result)
   claim has_best_single(state, worker, phone, result)
 
-  if is_one_job_waiting(state) {
-    state.tasks.all_with_key(it => it.waiting, whole_queue).keys()
-  } else {
-    shortlist.for_phone(state, worker, phone, task_limit)
-  }
+  lone_job(state, barred_by) else shortlist.for_phone(state, worker, phone, task_limit)
 }
 
 fn can_go_over(tasks: [Candidate], phone: Phone) -> Bool {
   planner.plan_smallest(tasks, phone, max_over_limit) is not none
 }
 
-fn is_one_job_waiting(state: State) -> Bool {
-  [first] =
-    state.tasks.all_with_key(it => it.waiting, whole_queue).limit(1).values() else return false
-  state.tasks.count_by(it => it.stage, (Stage.waiting.name, first.job))
-    == state.tasks.count_by(it => it.waiting, whole_queue)
+// Returns the waiting tasks if they're all one job's, leaving out those that a bar hides.
+fn lone_job(state: State, barred_by: Set<Text>) -> List<Text>? {
+  claim if result is some(ids) {
+    has_no_repeats(ids) and every id: Text {
+      if state.tasks.row(id) is some(task) and task.status is :waiting {
+        barred_by.has(task.requester) or ids.has(id)
+      }
+    }
+  }
+
+  var ids = List<Text>(), first_job: Text? = none
+  for row in state.tasks.all_with_key(it => it.waiting, whole_queue) {
+    task = row.value()
+    if barred_by.has(task.requester) { continue }
+    if first_job is some(job) and job != task.job { return none }
+    first_job = task.job
+    ids.push(row.key())
+  }
+
+  ids
 }
 
 // Returns their ids, oldest first.

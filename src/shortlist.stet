@@ -29,7 +29,7 @@ pub fn for_phone(state: State, worker: Str, phone: Phone, task_limit: TaskLimit)
   barred_by = bars.against(state, worker)
   boards = rank(state, worker, barred_by, phone, Room(phone.terms, task_limit), wanted)
 
-  var ids = Set<Text>()
+  var ids = Set<Text>(), known = Map<Text, List<Text>>()
   for done, leaders in boards {
     invariant every i in 0..done {
       every entry in boards[i].entries { ids.has(entry.id) }
@@ -37,7 +37,15 @@ pub fn for_phone(state: State, worker: Str, phone: Phone, task_limit: TaskLimit)
 
     best = leaders.entries.map(entry => entry.id)
     ids.extend(best)
-    ids.add_all(sharers(state, best, phone, task_limit, wanted))
+    ids.add_all(
+      sharers(
+        state,
+        best,
+        phone,
+        wanted,
+        file => known.get_or_insert_by(file, () => first_users(state, barred_by, file, task_limit)),
+      )
+    )
   }
 
   oldest_first(state, worker, barred_by, ids.into_list())
@@ -82,7 +90,8 @@ fn rank(
     and has_true_gains(board, state, worker, phone)
     and every id: Text { covers(board, gain(state, worker, phone, id)) }
 
-  var boards = Ranking.all.map(ranking => Leaders { ranking, wanted }), known = Map<Text, Int>()
+  var boards = Ranking.all.map(ranking => Leaders { ranking, wanted })
+  var known = counts_after_bars(state, barred_by)
   for row in state.tasks.all_with_key(it => it.waiting, whole_queue) {
     invariant boards.get(by_certain_gain) is some(board)
       and board.ranking is :certain_gain
@@ -129,6 +138,25 @@ fn count_users(state: State, sha256: Str, edit known: Map<Text, Int>) -> Int {
   count
 }
 
+// A task that a bar hides won't share a file's cost, so this has the counts that the index
+// overstates.
+fn counts_after_bars(state: State, barred_by: Set<Text>) -> Map<Text, Int> {
+  var known = Map<Text, Int>()
+  for requester in barred_by {
+    for row in state.tasks.all_with_key(it => it.unanswered, requester) {
+      row.read(task => {
+        if task.status is not :waiting { return }
+        for file in task.files {
+          count = count_users(state, file.sha256, edit known)
+          if count > 1 { known[file.sha256] = count - 1 }
+        }
+      })
+    }
+  }
+
+  known
+}
+
 data Entry { id: Text, score: Score }
 
 type Wanted = Int where it > 0
@@ -166,19 +194,28 @@ fn sharers(
   state: State,
   leaders: [Text],
   phone: Phone,
-  task_limit: Size,
   wanted: Size,
+  users_of: fn(Str) -> List<Text>,
 ) -> Set<Text> {
   var found = Set<Text>(), seen = Set<Text>()
   for (_, task) in state.tasks.get_all(leaders) {
     if found.size >= wanted { break }
     for file in task.files {
       if phone.stored.has(file.sha256) or not seen.add(file.sha256) { continue }
-      found.extend(
-        state.tasks.all_with_key(it => it.waiting_with, file.sha256).limit(task_limit).keys()
-      )
+      found.extend(users_of(file.sha256))
     }
   }
 
   found
+}
+
+// The oldest waiting tasks that need a file. This may pass over a great many that a bar hides.
+fn first_users(state: State, barred_by: Set<Text>, sha256: Str, count: Size) -> List<Text> {
+  var ids = List<Text>()
+  for row in state.tasks.all_with_key(it => it.waiting_with, sha256) {
+    if ids.size == count { break }
+    if not row.read(task => barred_by.has(task.requester)) { ids.push(row.key()) }
+  }
+
+  ids
 }

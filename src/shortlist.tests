@@ -1,5 +1,5 @@
 import ./offer { FileRef, Terms }
-import ./task { Task }
+import ./task { Answer, Task }
 import ./units { FileSize, Pay }
 
 const terms = Terms {
@@ -38,8 +38,37 @@ test "a long queue of unsuitable tasks doesn't hide a good one" {
 
 test "tasks that share a file are listed together, however far apart they were posted" {
   var state = State {}
-  for i in 0..2_500 { _ = add(edit state, 100, "catalog {i % 500}", 4_000_000) }
+  for i in 0..2_500 {
+    _ = add(edit state, 100, "catalog {(i % 500).zero_pad(3)}", 4_000_000)
+  }
 
   ids = for_phone(state, "amina", Phone { terms, stored: Set() }, 5)
   expect ids.size < 500 and ["00000", "00500", "01000", "01500", "02000"].all(id => ids.has(id))
+}
+
+// Moves a task to a requester who bars Amina.
+fn hide(edit state: State, id: Str) {
+  task = Task { ..state.task(id), requester: "strict shop" }
+  state.tasks.put(id, task)
+  wrong = Answer { worker: "amina", pack: "pack", text: "yes", at: Moment.epoch() }
+  check = Task { ..task, status: :answered(wrong), choices: ["yes", "no"], expected: "no" }
+  for i in 0..3 { state.tasks.put("check {i}", check) }
+}
+
+test "a task that a bar hides doesn't share the cost of a file" {
+  var state = State {}
+  ids = List.filled_by(5, _ => add(edit state, 100, "catalog", 4_000_000))
+  for id in ids[1..] { hide(edit state, id) }
+  expect for_phone(state, "amina", Phone { terms, stored: Set() }, 5).is_empty()
+  expect for_phone(state, "bello", Phone { terms, stored: Set() }, 5) == ids
+}
+
+test "tasks that a bar hides don't take the places of those that share a file" {
+  var state = State {}
+  posted =
+    List.filled_by(5_000, i => add(edit state, 100, "catalog {(i % 500).zero_pad(3)}", 4_000_000))
+  for id in posted[..2_500] { hide(edit state, id) }
+
+  ids = for_phone(state, "amina", Phone { terms, stored: Set() }, 5)
+  expect ["02500", "03000", "03500", "04000", "04500"].all(id => ids.has(id))
 }
