@@ -1,7 +1,8 @@
 import server/scenarios { anonymous, move_clock, wait }
 import server/two_worlds
 import ./scenes {
-  add_file, answer, ask, balance, post_job, requester, sign_up, task_ids, with_server,
+  add_file, answer, ask, balance, checks, post_job, post_questions, redo_job, requester, sign_up,
+  task_ids, with_server,
 }
 
 test "a worker sees what each pack and all of them left after data costs" with scenarios {
@@ -69,12 +70,14 @@ test "a requester can't tell who did their tasks, or what that worker pays for d
   set_time_limit(120s)
   two_worlds.run(with_server, worlds => {
     (shop, amina, bello) = (requester("shop", 50_000), sign_up("amina"), sign_up("bello"))
-    _ = post_job(shop, 5, 1_000, [add_file(shop, "catalog")])
+    _ = post_job(shop, 2, 1_000, [add_file(shop, "catalog")])
+    checked = post_questions(shop, checks(3, "no")).text_at("id")
     _ = worlds.secretly_either(
       owner: amina,
       outsiders: [shop, anonymous()],
-      () => answer(amina, task_ids(ask(amina, kobo_per_mb: 9_000))[..2]),
-      () => answer(bello, task_ids(ask(bello, kobo_per_mb: 50))[..2]),
+      () => answer(amina, task_ids(ask(amina, kobo_per_mb: 9_000))[..4]),
+      () => answer(bello, task_ids(ask(bello, kobo_per_mb: 50))[..4]),
     )
+    expect redo_job(shop, checked).status() == 201
   })
 }

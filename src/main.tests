@@ -3,8 +3,23 @@ import server/access_test { Customer }
 import server/request_search
 import server/scenarios { TestClient, move_clock, power_loss, start, wait }
 import ./scenes {
-  add_file, answer, ask, balance, checks, log_in, post_job, post_questions, post_tasks, requester,
-  sign_up, task_ids, transfer, with_server,
+  Question, add_file, answer, ask, balance, listed_ids, log_in, post_job, post_questions,
+  post_tasks, redo_job, requester, sign_up, task_ids, transfer, with_server,
+}
+
+// Three of them have been redone, and one is still to be. No task is left waiting.
+fn leave_suspect_tasks(shop: TestClient, name: Str, photo: Str) {
+  (yes, no) = ("yes {name}", "no {name}")
+  check = Question { files: [photo], expected: no }
+  posted = post_questions(shop, List.filled(4, check), choices: [yes, no])
+  (job, ids) = (posted.text_at("id"), listed_ids(shop, posted))
+
+  // The access test posts a job of its own, so this pack may have one of that job's tasks too.
+  careless = sign_up("{name}careless")
+  _ = ask(careless, allowance: 1_990, stored: [photo])
+  _ = answer(careless, ids[..3], yes)
+  _ = shop.post("/jobs/{redo_job(shop, job).text_at("id")}/cancel", "")
+  _ = answer(careless, ids[3..], yes)
 }
 
 // A customer here is a requester, and a worker who holds all of their remaining tasks.
@@ -14,14 +29,14 @@ fn set_up_customer(name: Str) -> Customer {
   photo = add_file(shop, "a photo of {name}")
   unwanted = post_job(shop, 1, 3_000, [photo]).text_at("id")
   _ = shop.post("/jobs/{unwanted}/cancel", "")
-  checked = post_questions(shop, checks(1, "no {name}"), choices: ["yes {name}", "no {name}"])
-  _ = shop.post("/jobs/{checked.text_at("id")}/cancel", "")
+  leave_suspect_tasks(shop, name, photo)
   _ = post_tasks(shop, 3_000, [[photo], [photo]], prompt: "Is this {name}?")
 
   // Any worker may take any requester's tasks, which would rightly mix two customers. So this phone
   // has the photo already, and room for these two tasks alone.
   pack = ask(worker, allowance: 1_350, stored: [photo])
   _ = answer(worker, task_ids(pack)[..1], "It is {name}.")
+  _ = worker.get("/packs/{pack.text_at("id")}")
   Customer {
     people: [shop, worker],
     staff: [scenes.operator()],

@@ -7,7 +7,7 @@ import server/saved_state { Tx }
 import server/verbs { Verbs }
 import ./access
 import ./bars
-import ./headroom
+import ./headroom { Headroom }
 import ./offer { FileRef }
 import ./paging { Page, Wanted }
 import ./policy { Policy }
@@ -20,6 +20,7 @@ pub fn add_routes(edit router: http.Router<Text>) {
   router.read("GET /jobs/:id", show)
   router.read("GET /jobs/:id/tasks", list_tasks)
   router.write("POST /jobs/:id/cancel", cancel)
+  router.write("POST /jobs/:id/redo", redo)
   router.with(http.Options { max_body: 8_000_000 }, group => group.write("POST /jobs", create))
 }
 
@@ -32,20 +33,63 @@ type TaskList = List<NewTask> where 1 <= it.size <= 1_000
 data NewJob is Json { title: Title, pay_kobo: Pay, choices: Choices?, tasks: TaskList }
   where tasks.all(new => is_a_choice(new.expected, choices)), "each `expected` must be a choice"
 
+// A task that's about to be posted.
+data Draft { prompt: Prompt, files: List<Text>, expected: Choice?, copy_of: Text? = none }
+
+fn NewTask.draft(self) -> Draft {
+  Draft { prompt: @prompt, files: @files.map(sha256 => Text(sha256)), expected: @expected }
+}
+
 fn create(caller: SignedIn<Text>, request: Request, new: NewJob) -> Response {
   memory = headroom.measure()
+  drafts = new.tasks.map(task => task.draft())
   database.write(request, caller, (state, tx) => {
-    access.check_has_deposit(state, tx.user_id)
-    access.check_quota(state, tx.user_id, new.tasks.size, settings.Given<Policy>.get().task_quota)
-    memory.check()
-    (id, job) = (tx.new_id(), Job { title: new.title, pay: new.pay_kobo, choices: new.choices })
-    state.jobs.insert((tx.user_id, id), job)
-    add_tasks(edit state, edit tx, id, job, new.tasks)
-    http.json_of(201, view(state, tx.user_id, id, job))
+    job = Job { title: new.title, pay: new.pay_kobo, choices: new.choices }
+    http.json_of(201, post(edit state, edit tx, memory, job, drafts))
   })
 }
 
-fn add_tasks(edit state: State, edit tx: Tx, job_id: Str, job: Job, tasks: [NewTask]) {
+fn redo(caller: SignedIn<Text>, request: Request, id: Str) -> Response {
+  memory = headroom.measure()
+  database.write(request, caller, (state, tx) => {
+    first = access.job(state, tx.user_id, id)
+    drafts = copies(state, bars.suspects(state, tx.user_id, id))
+    if drafts.is_empty() {
+      fail error.conflict(
+        "The job has no suspect task that's still to be redone.",
+        code: "nothing_to_redo",
+      )
+    }
+
+    job = Job { title: first.title, pay: first.pay, choices: first.choices }
+    http.json_of(201, post(edit state, edit tx, memory, job, drafts))
+  })
+}
+
+// Leaves out the tasks that have been redone already.
+fn copies(state: State, ids: [Text]) -> List<Draft> {
+  ids.filter(id => state.redone_as(id) is none).map(id => {
+    task = state.task(id)
+    Draft {
+      prompt: task.prompt,
+      files: task.files.map(file => file.sha256),
+      expected: task.expected,
+      copy_of: id,
+    }
+  })
+}
+
+fn post(edit state: State, edit tx: Tx, memory: Headroom, job: Job, drafts: [Draft]) -> JobView {
+  access.check_has_deposit(state, tx.user_id)
+  access.check_quota(state, tx.user_id, drafts.size, settings.Given<Policy>.get().task_quota)
+  memory.check()
+  id = tx.new_id()
+  state.jobs.insert((tx.user_id, id), job)
+  add_tasks(edit state, edit tx, id, job, drafts)
+  view(state, tx.user_id, id, job)
+}
+
+fn add_tasks(edit state: State, edit tx: Tx, job_id: Str, job: Job, tasks: [Draft]) {
   spec requester = tx.user_id
   spec start = state
   for done, new in tasks {
@@ -58,7 +102,7 @@ fn add_tasks(edit state: State, edit tx: Tx, job_id: Str, job: Job, tasks: [NewT
 }
 
 // Adds a task, and sets its pay aside.
-fn add_task(edit state: State, edit tx: Tx, job_id: Str, job: Job, new: NewTask) {
+fn add_task(edit state: State, edit tx: Tx, job_id: Str, job: Job, new: Draft) {
   id = tx.new_id()
   requester = tx.user_id
   files = uploaded_files(state, requester, new.files)
@@ -75,10 +119,11 @@ fn add_task(edit state: State, edit tx: Tx, job_id: Str, job: Job, new: NewTask)
     files,
     choices: job.choices,
     expected: new.expected,
+    copy_of: new.copy_of,
   })
 }
 
-fn uploaded_files(state: State, requester: Str, names: [Sha256]) -> List<FileRef> {
+fn uploaded_files(state: State, requester: Str, names: [Text]) -> List<FileRef> {
   claim if succeeds {
     every file in result {
       state.files.row((requester, file.sha256)) is some(upload) and upload.blob.size == file.bytes
@@ -182,6 +227,7 @@ data TaskView is Json {
   answer: Text?,
   answered_at: Moment?,
   suspect: Bool,
+  redone_as: Text?,
 }
 
 fn task_view(state: State, id: Str, task: Task) -> TaskView {
@@ -194,6 +240,7 @@ fn task_view(state: State, id: Str, task: Task) -> TaskView {
     answer: task.answer()?.text,
     answered_at: task.answer()?.at,
     suspect: bars.is_suspect(state, task),
+    redone_as: state.redone_as(id),
   }
 }
 

@@ -2,8 +2,8 @@ import tasks
 import server/scenarios { anonymous, kill, move_clock, start, wait }
 import server/two_worlds
 import ./scenes {
-  add_file, answer, ask, balance, checks, post_job, post_questions, questions, requester, sign_up,
-  task_ids, with_server,
+  add_file, answer, ask, balance, careless_work, checks, listed_ids, post_tasks, redo_job, transfer,
+  post_job, post_questions, questions, requester, sign_up, task_ids, with_server,
 }
 
 test "posting a job sets its pay aside" with scenarios {
@@ -179,6 +179,89 @@ test "a cancel that races with a worker loses nobody's money" with scenarios {
   })
 }
 
+test "a redo posts a copy of each suspect task, once" with scenarios {
+  with_server(() => {
+    (shop, amina, job) = careless_work()
+    expect redo_job(amina, job).status() == 404 and redo_job(shop, "none").status() == 404
+    expect balance(shop) == 50_000
+
+    again = redo_job(shop, job)
+    expect again.status() == 201 and again.int_at("tasks") == 5 and balance(shop) == 37_500
+    expect again.contains(`"title":"Seals","pay_kobo":2500,"choices":["yes","no"]`)
+    (originals, copied) =
+      (shop.get("/jobs/{job}/tasks"), shop.get("/jobs/{again.text_at("id")}/tasks"))
+    for i in 0..5 {
+      expect copied.json_at("items.{i}").contains(`"expected":"no"`) == (i < 3)
+      expect originals.text_at("items.{i}.answer") == "yes"
+      expect originals.text_at("items.{i}.redone_as") == copied.text_at("items.{i}.id")
+    }
+
+    expect not originals.json_at("items.5").contains("redone_as") and balance(amina) == 12_500
+    start([])
+    refusal = redo_job(shop, job)
+    expect refusal.status() == 409 and refusal.text_at("error") == "nothing_to_redo"
+    expect balance(shop) == 37_500 and ask(amina).text_at("error") == "no_pack"
+  })
+}
+
+test "a redo is held to the quota and the balance, and a refusal changes nothing" with scenarios {
+  with_server(() => {
+    start(["TASK_QUOTA=20"])
+    (shop, _, job) = careless_work()
+    other = post_questions(shop, questions(1)).text_at("id")
+    _ = transfer("out", shop, "payout", 35_001)
+    refusal = redo_job(shop, job)
+    expect refusal.status() == 409 and refusal.text_at("error") == "task_quota"
+
+    bello = sign_up("bello")
+    _ = answer(bello, task_ids(ask(bello))[..1])
+    expect redo_job(shop, job).text_at("error") == "low_balance" and balance(shop) == 12_499
+    expect not shop.get("/jobs/{job}/tasks").contains("redone_as")
+    expect shop.get("/jobs").text_at("items.0.id") == other
+
+    _ = transfer("in", shop, "deposit", 1)
+    expect redo_job(shop, job).status() == 201 and balance(shop) == 0
+    start(["TASK_QUOTA=1"])
+    expect redo_job(shop, job).text_at("error") == "nothing_to_redo"
+  })
+}
+
+test "a canceled job without choices is redone with its files, as its tasks become suspect"
+    with scenarios {
+  with_server(() => {
+    (shop, amina, bello) = (requester("shop", 100_000), sign_up("amina"), sign_up("bello"))
+    files: List<Text> = [add_file(shop, "catalog"), add_file(shop, "photo")]
+    plain = post_tasks(shop, 2_500, [files, files[..1]], prompt: "Which brand?")
+    (job, ids) = (plain.text_at("id"), listed_ids(shop, plain))
+    checked = listed_ids(shop, post_questions(shop, checks(3, "no")))
+    _ = ask(amina)
+    _ = shop.post("/jobs/{job}/cancel", "")
+    _ = answer(amina, checked + ids[..1])
+    first = redo_job(shop, job)
+    _ = answer(amina, ids[1..])
+    second = redo_job(shop, job)
+    expect first.json_at("is_canceled") == "false" and not first.contains("choices")
+
+    pack = ask(bello)
+    expect task_ids(pack) == listed_ids(shop, second) + listed_ids(shop, first)  // smallest first
+    expect pack.json_at("tasks.1.files") == json.encode(files)
+      and pack.int_at("tasks.0.files.size") == 1
+    expect pack.text_at("tasks.0.prompt") == "Which brand?"
+    expect bello.get("/files/{files[1]}").body == "photo"
+    expect answer(bello, task_ids(pack), "Mama's").int_at("balance_kobo") == 5_000
+  })
+}
+
+test "whatever fails, redos that are sent at once copy each task once" with scenarios {
+  set_time_limit(120s)
+  with_server(() => {
+    (shop, _, job) = careless_work()
+    replies = simulate(() => tasks.map_index(3, _ => redo_job(shop, job))) + [redo_job(shop, job)]
+    expect replies.count(reply => reply.end is :status(201)) <= 1
+    expect shop.get("/jobs").int_at("items.size") == 2 and balance(shop) == 37_500
+  })
+}
+
 test "a rival can't tell that the shop uploaded a file and posted a job" with scenarios {
   set_time_limit(120s)
   two_worlds.run(
@@ -186,9 +269,11 @@ test "a rival can't tell that the shop uploaded a file and posted a job" with sc
     worlds => {
       (shop, rival) = (requester("shop", 50_000), requester("rival", 50_000))
       _ = post_job(rival, 2, 1_000, [add_file(rival, "catalog")])
-      _ = worlds.secretly(owner: shop, outsiders: [rival, anonymous()], () => {
+      job = worlds.secretly(owner: shop, outsiders: [rival, anonymous()], () => {
         post_job(shop, 2, 1_000, [add_file(shop, "catalog"), add_file(shop, "a new product")])
       })
+
+      _ = redo_job(rival, job.text_at("id"))
     },
     except: ["POST /packs"],
   )  // Any member may be given the shop's tasks to do.

@@ -72,9 +72,12 @@ pub fn post_job(owner: TestClient, count: Size, pay: Int, files: [Text] = []) ->
   post_tasks(owner, pay, List.filled(count, copy files))
 }
 
-pub data Question is json.Json { prompt: Text = "Sealed? yes or no", expected: Text? = none }
+pub data Question is json.Json {
+  prompt: Text = "Sealed? yes or no",
+  files: List<Text> = [],
+  expected: Text? = none,
+}
 
-// Posts a job of tasks that need no files.
 pub fn post_questions(
   owner: TestClient,
   questions: [Question],
@@ -107,6 +110,17 @@ pub fn listed_ids(owner: TestClient, job: Reply) -> List<Text> {
   listed = owner.get("/jobs/{job.text_at("id")}/tasks?limit=200")
   List.filled_by(listed.int_at("items.size"), i => listed.text_at("items.{i}.id"))
 }
+
+// The shop posts 20 tasks, of which the first three expect "no". Amina answers five with "yes", and
+// so is barred. Returns the shop, Amina and the job's id.
+pub fn careless_work() -> (TestClient, TestClient, Text) {
+  (shop, amina) = (requester("shop", 100_000), sign_up("amina"))
+  job = post_questions(shop, checks(3, "no") + questions(17)).text_at("id")
+  expect answer(amina, task_ids(ask(amina))).int_at("balance_kobo") == 12_500
+  (shop, amina, job)
+}
+
+pub fn redo_job(owner: TestClient, job: Str) -> Reply { owner.post("/jobs/{job}/redo", "") }
 
 data Report is json.Json {
   free_bytes: Int,

@@ -84,6 +84,8 @@ pub fn State.task(self, id: Str) -> Task { @tasks.get(id) else panic("tasks are 
 
 pub fn State.candidate(self, id: Str) -> Candidate? { @tasks.get(id)?.candidate(id) }
 
+pub fn State.redone_as(self, id: Str) -> Text? { @tasks.find(it => it.copy_of, id)?.0 }
+
 // Cancels a task, and gives its pay back to the requester.
 pub fn State.refund(edit self, id: Str) {
   var task = @task(id)

@@ -293,6 +293,19 @@ test "a requester can't cut a task's pay" {
   expect broken == "a task and its pay stay as its requester posted them"
 }
 
+test "a task has one copy at most, which stays its copy" {
+  var before = sample()
+  again = Task { ..before.task("waiting"), copy_of: "answered" }
+  expect not before.tasks.has_conflict("new", again)
+
+  before.tasks.put("waiting", again)
+  expect before.tasks.has_conflict("new", again)
+  expect broken_in(before, "shop", state => state.tasks.put("waiting", Task {
+    ..again,
+    copy_of: none,
+  })) == "a task and its pay stay as its requester posted them"
+}
+
 test "a task is canceled only with its job, and stays canceled" {
   rule = "a task is canceled only with its job, and for good"
   expect broken_by("bello", state => state.refund("waiting")) == rule

@@ -47,6 +47,7 @@ pub data Task {
   status: Status = :waiting,
   choices: Choices? = none,  // its job's
   expected: Choice? = none,  // This makes it a check, which no worker may find out.
+  copy_of: Text? = none,     // the id of the task that it redoes
 } where is_a_choice(expected, choices)
 
 pub fn is_a_choice(expected: Choice?, choices: Choices?) -> Bool {
@@ -102,6 +103,7 @@ pub data TaskIndexes {
   checked: store.Index<(Text, Text)>,  // answered checks, by requester and worker
   failed: store.Index<(Text, Text)>,   // those of them that are wrong
   failed_by: store.Index<Text>,        // the same, by worker alone
+  copy_of: store.Index<Text>,          // The store refuses a second copy of a task.
   lapses: store.Due,
 }
 
@@ -123,6 +125,7 @@ pub TaskIndexes is store.Indexes<Text, Task> {
     @job.add(task.job)
     @stage.add((task.stage().name, task.job))
     if task.status is not :answered(_) { @unanswered.add(task.requester) }
+    if task.copy_of is some(original) { @copy_of.add_unique(original) }
     if (task.status, task.verdict()) is (:answered(given), some(verdict)) {
       @verdict.add((verdict.name, task.job))
       @checked.add((task.requester, given.worker))
