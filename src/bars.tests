@@ -1,7 +1,7 @@
 import server/scenarios { TestClient, start }
 import ./scenes {
-  add_file, answer, ask, balance, checks, listed_ids, post_job, post_questions, questions,
-  requester, sign_up, task_ids, with_server,
+  add_file, answer, ask, balance, careless_work, checks, drop_checks_of, redo_job, listed_ids,
+  post_job, post_questions, questions, requester, sign_up, task_ids, with_server,
 }
 
 fn count_suspects(shop: TestClient, job: Str) -> Int { shop.get("/jobs/{job}").int_at("suspect") }
@@ -111,5 +111,51 @@ test "a barred worker keeps her pack, with its files, deadline and pay" with sce
     expect task_ids(rest).size == 2 and rest.text_at("deadline") == pack.text_at("deadline")
     expect amina.get("/files/{photo}").body == "a photo"
     expect answer(amina, task_ids(rest)).int_at("balance_kobo") == 12_500
+  })
+}
+
+test "dropping a job's checks lifts the bar that they made" with scenarios {
+  with_server(() => {
+    (shop, amina, job) = careless_work()
+    expect drop_checks_of(amina, job).status() == 404
+    expect shop.get("/jobs/{job}").contains(`"suspect":5,"checks_dropped":false`)
+
+    dropped = drop_checks_of(shop, job)
+    expect dropped.status() == 200
+    expect dropped.contains(`"checks_right":0,"checks_wrong":3,"suspect":0,"checks_dropped":true`)
+    expect drop_checks_of(shop, job).body == dropped.body
+    expect shop.get("/jobs/{job}/tasks").text_at("items.0.expected") == "no"
+
+    start([])
+    expect redo_job(shop, job).text_at("error") == "nothing_to_redo"
+    expect task_ids(ask(amina)) == listed_ids(shop, dropped)[5..15]
+  })
+}
+
+test "a dropped check that's answered later is paid, and counts toward no bar" with scenarios {
+  with_server(() => {
+    (shop, amina) = (requester("shop", 100_000), sign_up("amina"))
+    job = post_questions(shop, checks(10, "no")).text_at("id")
+    held = task_ids(ask(amina))
+    _ = drop_checks_of(shop, job)
+    _ = answer(amina, held)
+    expect answer(amina, task_ids(ask(amina))).int_at("balance_kobo") == 25_000
+    expect shop.get("/jobs/{job}").contains(`"checks_wrong":10,"suspect":0`)
+  })
+}
+
+test "dropping right answers can start a bar, and their copies aren't checks" with scenarios {
+  with_server(() => {
+    (shop, amina) = (requester("shop", 100_000), sign_up("amina"))
+    easy = post_questions(shop, checks(9, "yes")).text_at("id")
+    hard = post_questions(shop, checks(3, "no")).text_at("id")
+    for _ in 0..2 { _ = answer(amina, task_ids(ask(amina))) }
+    expect balance(amina) == 30_000 and count_suspects(shop, hard) == 0
+    expect drop_checks_of(shop, easy).contains(`"checks_right":9,"checks_wrong":0,"suspect":9`)
+
+    again = redo_job(shop, easy)
+    expect again.int_at("tasks") == 9 and again.json_at("checks_dropped") == "false"
+    expect not shop.get("/jobs/{again.text_at("id")}/tasks").contains("expected")
+    expect ask(amina).text_at("error") == "no_pack"
   })
 }

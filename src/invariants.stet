@@ -58,6 +58,12 @@ pub State is saved_state.Stored {
     )
     proved require kept_cancels
 
+    kept_drops = tx.keeps_rule(
+      "a check is dropped only if its job's are, and for good",
+      drops_follow_jobs(before, after),
+    )
+    proved require kept_drops
+
     kept_sizes = tx.keeps_rule(
       "a task's files are its requester's uploads, at their real sizes",
       new_tasks_have_real_files(before, after),
@@ -171,7 +177,7 @@ fn packs_are_final(before: State, after: State, tx: Tx) -> Bool {
 
 fn answers_are_final(before: State, after: State, tx: Tx) -> Bool {
   after.tasks.all_changes(before.tasks, (_, was, task) => match (was?.status, task?.status) {
-    (some(:answered(_)), _) => task == was
+    (some(:answered(_)), status) => status == was?.status
     (some(:held(hold)), some(:answered(answer))) =>
       hold.worker == tx.user_id and answer.worker == hold.worker and answer.pack == hold.pack
     (_, status) => status is not some(:answered(_))
@@ -190,15 +196,23 @@ fn tasks_are_as_posted(before: State, after: State, tx: Tx) -> Bool {
   after.tasks.all_changes(before.tasks, (_, was, row) => {
     task = row else return false
     earlier = was else return task.requester == tx.user_id
-    task == Task { ..earlier, status: task.status }
+    task == Task { ..earlier, status: task.status, is_dropped: task.is_dropped }
   })
 }
 
 fn cancels_follow_jobs(before: State, after: State) -> Bool {
   after.tasks.all_changes(before.tasks, (_, was, row) => {
-    if was?.status is some(:canceled) { return row == was }
+    if was?.status is some(:canceled) { return row?.status is some(:canceled) }
     task = row else return true
     task.status is not :canceled or after.jobs.get((task.requester, task.job))?.is_canceled == true
+  })
+}
+
+fn drops_follow_jobs(before: State, after: State) -> Bool {
+  after.tasks.all_changes(before.tasks, (_, was, row) => {
+    task = row else return true
+    if was?.is_dropped == true { return task.is_dropped }
+    not task.is_dropped or after.jobs.get((task.requester, task.job))?.checks_dropped == true
   })
 }
 
@@ -234,7 +248,7 @@ fn holds_last(before: State, after: State, tx: Tx) -> Bool {
   after.tasks.all_changes(before.tasks, (_, was, task) => {
     some(:held(hold)) = was?.status else return true
     has_lapsed = tx.now >= hold.deadline + 5m and tx.now >= settings.Given<Startup>.get().at + 1h
-    task == was or task?.status is some(:answered(_)) or has_lapsed
+    task?.status == was?.status or task?.status is some(:answered(_)) or has_lapsed
   })
 }
 
@@ -284,6 +298,7 @@ pub fn State.listed_bytes(self, id: Str) -> Int? {
 fn new_holds_are_in_new_packs(before: State, after: State) -> Bool {
   after.tasks.all_changes(before.tasks, (id, was, task) => {
     some(:held(hold)) = task?.status else return true
+    if task?.status == was?.status { return true }
     pack = after.packs.get((hold.worker, hold.pack)) else return false
     was?.status is some(:waiting)
       and not before.packs.has((hold.worker, hold.pack))

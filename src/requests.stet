@@ -21,6 +21,7 @@ pub fn add_routes(edit router: http.Router<Text>) {
   router.read("GET /jobs/:id/tasks", list_tasks)
   router.write("POST /jobs/:id/cancel", cancel)
   router.write("POST /jobs/:id/redo", redo)
+  router.write("POST /jobs/:id/drop-checks", drop_checks)
   router.with(http.Options { max_body: 8_000_000 }, group => group.write("POST /jobs", create))
 }
 
@@ -61,7 +62,7 @@ fn redo(caller: SignedIn<Text>, request: Request, id: Str) -> Response {
       )
     }
 
-    job = Job { title: first.title, pay: first.pay, choices: first.choices }
+    job = Job { ..first, is_canceled: false, checks_dropped: false }
     http.json_of(201, post(edit state, edit tx, memory, job, drafts))
   })
 }
@@ -73,7 +74,7 @@ fn copies(state: State, ids: [Text]) -> List<Draft> {
     Draft {
       prompt: task.prompt,
       files: task.files.map(file => file.sha256),
-      expected: task.expected,
+      expected: if task.is_dropped { none } else { task.expected },
       copy_of: id,
     }
   })
@@ -160,6 +161,25 @@ fn cancel(caller: SignedIn<Text>, request: Request, id: Str) -> Response {
   })
 }
 
+// Each check is marked too, so that an index can count those that are left.
+fn drop_checks(caller: SignedIn<Text>, request: Request, id: Str) -> Response {
+  database.write(request, caller, (state, tx) => {
+    job = Job { ..access.job(state, tx.user_id, id), checks_dropped: true }
+    state.jobs.put((tx.user_id, id), job)
+    spec start = state
+    for task_id in state.tasks.all_with_key(it => it.job, id).keys() {
+      invariant state.tasks.size() == start.tasks.size()
+
+      task = state.task(task_id)
+      if task.job != id or task.requester != tx.user_id { panic("a job lists only its own tasks") }
+      if task.expected is none or task.is_dropped { continue }
+      state.tasks.put(task_id, Task { ..task, is_dropped: true })
+    }
+
+    http.json_of(200, view(state, tx.user_id, id, job))
+  })
+}
+
 data JobView is Json {
   id: Text,
   title: Text,
@@ -174,6 +194,7 @@ data JobView is Json {
   checks_right: Int,
   checks_wrong: Int,
   suspect: Int,
+  checks_dropped: Bool,
 }
 
 fn count(state: State, job: Str, stage: Stage) -> Int {
@@ -199,6 +220,7 @@ fn view(state: State, requester: Str, id: Str, job: Job) -> JobView {
     checks_right: count_checks(state, id, :right),
     checks_wrong: count_checks(state, id, :wrong),
     suspect: bars.suspects(state, requester, id).size,
+    checks_dropped: job.checks_dropped,
   }
 }
 

@@ -122,6 +122,10 @@ pub fn careless_work() -> (TestClient, TestClient, Text) {
 
 pub fn redo_job(owner: TestClient, job: Str) -> Reply { owner.post("/jobs/{job}/redo", "") }
 
+pub fn drop_checks_of(owner: TestClient, job: Str) -> Reply {
+  owner.post("/jobs/{job}/drop-checks", "")
+}
+
 data Report is json.Json {
   free_bytes: Int,
   allowance_bytes: Int,

@@ -41,7 +41,13 @@ fn Transfer.kobo_if(self, direction: Direction) -> Kobo {
 }
 
 // Tasks that were posted together, each for the same pay.
-pub data Job { title: Text, pay: Pay, is_canceled: Bool = false, choices: Choices? = none }
+pub data Job {
+  title: Text,
+  pay: Pay,
+  is_canceled: Bool = false,
+  choices: Choices? = none,
+  checks_dropped: Bool = false,
+}
 
 // An offer that a worker was given. It never changes, and its tasks say how far the work has got.
 pub data Pack { offer: Offer, deadline: Moment, task_limit: TaskLimit }

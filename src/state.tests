@@ -325,6 +325,22 @@ test "a task is canceled only with its job, and stays canceled" {
   expect revived == rule
 }
 
+fn set_dropped(edit state: State, id: Str, is_dropped: Bool) {
+  state.tasks.put(id, Task { ..state.task(id), is_dropped })
+}
+
+test "a check at any stage is dropped only if its job's are, and stays dropped" {
+  rule = "a check is dropped only if its job's are, and for good"
+  id = each("waiting", "held", "answered", "canceled")
+  expect broken_by("amina", state => set_dropped(edit state, id, true)) == rule
+
+  var before = sample()
+  before.jobs.put(("shop", "job"), Job { title: "Rice", pay: 100, checks_dropped: true })
+  expect broken_in(before, "shop", state => set_dropped(edit state, id, true)) is none
+  set_dropped(edit before, id, true)
+  expect broken_in(before, "shop", state => set_dropped(edit state, id, false)) == rule
+}
+
 const hold_rule =
   "a hold lasts five minutes past its deadline, and through the service's first hour"
 

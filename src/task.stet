@@ -47,6 +47,7 @@ pub data Task {
   status: Status = :waiting,
   choices: Choices? = none,  // its job's
   expected: Choice? = none,  // This makes it a check, which no worker may find out.
+  is_dropped: Bool = false,  // A dropped check counts toward no bar.
   copy_of: Text? = none,     // the id of the task that it redoes
 } where is_a_choice(expected, choices)
 
@@ -100,7 +101,7 @@ pub data TaskIndexes {
   answered_in: store.Index<Text>,      // answered tasks and their pay, by pack
   unanswered: store.Index<Text>,       // waiting, held and canceled tasks, by requester
   verdict: store.Index<(Text, Text)>,  // answered checks, by the verdict's name and then by job
-  checked: store.Index<(Text, Text)>,  // answered checks, by requester and worker
+  checked: store.Index<(Text, Text)>,  // those not dropped, by requester and worker
   failed: store.Index<(Text, Text)>,   // those of them that are wrong
   failed_by: store.Index<Text>,        // the same, by worker alone
   copy_of: store.Index<Text>,          // The store refuses a second copy of a task.
@@ -128,8 +129,8 @@ pub TaskIndexes is store.Indexes<Text, Task> {
     if task.copy_of is some(original) { @copy_of.add_unique(original) }
     if (task.status, task.verdict()) is (:answered(given), some(verdict)) {
       @verdict.add((verdict.name, task.job))
-      @checked.add((task.requester, given.worker))
-      if verdict is :wrong {
+      if not task.is_dropped { @checked.add((task.requester, given.worker)) }
+      if not task.is_dropped and verdict is :wrong {
         @failed.add((task.requester, given.worker))
         @failed_by.add(given.worker)
       }
