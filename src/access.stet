@@ -51,5 +51,5 @@ pub spec fn is_open_to(state: State, worker: Str, id: Str) -> Bool {
   state.tasks.row(id) is some(task)
     and task.status is :waiting
     and task.requester != worker
-    and not bars.is_barred(state, task.requester, worker)
+    and not bars.is_in_force(state, task.requester, worker)
 }

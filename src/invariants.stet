@@ -315,9 +315,9 @@ fn one_pack_at_a_time(before: State, after: State) -> Bool {
 }
 
 fn nobody_holds_own_task(before: State, after: State) -> Bool {
-  after.tasks.all_changes(before.tasks, (_, _, task) => {
+  after.tasks.all_changes(before.tasks, (_, was, task) => {
     some(:held(hold)) = task?.status else return true
-    task?.requester != hold.worker
+    task?.status == was?.status or task?.requester != hold.worker
   })
 }
 

@@ -77,6 +77,21 @@ pub fn Task.verdict(self) -> Verdict? {
   if answer.text == key { :right } else { :wrong }
 }
 
+// Whether it's a check that this worker has answered, and that hasn't been dropped.
+spec fn Task.counts_for(self, worker: Str) -> Bool {
+  @expected is not none
+    and not @is_dropped
+    and @status is :answered(answer)
+    and answer.worker == worker
+}
+
+pub spec fn Task.counts_against(self, worker: Str) -> Bool {
+  @counts_for(worker)
+    and @status is :answered(answer)
+    and @expected is some(key)
+    and answer.text != key
+}
+
 // A Status without its details, for counting and for showing to a requester.
 pub type Stage = waiting | held | answered | canceled
 
@@ -119,6 +134,20 @@ pub TaskIndexes is store.Indexes<Text, Task> {
       @unanswered.has(member)
         == ((old @unanswered).has(member)
           or (task.status is not :answered(_) and task.requester == member))
+    }
+
+    claim every pair: (Text, Text) {
+      @checked.has(pair)
+        == ((old @checked).has(pair) or (task.requester == pair.0 and task.counts_for(pair.1)))
+    }
+
+    claim every pair: (Text, Text) {
+      @failed.has(pair)
+        == ((old @failed).has(pair) or (task.requester == pair.0 and task.counts_against(pair.1)))
+    }
+
+    claim every worker: Text {
+      @failed_by.has(worker) == ((old @failed_by).has(worker) or task.counts_against(worker))
     }
 
     claim if task.status is :waiting { @waiting.has(whole_queue) }
@@ -168,6 +197,11 @@ pub fn Task.listing(self, id: Str) -> Listing {
     files: @files.map(file => file.sha256),
     choices: @choices,
   }
+}
+
+// A check reaches a phone just as it would if it weren't one.
+pub proof fn listing_hides_checks(task: Task, id: Str) {
+  claim task.listing(id) == Task { ..task, expected: none, is_dropped: false }.listing(id)
 }
 
 pub fn Task.candidate(self, id: Str) -> Candidate {
