@@ -7,6 +7,7 @@ import web
 data Joined is json.Json { id: Text, token: Text }
 pub data Stored is json.Json { sha256: Text }
 pub data NewTask is json.Json { prompt: Text, files: List<Text> }
+pub data Check is json.Json { prompt: Text, files: List<Text>, expected: Text }
 pub data Item is json.Json { id: Text }
 pub data Pack is json.Json { download_bytes: Int, downloads: List<Stored>, tasks: List<Item> }
 pub data Returned is json.Json { task: Text, answer: Text }
@@ -62,4 +63,26 @@ pub fn funded_shop(name: Str = "shop") -> web.Client {
 
 pub fn upload(shop: web.Client, contents: Str) -> Text {
   shop.post("/files", :bytes("application/octet-stream", contents)).parse_json<Stored>().sha256
+}
+
+pub fn job_of_checks(choices: [Text], checks: [Check]) -> Text {
+  json.object()
+    .put("title", "Checks")
+    .put("pay_kobo", pay)
+    .put("choices", choices)
+    .put("tasks", checks)
+    .finish()
+}
+
+pub fn answer_all(worker: web.Client, pack: Pack, text: Str) {
+  answers = pack.tasks.map(task => Returned { task: task.id, answer: text })
+  _ = worker.post("/answers", :json(json.object().put("answers", answers).finish()))
+}
+
+// Has a worker fail three of the shop's checks. Nothing else may be waiting.
+pub fn get_barred(worker: web.Client, shop: web.Client) {
+  checks = List.filled(3, Check { prompt: "Sealed?", files: [], expected: "no" })
+  _ = shop.post("/jobs", :json(job_of_checks(["yes", "no"], checks)))
+  pack = worker.post_json<Pack>("/packs", `{"free_bytes":9000,"allowance_bytes":9000}`)
+  answer_all(worker, pack, "yes")
 }
