@@ -46,13 +46,15 @@ call $amina /earnings    # {"earned_kobo":2500,"data_cost_kobo":1,"net_kobo":249
 | A worker | `POST /packs` | Takes `free_bytes` and `allowance_bytes`, and optionally `stored_files` (SHA-256 hashes) and `kobo_per_mb` |
 | | `GET /packs/:id` | The pack again, with the tasks that are still to do |
 | | `GET /files/:sha256` | A file that one of those tasks needs. Resume with `Range` and `If-Range` |
-| | `POST /answers` | Gives an outcome for each: `paid`, `already_paid`, `not_held` (too late, or not theirs) or `invalid` (blank, too long or not text) |
+| | `POST /answers` | Gives an outcome for each: `paid`, `already_paid`, `not_held` (too late, or not theirs) or `invalid` (blank, too long, not text or not one of the task's `choices`) |
 | | `GET /earnings`, `GET /packs` | Earnings after data costs, in total and by pack, newest first |
 | A requester | `POST /files` | Stores the body, once they've made a deposit |
 | | `POST /jobs` | Posts tasks, once they've made a deposit, and sets `pay_kobo` aside for each |
-| | `GET /jobs`, `GET /jobs/:id` | How many tasks are waiting, held, answered and canceled |
-| | `GET /jobs/:id/tasks` | Each task, with its answer |
+| | `GET /jobs`, `GET /jobs/:id` | How many tasks are waiting, held, answered, canceled and `suspect`, and `checks_right` and `checks_wrong` |
+| | `GET /jobs/:id/tasks` | Each task, with its answer, `expected`, `suspect` and `redone_as` |
 | | `POST /jobs/:id/cancel` | Refunds waiting tasks now, and held ones if they expire |
+| | `POST /jobs/:id/redo` | Posts a new job, with a copy of each suspect task that hasn't been redone |
+| | `POST /jobs/:id/drop-checks` | Stops the job's checks from counting toward any bar |
 | The operator | `POST /transfers` | Records a `deposit` or a `payout`, once for each `reference` |
 | | `GET /accounts` | The balance of everyone whose money has moved |
 
@@ -63,16 +65,52 @@ A phone that loses the reply can repeat its `Idempotency-Key`, or find the pack 
 
 `POST /jobs` refuses a job whole, with 402 `no_deposit`, 409 `task_quota` or 402 `low_balance`,
 which it checks in that order. Jobs that are already stored carry on, whatever the quota.
+A `redo` is refused in the same ways, but first with 409 `nothing_to_redo`.
+
+## Catching careless answers
+
+A job may have `choices`: 2 to 8 different strings, none blank or over 40 bytes. They reach the
+phone with each task, and an answer has to be exactly one of them. A task that has `expected` is a
+*check*. It looks and pays like any other, whether its answer is right or wrong. To go on from the
+example above, where Amina now gets three checks wrong:
+
+```sh
+call $operator /transfers --json '{"reference":"bank-2","member":"'$member'","direction":"deposit","kobo":10000}'
+job=$(call $shop /jobs --json '{"title":"Seals","pay_kobo":600,"choices":["yes","no"],"tasks":[
+  {"prompt":"Is bag 1 sealed?","expected":"no"}, {"prompt":"Is bag 2 sealed?"},
+  {"prompt":"Is bag 3 sealed?","expected":"no"}, {"prompt":"Is bag 4 sealed?","expected":"no"}]}' | field '["id"]')
+
+pack=$(call $amina /packs --json '{"free_bytes":5000000,"allowance_bytes":2000000}')
+for i in 0 1 2 3; do
+  call $amina /answers --json '{"answers":[{"task":"'$(echo "$pack" | field "['tasks'][$i]['id']")'","answer":"yes"}]}'
+done
+call $shop /jobs/$job                      # "checks_right":0,"checks_wrong":3,"suspect":4
+call $shop /jobs/$job/redo -X POST         # a new job of four tasks, which Amina isn't offered
+call $shop /jobs/$job/drop-checks -X POST  # if the key was wrong: "suspect":0,"checks_dropped":true
+```
+
+- **A bar.** A requester bars a worker while at least three of the checks that she has answered, in
+  all of their jobs, are wrong, and those are more than a quarter of them. Her new packs are made as
+  if that requester's tasks weren't waiting. She keeps the pack that she holds, and is paid for it,
+  and its answers can lift the bar.
+- **Suspect tasks** are all of the requester's that were answered by a worker whom they bar now,
+  in any job. A `redo` pays for the copies anew, and the originals keep their answers and their pay.
+- **A wrong key.** After `drop-checks`, none of that job's checks counts toward a bar, whenever it's
+  answered, and later copies of them have no `expected`.
+
+Checks have limits. A pack may have no checks, since tasks are chosen without regard to them. A long
+good record delays a bar: after 300 right answers, it takes 101 wrong ones. A new account starts
+clean, and anyone may join.
 
 ## How a pack is made
 
-- **Its bytes** are each new file once, the text of its tasks, and 1,000 bytes for the pack and for
-  each file, to cover HTTP headers. TCP, TLS and repeated downloads aren't counted.
+- **Its bytes** are each new file once, the text and choices of its tasks, and 1,000 bytes for the
+  pack and for each file, to cover HTTP headers. TCP, TLS and repeated downloads aren't counted.
 - **Its tasks** are chosen to leave the worker the most after data costs, so stored files are free
   and shared ones are cheap. The search is greedy, and may miss the very best pack. If the jobs
   together give no pack, each is tried by itself, oldest first. So nobody gets `no_pack` while one
-  job would give them a pack were it the only one waiting. A pack that takes a mix of jobs may still
-  be missed.
+  job would give them a pack were it the only one waiting, unless its requester bars them. A pack
+  that takes a mix of jobs may still be missed.
 - **Its size** has a limit of 5 tasks at first. Finishing a pack raises that to twice the pack's
   size, up to 200. Letting one expire cuts the limit by the share that was left undone, but by no
   more than half, and not below 5. If no pack is found within the limit, one may go over it, to 25
@@ -86,7 +124,9 @@ files, a prompt of 1,000 bytes and an answer of 2,000. A phone may list about 14
 30 times a minute. Rows are kept in memory and journaled to disk. Each request for a pack looks at
 every waiting task. With 100,000 of them, a pack or a refusal took 0.2 to 0.5 s. Queues built to be
 slow took 0.8 to 1.4 s: every job nearly made a pack, from files shared at random, and either each
-task had 16 files or the worker's limit was 200.
+task had 16 files or the worker's limit was 200. A barred worker waits about as long, or up to half
+as long again if each of her tasks shares many files with those that the bar hides. Counting suspect
+tasks reads a job's answers, so a page of 200 jobs with 1,000 answers each took 0.2 s.
 
 Each held task keeps 6 KB of memory free for its answer. New files, jobs and packs get 507 once the
 rows and that room come to 70% of `STET_MEMORY`, which is the machine's memory unless it's set.
@@ -105,6 +145,11 @@ timeout or a failed save, after which a phone has to send its request again.
 - A task is canceled only if its requester has canceled its job, and it stays canceled.
 - A task becomes held only by a new pack that lists it, and all of that pack's tasks are held for
   its worker. Nobody comes to hold two packs, or their own task.
+- Nobody is given a task while its requester bars them. The bar is worked out from the checks that
+  they've answered, less those marked as dropped.
+- A check is marked as dropped only if its job's checks are, and it stays so. That `drop-checks`
+  marks every one is only tested.
+- An answer to a task with choices is one of them.
 - A pack gets the operator's time. No task is taken away until five minutes after its deadline, and
   none in the first hour after the service starts. Noting when it started is only tested.
 - Earnings grow by just the pay of the tasks that a worker answers, and an answer never changes.
@@ -114,33 +159,38 @@ timeout or a failed save, after which a phone has to send its request again.
 - A pack's bytes, counted as above, are within the free space and the allowance in the phone's
   report. Its data cost is those bytes at the phone's price, or else the operator's, rounded up.
 - Its downloads are just the files that its tasks need and the report doesn't list, each once.
-- The reply is made from the saved pack's figures and all of its tasks.
+- The reply is made from the saved pack's figures and all of its tasks, with their choices. A task
+  is listed just as it would be if it weren't a check.
 - The search and the planner choose only waiting tasks, and none twice.
-- If someone else's waiting task would fit and pay by itself, they find a pack, which leaves the
-  worker at least as much. This supposes that no task changes between the two steps, that no stored
-  task names a file twice, and that files with the same hash have the same size. Finding a pack
-  that takes several tasks to meet the margin can fail. That no job is hidden by others is only
-  tested, by trying drawn jobs alone and together. So is that a pack goes over its limit only when
-  it has to, and then has no task to spare.
+- If a waiting task would fit and pay by itself, and its requester is someone else who doesn't bar
+  the worker, they find a pack, which leaves the worker at least as much. This supposes that no task
+  changes between the two steps, that no stored task names a file twice, and that files with the
+  same hash have the same size. Finding a pack that takes several tasks to meet the margin can fail.
+  That no job is hidden by others is only tested, by trying drawn jobs alone and together. So is
+  that a pack goes over its limit only when it has to, and then has no task to spare.
 
 **Proved of `POST /answers`** (src/answers.stet): for each task that the worker holds, the first
-answer in a fragment that isn't blank or too long is saved and paid in full, whatever its other
-answers are. No other answer is paid. Reading the fragment is only tested. One that's malformed, or
+answer in a fragment that isn't blank, too long or outside the task's choices is saved and paid in
+full, whatever its other answers are. That holds for a wrong answer to a check, and for a worker
+who's barred. No other answer is paid. Reading the fragment is only tested. One that's malformed, or
 has over 1,000 answers or 3 MB, is refused whole.
 
 **Proved of `GET /earnings` and `GET /packs`** (src/earnings.stet): each figure comes from the
 caller's own account, one of their packs, or an index's total for them or that pack. That those
 totals and a page's cursor give nothing else away is only tested.
 
-**Checked on every call:** that a pack's tasks are still waiting as they're handed out, and that the
-tasks found for a job that's being canceled are its own.
+**Checked on every call:** that a pack's tasks are still waiting as they're handed out, that the
+tasks found for a job that's being canceled or having its checks dropped are its own, that a check
+expects one of its choices, and that no task has a second copy, which the store refuses to save.
 
 **Only tested:** reading the settings; the JSON of requests and replies; that 1,000 bytes covers the
 headers; which tasks are favored; sizing from a worker's history; that holds do expire; that a job
 within the quota is accepted, and the order of its refusals; the limits on reports and fragments; an
-upload that takes nearly all of the grace; a job's progress; resuming a download; and crashes, power
-cuts, full memory, a full disk, retries and races. Drawn queues go through the search and the
-planner together, and drawn actions compare the server with a plain list of tasks. Who may see what
-is tested route by route, and by playing a scene with and without a secret and comparing all that
-outsiders are sent. Those scenes cover `GET /earnings` and `GET /packs`, which the access test
-reports as not tested.
+upload that takes nearly all of the grace; a job's progress; which tasks are suspect, and what a
+redo copies; that a barred worker's pack is the one that she'd get without the hidden tasks; that
+nothing else that a worker is sent gives a check away; resuming a download; and crashes, power cuts,
+full memory, a full disk, retries and races. Drawn queues go through the search and the planner
+together, and drawn actions compare the server with a plain list of tasks, and with a plain model of
+bars. Who may see what is tested route by route, and by playing a scene with and without a secret
+and comparing all that outsiders are sent. Those scenes cover `GET /earnings` and `GET /packs`,
+which the access test reports as not tested.
