@@ -56,3 +56,14 @@ test "a job that's alone is planned with the same tasks as when it's tried among
   _ = add_job(edit state, 1, 10)
   expect candidates_in(state, "amina", Set(), ids[0]) == candidates(state, "amina", ids)
 }
+
+test "a job is still alone beside tasks that a bar hides" {
+  var state = State {}
+  hidden = add_job(edit state, 3, 500)
+  ids = add_job(edit state, 3, 500)
+  for id in hidden {
+    state.tasks.put(id, Task { ..state.task(id), requester: "rival" })
+  }
+
+  expect lone_job(state, Set.of<Text>(["rival"])) == ids and lone_job(state, Set()) is none
+}
