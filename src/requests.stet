@@ -104,6 +104,7 @@ fn add_tasks(edit state: State, edit tx: Tx, job_id: Str, job: Job, tasks: [Draf
 
 // Adds a task, and sets its pay aside.
 fn add_task(edit state: State, edit tx: Tx, job_id: Str, job: Job, new: Draft) {
+  if not is_a_choice(new.expected, job.choices) { panic("a job with a bad check is refused") }
   id = tx.new_id()
   requester = tx.user_id
   files = uploaded_files(state, requester, new.files)
