@@ -1,7 +1,10 @@
 # Notes
 
 ## Open questions
-None.
+- Should a change of pay reach tasks that are already in a pack? The ticket doesn't say. A cut can't,
+  or the pack might no longer pay its margin (rule 2). For now a rise doesn't either, so a pack pays
+  just what it said. The rise is still set aside for those tasks, since they may come back and have
+  to be offered at the new pay (rule 5).
 
 ## Rules that must always hold
 1. A pack never makes me download more than the free space or the allowance that my phone stated.
@@ -24,6 +27,10 @@ None.
 12. While a requester bars me, I'm given none of their tasks, but the work that I already hold is
     still paid.
 13. Each of my tasks is redone once at most, however often I ask.
+14. Changing a job's pay makes no money and loses none. My balance moves by just the change in
+    what's set aside for my tasks.
+15. Only I can change the pay of my job.
+16. A task in my pack pays what it did when I was given it, whatever its requester does.
 
 ## Other rules
 - The required margin is an amount for each pack, and not a percentage.
@@ -50,8 +57,8 @@ None.
 - Of tasks that are equally good, the oldest goes first.
 - A pack that's over its worker's limit has no task that it could meet the margin without. It comes
   from the mix of jobs if it can, and otherwise from the oldest job that has one.
-- A worker also gets `try_again` if their limit changed, or a bar on them was lifted, while their
-  pack was being looked for.
+- A worker also gets `try_again` if their limit changed, a bar on them was lifted, or the tasks that
+  were found had their pay cut too far, while their pack was being looked for.
 - A task gets one answer, and the first one stands. Requesters aren't told who gave it.
 - Half an emoji in an answer is saved as the replacement character, U+FFFD.
 - `POST /answers` ignores an `Idempotency-Key`, so a repeat gets `already_paid`.
@@ -69,4 +76,7 @@ None.
   answered later. Dropping can't be undone, and may start a bar, since right answers go too.
 - Copies that were made before a `drop-checks` are their own job's checks, and count until that
   job's are dropped too.
+- A canceled task shows the pay that it had when it was canceled.
+- A bad `pay_kobo` gets 400 before the job is looked for. A canceled job gets `job_canceled` even
+  for the pay that it has, and whatever the balance.
 - Accounts, files, jobs and answers are never deleted.
