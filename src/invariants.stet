@@ -47,10 +47,22 @@ pub State is saved_state.Stored {
     proved require kept_choices
 
     kept_tasks = tx.keeps_rule(
-      "a task and its pay stay as its requester posted them",
+      "a task stays as its requester posted it, but for its pay",
       tasks_are_as_posted(before, after, tx),
     )
     proved require kept_tasks
+
+    kept_promises = tx.keeps_rule(
+      "a task that's held, answered or canceled keeps its pay",
+      only_waiting_pay_changes(before, after),
+    )
+    proved require kept_promises
+
+    kept_prices = tx.keeps_rule(
+      "only its requester changes a task's pay, and only to its job's",
+      pay_follows_jobs(before, after, tx),
+    )
+    proved require kept_prices
 
     kept_cancels = tx.keeps_rule(
       "a task is canceled only with its job, and for good",
@@ -196,7 +208,22 @@ fn tasks_are_as_posted(before: State, after: State, tx: Tx) -> Bool {
   after.tasks.all_changes(before.tasks, (_, was, row) => {
     task = row else return false
     earlier = was else return task.requester == tx.user_id
-    task == Task { ..earlier, status: task.status, is_dropped: task.is_dropped }
+    task == Task { ..earlier, status: task.status, is_dropped: task.is_dropped, pay: task.pay }
+  })
+}
+
+fn only_waiting_pay_changes(before: State, after: State) -> Bool {
+  after.tasks.all_changes(before.tasks, (_, was, row) => {
+    (some(earlier), some(task)) = (was, row) else return true
+    task.pay == earlier.pay or task.status is :waiting
+  })
+}
+
+fn pay_follows_jobs(before: State, after: State, tx: Tx) -> Bool {
+  after.tasks.all_changes(before.tasks, (_, was, row) => {
+    (some(earlier), some(task)) = (was, row) else return true
+    if task.pay == earlier.pay { return true }
+    task.requester == tx.user_id and after.jobs.get((task.requester, task.job))?.pay == task.pay
   })
 }
 

@@ -4,7 +4,7 @@ import server/request_search
 import server/scenarios { TestClient, move_clock, power_loss, start, wait }
 import ./scenes {
   Question, add_file, answer, ask, balance, listed_ids, log_in, post_job, post_questions,
-  post_tasks, redo_job, requester, sign_up, task_ids, transfer, with_server,
+  post_tasks, redo_job, requester, set_pay, sign_up, task_ids, transfer, with_server,
 }
 
 // Three of them have been redone, and one is still to be. No task is left waiting.
@@ -30,7 +30,8 @@ fn set_up_customer(name: Str) -> Customer {
   unwanted = post_job(shop, 1, 3_000, [photo]).text_at("id")
   _ = shop.post("/jobs/{unwanted}/cancel", "")
   leave_suspect_tasks(shop, name, photo)
-  _ = post_tasks(shop, 3_000, [[photo], [photo]], prompt: "Is this {name}?")
+  job = post_tasks(shop, 2_000, [[photo], [photo]], prompt: "Is this {name}?").text_at("id")
+  _ = set_pay(shop, job, 3_000)
 
   // Any worker may take any requester's tasks, which would rightly mix two customers. So this phone
   // has the photo already, and room for these two tasks alone.
@@ -45,11 +46,22 @@ fn set_up_customer(name: Str) -> Customer {
   }
 }
 
+// The access test replays one customer's report as the other's shop, which would rightly take the
+// first one's tasks and change their counts. So this shop has a pack to finish, as its worker does.
+fn set_up_busy_customer(name: Str) -> Customer {
+  customer = set_up_customer(name)
+  partner = requester("{name}partner", 3_000)
+  clip = add_file(partner, "a clip for {name}")
+  _ = post_job(partner, 1, 3_000, [clip])
+  _ = ask(customer.people[0], allowance: 1_200, stored: [clip])
+  customer
+}
+
 test "each route keeps customers apart" with scenarios {
   set_time_limit(5m)
 
   // A phone that has a requester's file is meant to be given that requester's tasks.
-  access_test.run(with_server, set_up_customer, [:shared("POST /packs")])
+  access_test.run(with_server, set_up_busy_customer, [:shared("POST /packs")])
 }
 
 test "no sequence of requests breaks a rule" (seed: request_search.Seed) with scenarios {

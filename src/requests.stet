@@ -20,6 +20,7 @@ pub fn add_routes(edit router: http.Router<Text>) {
   router.read("GET /jobs/:id", show)
   router.read("GET /jobs/:id/tasks", list_tasks)
   router.write("POST /jobs/:id/cancel", cancel)
+  router.write("POST /jobs/:id/pay", change_pay)
   router.write("POST /jobs/:id/redo", redo)
   router.write("POST /jobs/:id/drop-checks", drop_checks)
   router.with(http.Options { max_body: 8_000_000 }, group => group.write("POST /jobs", create))
@@ -162,6 +163,32 @@ fn cancel(caller: SignedIn<Text>, request: Request, id: Str) -> Response {
   })
 }
 
+data NewPay is Json { pay_kobo: Pay }
+
+fn change_pay(caller: SignedIn<Text>, request: Request, id: Str, new: NewPay) -> Response {
+  database.write(request, caller, (state, tx) => {
+    job = Job { ..access.job(state, tx.user_id, id), pay: new.pay_kobo }
+    if job.is_canceled {
+      fail error.conflict("The job has been canceled.", code: "job_canceled")
+    }
+
+    state.jobs.put((tx.user_id, id), job)
+    reprice_tasks(edit state, tx.user_id, id, job.pay)
+    http.json_of(200, view(state, tx.user_id, id, job))
+  })
+}
+
+// If the balance runs out partway, the failure undoes the whole change.
+fn reprice_tasks(edit state: State, requester: Str, job_id: Str, pay: Pay) {
+  for id in state.tasks.all_with_key(it => it.job, job_id).keys() {
+    task = state.task(id)
+    if task.job != job_id or task.requester != requester { panic("a job lists only its own tasks") }
+    if task.status is not :waiting { continue }
+    state.account(requester).check_covers(pay - task.pay)
+    state.update_task(id, Task { ..task, pay })
+  }
+}
+
 // Each check is marked too, so that an index can count those that are left.
 fn drop_checks(caller: SignedIn<Text>, request: Request, id: Str) -> Response {
   database.write(request, caller, (state, tx) => {
@@ -244,6 +271,7 @@ fn list(caller: SignedIn<Text>, request: Request, wanted: Wanted) -> Page<JobVie
 data TaskView is Json {
   id: Text,
   prompt: Text,
+  pay_kobo: Pay,
   files: List<Text>,
   expected: Text?,
   stage: Stage,
@@ -257,6 +285,7 @@ fn task_view(state: State, id: Str, task: Task) -> TaskView {
   TaskView {
     id,
     prompt: task.prompt,
+    pay_kobo: task.pay,
     files: task.files.map(file => file.sha256),
     expected: task.expected,
     stage: task.stage(),

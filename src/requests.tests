@@ -3,7 +3,8 @@ import server/scenarios { anonymous, kill, move_clock, start, wait }
 import server/two_worlds
 import ./scenes {
   add_file, answer, ask, balance, careless_work, checks, listed_ids, post_tasks, redo_job, transfer,
-  post_job, post_questions, questions, requester, sign_up, task_ids, with_server,
+  post_job, post_questions, questions, requester, sign_up, task_ids, with_server, set_pay,
+  listed_pay,
 }
 
 test "posting a job sets its pay aside" with scenarios {
@@ -262,6 +263,107 @@ test "whatever fails, redos that are sent at once copy each task once" with scen
   })
 }
 
+test "a rise brings a cheap job to a newcomer" with scenarios {
+  with_server(() => {
+    (shop, amina) = (requester("shop", 100_000), sign_up("amina"))
+    posted = post_questions(shop, questions(40), 50, choices: none)
+    expect balance(shop) == 98_000 and ask(amina).text_at("error") == "no_pack"
+
+    raised = set_pay(shop, posted.text_at("id"), 500)
+    expect raised.status() == 200 and raised.int_at("pay_kobo") == 500
+    expect raised.int_at("waiting") == 40 and balance(shop) == 80_000
+
+    pack = ask(amina)
+    expect task_ids(pack) == listed_ids(shop, posted)[..5]
+    for i in 0..5 { expect pack.int_at("tasks.{i}.pay_kobo") == 500 }
+    expect pack.int_at("pay_kobo") == 2_500 and pack.int_at("download_bytes") == 1_485
+    expect answer(amina, task_ids(pack)).int_at("balance_kobo") == 2_500
+  })
+}
+
+test "a cut is returned once, and answered tasks keep their pay" with scenarios {
+  with_server(() => {
+    (shop, amina, bello) = (requester("shop", 100_000), sign_up("amina"), sign_up("bello"))
+    posted = post_questions(shop, questions(10), choices: none)
+    job = posted.text_at("id")
+    _ = answer(amina, task_ids(ask(amina)))
+    expect balance(shop) == 75_000
+    for _ in 0..2 {
+      expect set_pay(shop, job, 1_000).status() == 200 and balance(shop) == 82_500
+    }
+
+    expect listed_pay(shop, job) == List.filled(5, 2_500) + List.filled(5, 1_000)
+    expect amina.get("/earnings").int_at("earned_kobo") == 12_500
+
+    start([])
+    pack = ask(bello)
+    expect task_ids(pack) == listed_ids(shop, posted)[5..] and pack.int_at("pay_kobo") == 5_000
+  })
+}
+
+test "a rise needs the whole balance for it, and a job that isn't canceled" with scenarios {
+  with_server(() => {
+    shop = requester("shop", 100_000)
+    job = post_questions(shop, questions(10), choices: none).text_at("id")
+    too_much = set_pay(shop, job, 10_001)
+    expect too_much.status() == 402 and too_much.text_at("error") == "low_balance"
+    expect shop.get("/jobs/{job}").int_at("pay_kobo") == 2_500
+    expect listed_pay(shop, job) == List.filled(10, 2_500) and balance(shop) == 75_000
+
+    expect set_pay(shop, job, 10_000).status() == 200 and balance(shop) == 0
+    _ = shop.post("/jobs/{job}/cancel", "")
+    expect balance(shop) == 100_000
+    for pay in [500, 10_000, 100_000_000] {
+      refusal = set_pay(shop, job, pay)
+      expect refusal.status() == 409 and refusal.text_at("error") == "job_canceled"
+    }
+
+    expect shop.get("/jobs/{job}").int_at("pay_kobo") == 10_000 and balance(shop) == 100_000
+  })
+}
+
+test "a bad pay, or someone else's, changes nothing" with scenarios {
+  with_server(() => {
+    (shop, amina) = (requester("shop", 100_000), sign_up("amina"))
+    job = post_questions(shop, questions(10), choices: none).text_at("id")
+    for pay in [0, -1, 100_000_001] { expect set_pay(shop, job, pay).status() == 400 }
+    for body in [`{"pay_kobo":2.5}`, `{}`] {
+      expect shop.post("/jobs/{job}/pay", body).status() == 400
+    }
+
+    expect set_pay(amina, job, 3_000).status() == 404
+    expect set_pay(scenes.operator(), job, 3_000).status() == 404
+    expect shop.get("/jobs/{job}").int_at("pay_kobo") == 2_500 and balance(shop) == 75_000
+  })
+}
+
+test "a change of pay uses no quota, and tasks keep their ids and their place" with scenarios {
+  with_server(() => {
+    start(["TASK_QUOTA=10"])
+    (shop, amina) = (requester("shop", 100_000), sign_up("amina"))
+    first = post_questions(shop, questions(5), 500, choices: none)
+    ids = listed_ids(shop, first)
+    _ = post_questions(shop, questions(5), 900, choices: none)
+    expect set_pay(shop, first.text_at("id"), 900).status() == 200 and balance(shop) == 91_000
+    expect task_ids(ask(amina)) == ids
+  })
+}
+
+test "a redo takes the pay that its job has then, and keeps it" with scenarios {
+  with_server(() => {
+    (shop, amina) = (requester("shop", 100_000), sign_up("amina"))
+    job = post_questions(shop, checks(5, "no")).text_at("id")
+    _ = answer(amina, task_ids(ask(amina)))
+    expect set_pay(shop, job, 3_000).status() == 200 and balance(shop) == 87_500
+
+    again = redo_job(shop, job).text_at("id")
+    expect listed_pay(shop, again) == List.filled(5, 3_000) and balance(shop) == 72_500
+    expect set_pay(shop, job, 1_000).status() == 200
+    expect shop.get("/jobs/{again}").int_at("pay_kobo") == 3_000
+    expect listed_pay(shop, again) == List.filled(5, 3_000) and balance(shop) == 72_500
+  })
+}
+
 test "a rival can't tell that the shop uploaded a file and posted a job" with scenarios {
   set_time_limit(120s)
   two_worlds.run(
@@ -274,6 +376,7 @@ test "a rival can't tell that the shop uploaded a file and posted a job" with sc
       })
 
       _ = redo_job(rival, job.text_at("id"))
+      _ = set_pay(rival, job.text_at("id"), 500)
     },
     except: ["POST /packs"],
   )  // Any member may be given the shop's tasks to do.

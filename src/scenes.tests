@@ -122,6 +122,16 @@ pub fn careless_work() -> (TestClient, TestClient, Text) {
 
 pub fn redo_job(owner: TestClient, job: Str) -> Reply { owner.post("/jobs/{job}/redo", "") }
 
+pub fn set_pay(owner: TestClient, job: Str, pay: Int) -> Reply {
+  owner.post("/jobs/{job}/pay", json.object().put("pay_kobo", pay).finish())
+}
+
+// The pay of each of a job's tasks, in the order that they were posted.
+pub fn listed_pay(owner: TestClient, job: Str) -> List<Int> {
+  listed = owner.get("/jobs/{job}/tasks?limit=200")
+  List.filled_by(listed.int_at("items.size"), i => listed.int_at("items.{i}.pay_kobo"))
+}
+
 pub fn drop_checks_of(owner: TestClient, job: Str) -> Reply {
   owner.post("/jobs/{job}/drop-checks", "")
 }

@@ -40,7 +40,7 @@ fn Transfer.kobo_if(self, direction: Direction) -> Kobo {
   if @direction == direction { @kobo } else { 0 }
 }
 
-// Tasks that were posted together, each for the same pay.
+// Tasks that were posted together. `pay` is what those that are waiting are offered at.
 pub data Job {
   title: Text,
   pay: Pay,
@@ -92,13 +92,21 @@ pub fn State.candidate(self, id: Str) -> Candidate? { @tasks.get(id)?.candidate(
 
 pub fn State.redone_as(self, id: Str) -> Text? { @tasks.find(it => it.copy_of, id)?.0 }
 
+// Saves a task, and moves its requester's balance by the change in what's set aside for it.
+pub fn State.update_task(edit self, id: Str, take task: Task) {
+  change = task.committed() - @task(id).committed()
+  if change != 0 {
+    var account = @account(task.requester)
+    account.committed += change
+    @accounts.put(task.requester, account)
+  }
+
+  @tasks.put(id, task)
+}
+
 // Cancels a task, and gives its pay back to the requester.
 pub fn State.refund(edit self, id: Str) {
-  var task = @task(id)
+  task = @task(id)
   if task.status is :answered(_) | :canceled { panic("only unspent pay is refunded") }
-  var account = @account(task.requester)
-  account.committed -= task.pay
-  @accounts.put(task.requester, account)
-  task.status = :canceled
-  @tasks.put(id, task)
+  @update_task(id, Task { ..task, status: :canceled })
 }

@@ -284,13 +284,42 @@ test "an answer to a task with choices is one of them" {
     }
 }
 
-test "a requester can't cut a task's pay" {
-  broken = broken_by("shop", state => {
-    _ = state.tasks.update("held", held => { held.pay -= 1 })
-    _ = state.accounts.update("shop", account => { account.committed -= 1 })
+// In this sample, the job's pay has changed and its tasks have yet to follow.
+fn sample_paying(pay: Pay) -> State {
+  var state = sample()
+  state.jobs.put(("shop", "job"), Job { title: "Rice", pay })
+  state
+}
+
+fn set_pay(edit state: State, id: Str, pay: Pay) {
+  state.update_task(id, Task { ..state.task(id), pay })
+}
+
+test "a requester can't change the pay of a task that isn't waiting" {
+  (id, pay) = (each("held", "answered", "canceled"), each(99, 101))
+  expect broken_in(sample_paying(pay), "shop", state => set_pay(edit state, id, pay))
+    == "a task that's held, answered or canceled keeps its pay"
+}
+
+test "only its requester changes a waiting task's pay, and only to its job's" {
+  rule = "only its requester changes a task's pay, and only to its job's"
+  before = sample_paying(99)
+  expect broken_in(before, "shop", state => set_pay(edit state, "waiting", 99)) is none
+  expect broken_in(before, "shop", state => set_pay(edit state, "waiting", 98)) == rule
+  expect broken_in(before, each("amina", "operator", ""), state => {
+    set_pay(edit state, "waiting", 99)
+  }) == rule
+}
+
+test "a change of pay moves the balance, and can't overdraw it" {
+  unfunded = broken_in(sample_paying(99), "shop", state => {
+    state.tasks.put("waiting", Task { ..state.task("waiting"), pay: 99 })
   })
 
-  expect broken == "a task and its pay stay as its requester posted them"
+  expect unfunded == "each task's pay is set aside by its requester"
+  expect broken_in(sample_paying(700), "shop", state => set_pay(edit state, "waiting", 700)) is none
+  expect broken_in(sample_paying(701), "shop", state => set_pay(edit state, "waiting", 701))
+    == "nobody spends more than they have"
 }
 
 test "a task has one copy at most, which stays its copy" {
@@ -303,7 +332,7 @@ test "a task has one copy at most, which stays its copy" {
   expect broken_in(before, "shop", state => state.tasks.put("waiting", Task {
     ..again,
     copy_of: none,
-  })) == "a task and its pay stay as its requester posted them"
+  })) == "a task stays as its requester posted it, but for its pay"
 }
 
 test "a task is canceled only with its job, and stays canceled" {

@@ -2,7 +2,7 @@
 import json { Json }
 import server/store
 import ./offer { Candidate, FileRef }
-import ./units { Pay }
+import ./units { Kobo, Pay }
 
 pub type Prompt = Text where not it.is_blank() and it.size <= 1_000
 
@@ -59,6 +59,11 @@ pub fn is_a_choice(expected: Choice?, choices: Choices?) -> Bool {
 pub fn Task.accepts(self, text: Str) -> Bool {
   choices = @choices else return true
   choices.any(choice => choice == text)
+}
+
+// What it takes from its requester's balance, whether that's set aside or already paid.
+pub fn Task.committed(self) -> Kobo {
+  if @status is :canceled { 0 } else { @pay }
 }
 
 pub fn Task.is_held_in(self, pack: Str) -> Bool { @status is :held(hold) and hold.pack == pack }
