@@ -76,7 +76,7 @@
   answered later. Dropping can't be undone, and may start a bar, since right answers go too.
 - Copies that were made before a `drop-checks` are their own job's checks, and count until that
   job's are dropped too.
-- A canceled task shows the pay that it had when it was canceled.
+- A held task shows the pay that its worker will get, and a canceled one the pay that it last had.
 - A bad `pay_kobo` gets 400 before the job is looked for. A canceled job gets `job_canceled` even
   for the pay that it has, and whatever the balance.
 - Accounts, files, jobs and answers are never deleted.

@@ -5,7 +5,7 @@ import server/rules
 import server/saved_state { Tx }
 import server/verbs { Verbs }
 import ./state { State, database }
-import ./task { Answer, AnswerText, Choices }
+import ./task { Answer, AnswerText, Choices, Task }
 
 pub fn add_routes(edit router: http.Router<Text>) {
   // A phone that loses its signal just after sending has still returned its work.
@@ -155,7 +155,7 @@ fn settle(edit state: State, tx: Tx, id: Str, sent: Str) -> Outcome {
     identical(state, old state)
   }
 
-  var task = state.tasks.get(id) else return :not_held
+  task = state.tasks.get(id) else return :not_held
   if task.status is :answered(first) and first.worker == tx.user_id { return :already_paid }
   :held(hold) = task.status else return :not_held
   if hold.worker != tx.user_id { return :not_held }
@@ -165,7 +165,7 @@ fn settle(edit state: State, tx: Tx, id: Str, sent: Str) -> Outcome {
   var account = state.account(tx.user_id)
   account.earned += task.pay
   state.accounts.put(tx.user_id, account)
-  task.status = :answered(Answer { worker: tx.user_id, pack: hold.pack, text, at: tx.now })
-  state.tasks.put(id, task)
+  answer = Answer { worker: tx.user_id, pack: hold.pack, text, at: tx.now }
+  state.update_task(id, Task { ..task, status: :answered(answer), next_pay: none })
   :paid
 }

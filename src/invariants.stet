@@ -208,7 +208,13 @@ fn tasks_are_as_posted(before: State, after: State, tx: Tx) -> Bool {
   after.tasks.all_changes(before.tasks, (_, was, row) => {
     task = row else return false
     earlier = was else return task.requester == tx.user_id
-    task == Task { ..earlier, status: task.status, is_dropped: task.is_dropped, pay: task.pay }
+    task == Task {
+      ..earlier,
+      status: task.status,
+      is_dropped: task.is_dropped,
+      pay: task.pay,
+      next_pay: task.next_pay,
+    }
   })
 }
 
@@ -219,11 +225,18 @@ fn only_waiting_pay_changes(before: State, after: State) -> Bool {
   })
 }
 
+// A held task's next pay counts as its pay here, so anyone may bring it back at that. It's dropped
+// once the task can't be offered again.
 fn pay_follows_jobs(before: State, after: State, tx: Tx) -> Bool {
   after.tasks.all_changes(before.tasks, (_, was, row) => {
     (some(earlier), some(task)) = (was, row) else return true
-    if task.pay == earlier.pay { return true }
-    task.requester == tx.user_id and after.jobs.get((task.requester, task.job))?.pay == task.pay
+    asking = task.next_pay else task.pay
+    if asking == (earlier.next_pay else earlier.pay) { return true }
+    if task.status is :answered(_) | :canceled { return true }
+    job = after.jobs.get((task.requester, task.job)) else return false
+    task.requester == tx.user_id
+      and (asking == job.pay
+        or (job.is_canceled and task.status is :held(_) and task.next_pay is none))
   })
 }
 
@@ -391,7 +404,7 @@ fn tasks_are_funded(before: State, after: State) -> Bool {
   after.tasks.totals_match(
     before.tasks,
     key: task => task.requester,
-    amount: task => if task.status is :canceled { 0 } else { task.pay },
+    amount: task => if task.status is :canceled { 0 } else { max(task.pay, task.next_pay else 0) },
     totals: after.accounts,
     totals_before: before.accounts,
     total: account => account.committed,

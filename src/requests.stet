@@ -146,6 +146,7 @@ fn uploaded_file(state: State, requester: Str, sha256: Str) -> FileRef {
 }
 
 // Tasks that are in a pack stay there, and are refunded only if they come back unanswered.
+// They won't be offered again, so a rise that was set aside for them is returned now.
 fn cancel(caller: SignedIn<Text>, request: Request, id: Str) -> Response {
   database.write(request, caller, (state, tx) => {
     job = Job { ..access.job(state, tx.user_id, id), is_canceled: true }
@@ -156,7 +157,11 @@ fn cancel(caller: SignedIn<Text>, request: Request, id: Str) -> Response {
 
       task = state.task(task_id)
       if task.job != id or task.requester != tx.user_id { panic("a job lists only its own tasks") }
-      if task.status is :waiting { state.refund(task_id) }
+      if task.status is :waiting {
+        state.refund(task_id)
+      } else if task.next_pay is not none {
+        state.update_task(task_id, Task { ..task, next_pay: none })
+      }
     }
 
     http.json_of(200, view(state, tx.user_id, id, job))
@@ -183,9 +188,10 @@ fn reprice_tasks(edit state: State, requester: Str, job_id: Str, pay: Pay) {
   for id in state.tasks.all_with_key(it => it.job, job_id).keys() {
     task = state.task(id)
     if task.job != job_id or task.requester != requester { panic("a job lists only its own tasks") }
-    if task.status is not :waiting { continue }
-    state.account(requester).check_covers(pay - task.pay)
-    state.update_task(id, Task { ..task, pay })
+    repriced = task.repriced(pay)
+    if repriced == task { continue }
+    state.account(requester).check_covers(repriced.committed() - task.committed())
+    state.update_task(id, repriced)
   }
 }
 

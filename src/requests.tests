@@ -364,6 +364,55 @@ test "a redo takes the pay that its job has then, and keeps it" with scenarios {
   })
 }
 
+test "a pack pays what it said, and what's left of it comes back at the job's pay" with scenarios {
+  // Each has the balance after the change, after two answers, and after the other three come back.
+  (pay, changed, answered, lapsed) =
+    each((1_000, 82_500, 82_500, 87_000), (10_000, 0, 15_000, 15_000))
+  with_server(() => {
+    (shop, amina, bello) = (requester("shop", 100_000), sign_up("amina"), sign_up("bello"))
+    job = post_questions(shop, checks(2, "yes") + questions(1) + checks(7, "no")).text_at("id")
+    pack = ask(amina)
+    expect set_pay(shop, job, 10_001).text_at("error") == "low_balance"
+    for _ in 0..2 {
+      expect set_pay(shop, job, pay).status() == 200 and balance(shop) == changed
+    }
+
+    expect listed_pay(shop, job) == List.filled(5, 2_500) + List.filled(5, pay)
+
+    start([])
+    expect amina.get("/packs/{pack.text_at("id")}").body == pack.body
+    expect answer(amina, task_ids(pack)[..2]).int_at("balance_kobo") == 5_000
+    expect balance(shop) == answered
+
+    _ = transfer("out", shop, "payout", answered)  // A task that comes back needs no more money.
+    move_clock(25h)
+    wait(5s)
+    expect balance(shop) == lapsed - answered
+    expect listed_pay(shop, job) == List.filled(2, 2_500) + List.filled(8, pay)
+
+    again = ask(bello)
+    expect task_ids(again)[..3] == task_ids(pack)[2..] and again.int_at("pay_kobo") == 5 * pay
+    expect answer(bello, task_ids(again)).int_at("balance_kobo") == 5 * pay
+  })
+}
+
+test "a rise for held tasks is returned by a cut, or by a cancel" with scenarios {
+  with_server(() => {
+    (shop, amina) = (requester("shop", 100_000), sign_up("amina"))
+    job = post_questions(shop, questions(5)).text_at("id")
+    ids = task_ids(ask(amina))
+    for (pay, left) in [(4_000, 80_000), (1, 87_500), (2_500, 87_500), (3_000, 85_000)] {
+      expect set_pay(shop, job, pay).status() == 200 and balance(shop) == left
+    }
+
+    _ = shop.post("/jobs/{job}/cancel", "")
+    expect balance(shop) == 87_500 and answer(amina, ids[..1]).int_at("balance_kobo") == 2_500
+    move_clock(25h)
+    wait(5s)
+    expect balance(shop) == 97_500 and listed_pay(shop, job) == List.filled(5, 2_500)
+  })
+}
+
 test "a rival can't tell that the shop uploaded a file and posted a job" with scenarios {
   set_time_limit(120s)
   two_worlds.run(

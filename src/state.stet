@@ -108,5 +108,5 @@ pub fn State.update_task(edit self, id: Str, take task: Task) {
 pub fn State.refund(edit self, id: Str) {
   task = @task(id)
   if task.status is :answered(_) | :canceled { panic("only unspent pay is refunded") }
-  @update_task(id, Task { ..task, status: :canceled })
+  @update_task(id, Task { ..task, status: :canceled, next_pay: none })
 }

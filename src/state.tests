@@ -322,6 +322,33 @@ test "a change of pay moves the balance, and can't overdraw it" {
     == "nobody spends more than they have"
 }
 
+fn set_next_pay(edit state: State, next_pay: Pay?) {
+  state.update_task("held", Task { ..state.task("held"), next_pay })
+}
+
+fn bring_back(edit state: State, pay: Pay) {
+  state.update_task("held", Task { ..state.task("held"), status: :waiting, pay, next_pay: none })
+}
+
+test "only its requester sets a held task's next pay, which is set aside, and it comes back at that" {
+  rule = "only its requester changes a task's pay, and only to its job's"
+  var before = sample_paying(150)
+  expect broken_in(before, "shop", state => set_next_pay(edit state, 150)) is none
+  expect broken_in(before, "shop", state => set_next_pay(edit state, 151)) == rule
+  expect broken_in(before, "amina", state => set_next_pay(edit state, 150)) == rule
+
+  unfunded = broken_in(before, "shop", state => {
+    state.tasks.put("held", Task { ..state.task("held"), next_pay: 150 })
+  })
+
+  expect unfunded == "each task's pay is set aside by its requester"
+
+  set_next_pay(edit before, 150)
+  expect broken_in(before, "shop", state => set_next_pay(edit state, none)) == rule
+  expect broken_in(before, "", state => bring_back(edit state, 150), noon + 5m) is none
+  expect broken_in(before, "", state => bring_back(edit state, 100), noon + 5m) == rule
+}
+
 test "a task has one copy at most, which stays its copy" {
   var before = sample()
   again = Task { ..before.task("waiting"), copy_of: "answered" }

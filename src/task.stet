@@ -49,7 +49,8 @@ pub data Task {
   expected: Choice? = none,  // This makes it a check, which no worker may find out.
   is_dropped: Bool = false,  // A dropped check counts toward no bar.
   copy_of: Text? = none,     // the id of the task that it redoes
-} where is_a_choice(expected, choices)
+  next_pay: Pay? = none,     // its job's pay, if that has changed while it's been held
+} where is_a_choice(expected, choices) and (next_pay is none or status is :held(_))
 
 pub fn is_a_choice(expected: Choice?, choices: Choices?) -> Bool {
   key = expected else return true
@@ -61,9 +62,22 @@ pub fn Task.accepts(self, text: Str) -> Bool {
   choices.any(choice => choice == text)
 }
 
-// What it takes from its requester's balance, whether that's set aside or already paid.
+// What it's offered at, now or when it comes back from a pack.
+pub fn Task.asking_pay(self) -> Pay { @next_pay else @pay }
+
+// What it takes from its requester's balance, whether that's set aside or already paid. A held task
+// may be answered or come back, so it takes enough for either.
 pub fn Task.committed(self) -> Kobo {
-  if @status is :canceled { 0 } else { @pay }
+  if @status is :canceled { 0 } else { max(@pay, @asking_pay()) }
+}
+
+// The task once its job's pay has changed. A held one keeps the pay that its worker was promised.
+pub fn Task.repriced(self, pay: Pay) -> Task {
+  match @status {
+    :waiting => Task { ..self, pay }
+    :held(_) => Task { ..self, next_pay: if pay == @pay { none } else { pay } }
+    :answered(_) | :canceled => self
+  }
 }
 
 pub fn Task.is_held_in(self, pack: Str) -> Bool { @status is :held(hold) and hold.pack == pack }
