@@ -3,8 +3,9 @@ import server/access_test { Customer }
 import server/request_search
 import server/scenarios { TestClient, move_clock, power_loss, start, wait }
 import ./scenes {
-  Question, add_file, answer, ask, balance, listed_ids, log_in, post_job, post_questions,
-  post_tasks, redo_job, requester, set_pay, sign_up, task_ids, transfer, with_server,
+  Question, add_file, answer, ask, balance, listed_ids, listed_pay, log_in, post_job,
+  post_questions, post_tasks, redo_job, requester, set_pay, sign_up, task_ids, transfer,
+  with_server,
 }
 
 // Three of them have been redone, and one is still to be. No task is left waiting.
@@ -71,12 +72,21 @@ test "no sequence of requests breaks a rule" (seed: request_search.Seed) with sc
 
 type Worker = amina | bello
 
+table Price | kobo: Int {
+  cut       | 2_100
+  as_posted | 3_000
+  rise      | 4_000
+  steep     | 60_000  // The shop can't afford this for two jobs.
+}
+
 type Action =
   | post
   | ask(Worker)
   | answer_some(Worker)
   | answer_all(Worker)
   | cancel_latest
+  | price_first(Price)
+  | price_latest(Price)
   | wait_40_minutes
   | wait_13_hours
   | power_cut
@@ -87,7 +97,24 @@ type Actions = List<Action> where it.size <= 16
 type Quota = Int where 6 <= it <= 54  // The largest has room for every post.
 
 type Fate = waiting | held(by: Worker, minutes: Int) | done(by: Worker) | refunded
-data ModelTask { id: Text, job: Text, fate: Fate = :waiting, is_canceled: Bool = false }
+
+data ModelTask {
+  id: Text,
+  job: Text,
+  fate: Fate = :waiting,
+  is_canceled: Bool = false,
+  pay: Int = 3_000,
+  job_pay: Int = 3_000,
+}
+
+fn shop_balance(model: [ModelTask]) -> Int {
+  200_000 - model.sum(task => match task.fate {
+    :waiting => task.job_pay
+    :held(_, _) if not task.is_canceled => max(task.pay, task.job_pay)
+    :held(_, _) | :done(_) => task.pay
+    :refunded => 0
+  })
+}
 
 fn ModelTask.is_held_by(self, worker: Worker) -> Bool { @fate is :held(by, _) and by == worker }
 
@@ -100,15 +127,38 @@ fn post_three(shop: TestClient) -> List<ModelTask> {
 fn check_post(edit model: List<ModelTask>, shop: TestClient, quota: Quota) {
   if model.count(task => task.fate is not :done(_)) + 3 > quota {
     expect post_job(shop, 3, 3_000).text_at("error") == "task_quota"
+  } else if shop_balance(model) < 9_000 {
+    expect post_job(shop, 3, 3_000).text_at("error") == "low_balance"
   } else {
     model += post_three(shop)
+  }
+}
+
+// Sets the pay of the job that this task is in.
+fn check_price(edit model: List<ModelTask>, shop: TestClient, at: Int, price: Price) {
+  job = model[at].job
+  reply = set_pay(shop, job, price.kobo)
+  changed = model.map(task => if task.job == job {
+    ModelTask { ..task, job_pay: price.kobo }
+  } else {
+    task
+  })
+
+  if model[at].is_canceled {
+    expect reply.text_at("error") == "job_canceled"
+  } else if shop_balance(changed) < 0 {
+    expect reply.text_at("error") == "low_balance"
+  } else {
+    expect reply.status() == 200
+    model = changed
   }
 }
 
 // Returns whether the worker got a pack.
 fn check_ask(edit model: List<ModelTask>, worker: Worker, client: TestClient) -> Bool {
   reply = ask(client)
-  waiting = model.filter(task => task.fate is :waiting).map(task => task.id)
+  waiting =
+    model.filter(task => task.fate is :waiting).sorted_by(task => -task.pay).map(task => task.id)
   is_busy = model.any(task => task.is_held_by(worker))
   if is_busy or waiting.is_empty() {
     expect reply.text_at("error") == if is_busy { "pack_open" } else { "no_pack" }
@@ -170,6 +220,8 @@ test "the server agrees with a plain list of tasks" (actions: Actions, quota: Qu
             if task.job == job { task.is_canceled = true }
           }
         }
+        :price_first(price) => check_price(edit model, shop, 0, price)
+        :price_latest(price) => check_price(edit model, shop, model.size - 1, price)
         :wait_40_minutes | :wait_13_hours => {
           minutes = if action is :wait_13_hours { 13 * 60 } else { 40 }
           move_clock(1m * minutes)
@@ -190,17 +242,21 @@ test "the server agrees with a plain list of tasks" (actions: Actions, quota: Qu
 
       for edit task in model {
         if task.is_canceled and task.fate is :waiting { task.fate = :refunded }
+        if task.fate is :waiting { task.pay = task.job_pay }
       }
 
-      expect balance(shop) == 200_000 - 3_000 * model.count(task => task.fate is not :refunded)
+      expect balance(shop) == shop_balance(model)
       for who in Worker.all {
         totals = workers[Int(who)].get("/earnings")
-        expect totals.int_at("earned_kobo") == 3_000 * model.count(task => task.fate == :done(who))
+        expect totals.int_at("earned_kobo")
+          == model.filter(task => task.fate == :done(who)).sum(task => task.pay)
         expect totals.int_at("data_cost_kobo") == packs_taken[Int(who)]  // Each costs a kobo.
       }
 
       for job in model.chunks(3) {
         progress = shop.get("/jobs/{job[0].job}")
+        expect progress.int_at("pay_kobo") == job[0].job_pay
+        expect listed_pay(shop, job[0].job) == job.map(task => task.pay)
         expect progress.int_at("waiting") == job.count(task => task.fate is :waiting)
         expect progress.int_at("held") == job.count(task => task.fate is :held(_, _))
         expect progress.int_at("answered") == job.count(task => task.fate is :done(_))

@@ -275,6 +275,19 @@ test "a phone asks again, and doesn't go over its limit, if the better-paid task
   expect search_and_choose(state, "amina", phone, 5)?.task_ids.size == 10
 }
 
+test "a pack is made at the pay that its tasks have after the search" {
+  terms = Terms { free_bytes: 9_000, allowance_bytes: 9_000, kobo_per_mb: 0, margin: 50 }
+  phone = Phone { terms, stored: Set() }
+  var state = State {}
+  state.tasks.put("t", Task { job: "job", requester: "shop", pay: 100, prompt: "?", files: [] })
+  found = search.for_phone(state, "amina", phone, 5)
+  state.tasks.put("t", state.task("t").repriced(50))
+  expect choose(state, "amina", found, phone, 5).pay == 50
+
+  state.tasks.put("t", state.task("t").repriced(49))
+  expect choose(state, "amina", found, phone, 5) fails e and "{e.text()}".contains("Ask again")
+}
+
 test "a phone is told to ask again if its limit grew during the search" {
   terms = Terms { free_bytes: 90_000, allowance_bytes: 90_000, kobo_per_mb: 0, margin: 40 }
   phone = Phone { terms, stored: Set() }

@@ -413,6 +413,49 @@ test "a rise for held tasks is returned by a cut, or by a cancel" with scenarios
   })
 }
 
+test "a change of pay that races with a worker leaves her the margin, and loses no money"
+    with scenarios {
+  pay = each(1, 1_000, 3_000)
+  with_server(() => {
+    (shop, amina) = (requester("shop", 100_000), sign_up("amina"))
+    job = post_questions(shop, questions(10)).text_at("id")
+    (pack, changed) =
+      simulate(only: [], () => tasks.all(() => ask(amina), () => set_pay(shop, job, pay)))
+    expect changed.status() == 200
+    if pack.status() == 201 {
+      promised = pack.int_at("pay_kobo")
+      expect promised >= 2_001 and [12_500, 5 * pay].has(promised)
+      expect answer(amina, task_ids(pack)).int_at("balance_kobo") == promised
+      expect balance(shop) == 100_000 - promised - 5 * pay
+    } else {
+      expect pay == 1 and pack.status() == 409 and balance(shop) == 99_990
+    }
+  })
+}
+
+test "two rises can't spend the same money" with scenarios {
+  with_server(() => {
+    shop = requester("shop", 3_000)
+    jobs = List.filled_by(2, _ => post_job(shop, 2, 500).text_at("id"))
+    statuses =
+      simulate(only: [], () => tasks.map_index(2, i => set_pay(shop, jobs[i], 1_000).status()))
+    expect statuses.sorted() == [200, 402] and balance(shop) == 0
+  })
+}
+
+test "whatever fails, changes of pay that are sent at once each happen whole" with scenarios {
+  set_time_limit(120s)
+  with_server(() => {
+    shop = requester("shop", 100_000)
+    job = post_questions(shop, questions(10)).text_at("id")
+    _ = ask(sign_up("amina"))
+    _ = simulate(() => tasks.map_index(2, i => set_pay(shop, job, [1_000, 4_000][i])))
+    pay = shop.get("/jobs/{job}").int_at("pay_kobo")
+    expect listed_pay(shop, job) == List.filled(5, 2_500) + List.filled(5, pay)
+    expect balance(shop) == 100_000 - 5 * pay - 5 * max(pay, 2_500)
+  })
+}
+
 test "a rival can't tell that the shop uploaded a file and posted a job" with scenarios {
   set_time_limit(120s)
   two_worlds.run(
