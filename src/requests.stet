@@ -185,7 +185,32 @@ fn change_pay(caller: SignedIn<Text>, request: Request, id: Str, new: NewPay) ->
 
 // If the balance runs out partway, the failure undoes the whole change.
 fn reprice_tasks(edit state: State, requester: Str, job_id: Str, pay: Pay) {
-  for id in state.tasks.all_with_key(it => it.job, job_id).keys() {
+  spec start = old state
+  claim if succeeds {
+    every key: Text {
+      if start.tasks.row(key) is some(was) {
+        state.tasks.row(key) is some(task)
+          and task.status == was.status
+          and if was.job == job_id and was.status is :waiting | :held(_) {
+            (task.next_pay else task.pay) == pay
+          } else {
+            task == was
+          }
+      }
+    }
+  }
+
+  ids = state.tasks.all_with_key(it => it.job, job_id).keys()
+  for done, id in ids {
+    invariant state.tasks.size() == start.tasks.size()
+    invariant every key: Text {
+      if ids[..done].has(key) {
+        start.tasks.row(key) is some(was) and state.tasks.row(key) == was.repriced(pay)
+      } else {
+        state.tasks.row(key) == start.tasks.row(key)
+      }
+    }
+
     task = state.task(id)
     if task.job != job_id or task.requester != requester { panic("a job lists only its own tasks") }
     repriced = task.repriced(pay)

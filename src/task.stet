@@ -144,6 +144,8 @@ pub data TaskIndexes {
 
 pub TaskIndexes is store.Indexes<Text, Task> {
   fn add_keys(edit self, _id: Text, task: Task) {
+    claim every id: Text { @job.has(id) == ((old @job).has(id) or id == task.job) }
+
     claim every worker: Text {
       @holder.has(worker)
         == ((old @holder).has(worker) or (task.status is :held(held) and held.worker == worker))
