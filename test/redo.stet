@@ -1,4 +1,5 @@
-// Has the built server post the largest job with checks, drop those checks, and redo all of it.
+// Has the built server post the largest job with checks, change its pay, drop those checks, and
+// redo all of it.
 import exec
 import json { Json }
 import web
@@ -11,9 +12,9 @@ const report = `{"free_bytes":5000000,"allowance_bytes":5000000}`
 // JSON makes these six times as long.
 fn long_text(bytes: Size, last: Int) -> Text { "\u{1}".repeat(bytes - 1) + "{last}" }
 
-fn post(shop: web.Client, path: Url) -> Progress {
+fn post(shop: web.Client, path: Url, body: Str = `{}`) -> Progress {
   asked = Clock.monotonic()
-  job = shop.post(path, :empty).parse_json<Progress>()
+  job = shop.post(path, :json(body)).parse_json<Progress>()
   Log.line("a change to {job.tasks} tasks took {Clock.monotonic() - asked}")
   job
 }
@@ -26,6 +27,10 @@ fn main() {
   files = List.filled_by(16, i => steps.upload(shop, "file {i}"))
   largest = Check { prompt: long_text(1_000, 0), files, expected: choices[7] }
   job = shop.post_json<Item>("/jobs", steps.job_of_checks(choices, List.filled(1_000, largest))).id
+  before = shop.get_json<steps.Balance>("/account").balance_kobo
+  _ = post(shop, "/jobs/{job}/pay", `{"pay_kobo":100000000}`)
+  taken = before - shop.get_json<steps.Balance>("/account").balance_kobo
+  if taken != 1_000 * (100_000_000 - steps.pay) { panic("the rise wasn't set aside") }
   for _ in 0..10 {
     steps.answer_all(amina, amina.post_json<Pack>("/packs", report), choices[7])
   }
