@@ -51,7 +51,8 @@ call $amina /earnings    # {"earned_kobo":2500,"data_cost_kobo":1,"net_kobo":249
 | A requester | `POST /files` | Stores the body, once they've made a deposit |
 | | `POST /jobs` | Posts tasks, once they've made a deposit, and sets `pay_kobo` aside for each |
 | | `GET /jobs`, `GET /jobs/:id` | How many tasks are waiting, held, answered, canceled and `suspect`, and `checks_right` and `checks_wrong` |
-| | `GET /jobs/:id/tasks` | Each task, with its answer, `expected`, `suspect` and `redone_as` |
+| | `GET /jobs/:id/tasks` | Each task, with its `pay_kobo`, answer, `expected`, `suspect` and `redone_as` |
+| | `POST /jobs/:id/pay` | Takes `pay_kobo`, and offers the job's remaining work at that pay |
 | | `POST /jobs/:id/cancel` | Refunds waiting tasks now, and held ones if they expire |
 | | `POST /jobs/:id/redo` | Posts a new job, with a copy of each suspect task that hasn't been redone |
 | | `POST /jobs/:id/drop-checks` | Stops the job's checks from counting toward any bar |
@@ -66,6 +67,19 @@ A phone that loses the reply can repeat its `Idempotency-Key`, or find the pack 
 `POST /jobs` refuses a job whole, with 402 `no_deposit`, 409 `task_quota` or 402 `low_balance`,
 which it checks in that order. Jobs that are already stored carry on, whatever the quota.
 A `redo` is refused in the same ways, but first with 409 `nothing_to_redo`.
+
+## Changing a job's pay
+
+`POST /jobs/:id/pay` with `{"pay_kobo":500}` raises or cuts the pay, as often as you like, and
+returns the job. A rise is taken from the balance at once, and a cut is returned to it. Tasks keep
+their ids and their place in the queue, and no quota is used. It's refused whole, with 409
+`job_canceled`, or with 402 `low_balance` if the balance can't cover all of the rise.
+
+- **Waiting tasks** get the new pay, checks included. **Answered ones** keep what they were paid.
+- **A task in a pack** pays what its worker was promised, and gets the new pay only if it comes back
+  unanswered. Until then, the larger of the two is set aside for it. So a cut is returned when it
+  comes back, and a rise is returned if it's answered or its job is canceled.
+- **A `redo`** takes the pay that the job has then. Its copies are another job, with its own pay.
 
 ## Catching careless answers
 
@@ -140,7 +154,9 @@ timeout or a failed save, after which a phone has to send its request again.
 - A new pack's pay is the sum of its stored tasks' pay, and covers its data cost plus the operator's
   margin. Its bytes add up from those tasks' text and its listed downloads.
 - A pack that's over the limit that's saved with it has at most 25 tasks.
-- A task's files are its requester's uploads, at their real sizes. Its pay never changes.
+- A task's files are its requester's uploads, at their real sizes.
+- A task's pay never changes while it's held, or once it's answered or canceled. Only its requester
+  changes a job's pay, or what one of its tasks is next offered at, which can only become the job's.
 - A task is added only for a member who has made a deposit, and never takes them past their quota.
 - A task is canceled only if its requester has canceled its job, and it stays canceled.
 - A task becomes held only by a new pack that lists it, and all of that pack's tasks are held for
@@ -153,7 +169,8 @@ timeout or a failed save, after which a phone has to send its request again.
 - A pack gets the operator's time. No task is taken away until five minutes after its deadline, and
   none in the first hour after the service starts. Noting when it started is only tested.
 - Earnings grow by just the pay of the tasks that a worker answers, and an answer never changes.
-- Each task's pay is set aside from its requester's balance, and no balance goes below zero.
+- Each task's pay is set aside from its requester's balance, or its next pay if it's held and that's
+  more. What's set aside moves by just the change in those, and no balance goes below zero.
 
 **Proved of `POST /packs`** (src/packs.stet). Another route that made packs would need these too:
 - A pack's bytes, counted as above, are within the free space and the allowance in the phone's
@@ -175,13 +192,19 @@ full, whatever its other answers are. That holds for a wrong answer to a check, 
 who's barred. No other answer is paid. Reading the fragment is only tested. One that's malformed, or
 has over 1,000 answers or 3 MB, is refused whole.
 
+**Proved of `POST /jobs/:id/pay`** (src/requests.stet): repricing a job gives the new pay to every
+one of its waiting tasks, and makes it the next pay of every held one. No other task changes, and
+none changes its stage. That the route passes on the pay that was sent, and when it refuses, are
+only tested.
+
 **Proved of `GET /earnings` and `GET /packs`** (src/earnings.stet): each figure comes from the
 caller's own account, one of their packs, or an index's total for them or that pack. That those
 totals and a page's cursor give nothing else away is only tested.
 
 **Checked on every call:** that a pack's tasks are still waiting as they're handed out, that the
-tasks found for a job that's being canceled or having its checks dropped are its own, that a check
-expects one of its choices, and that no task has a second copy, which the store refuses to save.
+tasks found for a job that's being canceled, repriced or having its checks dropped are its own, that
+a check expects one of its choices, that only a held task has a next pay, and that no task has a
+second copy, which the store refuses to save.
 
 **Only tested:** reading the settings; the JSON of requests and replies; that 1,000 bytes covers the
 headers; which tasks are favored; sizing from a worker's history; that holds do expire; that a job
@@ -192,5 +215,5 @@ nothing else that a worker is sent gives a check away; resuming a download; and 
 full memory, a full disk, retries and races. Drawn queues go through the search and the planner
 together, and drawn actions compare the server with a plain list of tasks, and with a plain model of
 bars. Who may see what is tested route by route, and by playing a scene with and without a secret
-and comparing all that outsiders are sent. Those scenes cover `GET /earnings` and `GET /packs`,
-which the access test reports as not tested.
+and comparing all that outsiders are sent. Those scenes cover `GET /earnings`, which the access
+test reports as not tested.
