@@ -148,17 +148,21 @@ rows and that room come to 70% of `STET_MEMORY`, which is the machine's memory u
 ## What's proved and what's tested
 
 The proofs take the store, HTTP and sign-in libraries on trust. They don't rule out a panic, a
-timeout or a failed save, after which a phone has to send its request again.
+timeout or a failed save, after which a phone has to send its request again. While the memory or the
+disk is full, that may fail too, and work that isn't saved in time goes unpaid (see REVIEWS.md).
 
 **Proved for every route and job,** and checked again before each save (src/invariants.stet):
 - A new pack's pay is the sum of its stored tasks' pay, and covers its data cost plus the operator's
   margin. Its bytes add up from those tasks' text and its listed downloads.
-- A pack that's over the limit that's saved with it has at most 25 tasks.
+- A pack that goes over its worker's limit has at most 25 tasks. Working out the limit is only
+  tested.
 - A task's files are its requester's uploads, at their real sizes.
-- A task's pay never changes while it's held, or once it's answered or canceled. Only its requester
-  changes a job's pay, or what one of its tasks is next offered at, which can only become the job's.
+- A task's pay never changes while it's held, or once it's answered or canceled.
+- Only a job's requester changes its pay, or what its tasks are offered at, and a task can only move
+  to its job's pay. That a new task starts with its job's pay and choices is only tested.
 - A task is added only for a member who has made a deposit, and never takes them past their quota.
-- A task is canceled only if its requester has canceled its job, and it stays canceled.
+- A task is canceled only if its requester has canceled its job, and it stays canceled. That a
+  cancel reaches, and so refunds, every task that it should is only tested.
 - A task becomes held only by a new pack that lists it, and all of that pack's tasks are held for
   its worker. Nobody comes to hold two packs, or their own task.
 - Nobody is given a task while its requester bars them. The bar is worked out from the checks that
@@ -169,22 +173,23 @@ timeout or a failed save, after which a phone has to send its request again.
 - A pack gets the operator's time. No task is taken away until five minutes after its deadline, and
   none in the first hour after the service starts. Noting when it started is only tested.
 - Earnings grow by just the pay of the tasks that a worker answers, and an answer never changes.
-- Each task's pay is set aside from its requester's balance, or its next pay if it's held and that's
-  more. What's set aside moves by just the change in those, and no balance goes below zero.
+- A requester is charged just the pay of their tasks that aren't canceled. For a held task, that's
+  the larger of its promised pay and the pay that it would come back at. No balance goes below zero.
 
-**Proved of `POST /packs`** (src/packs.stet). Another route that made packs would need these too:
+**Proved of making a pack,** for `POST /packs` alone (src/packs.stet):
 - A pack's bytes, counted as above, are within the free space and the allowance in the phone's
   report. Its data cost is those bytes at the phone's price, or else the operator's, rounded up.
 - Its downloads are just the files that its tasks need and the report doesn't list, each once.
 - The reply is made from the saved pack's figures and all of its tasks, with their choices. A task
   is listed just as it would be if it weren't a check.
-- The search and the planner choose only waiting tasks, and none twice.
-- If a waiting task would fit and pay by itself, and its requester is someone else who doesn't bar
-  the worker, they find a pack, which leaves the worker at least as much. This supposes that no task
-  changes between the two steps, that no stored task names a file twice, and that files with the
-  same hash have the same size. Finding a pack that takes several tasks to meet the margin can fail.
-  That no job is hidden by others is only tested, by trying drawn jobs alone and together. So is
-  that a pack goes over its limit only when it has to, and then has no task to spare.
+- Only waiting tasks are chosen, and none twice.
+- If a task that the worker may take would fit and pay by itself, a pack is found that leaves them
+  at least as much. This supposes that nothing changes during the search, that no stored task names
+  a file twice, and that files with the same hash have the same size.
+
+A pack that takes several tasks to meet the margin can be missed, even within one job. That no job
+is hidden by others is only tested, by trying drawn jobs alone and together. So is that a pack goes
+over its limit only when none is found within it, and then has no task to spare.
 
 **Proved of `POST /answers`** (src/answers.stet): for each task that the worker holds, the first
 answer in a fragment that isn't blank, too long or outside the task's choices is saved and paid in
@@ -192,28 +197,29 @@ full, whatever its other answers are. That holds for a wrong answer to a check, 
 who's barred. No other answer is paid. Reading the fragment is only tested. One that's malformed, or
 has over 1,000 answers or 3 MB, is refused whole.
 
-**Proved of `POST /jobs/:id/pay`** (src/requests.stet): repricing a job gives the new pay to every
-one of its waiting tasks, and makes it the next pay of every held one. No other task changes, and
-none changes its stage. That the route passes on the pay that was sent, and when it refuses, are
-only tested.
+**Proved of repricing a job's tasks** (src/requests.stet): every waiting one gets the new pay, and
+every held one is set to come back at it. No other task changes, and none changes its stage. That
+`POST /jobs/:id/pay` takes this step, with the job and the pay that were sent, is only tested. So is
+when it refuses.
 
 **Proved of `GET /earnings` and `GET /packs`** (src/earnings.stet): each figure comes from the
-caller's own account, one of their packs, or an index's total for them or that pack. That those
-totals and a page's cursor give nothing else away is only tested.
+caller's own account, one of their packs, or a running total for them or that pack. The totals are
+the worker's data costs, and each pack's answers and earnings. That they're right, and that they and
+a page's cursor give nothing else away, is only tested.
 
 **Checked on every call:** that a pack's tasks are still waiting as they're handed out, that the
 tasks found for a job that's being canceled, repriced or having its checks dropped are its own, that
-a check expects one of its choices, that only a held task has a next pay, and that no task has a
-second copy, which the store refuses to save.
+a check expects one of its choices, that only a held task has a change of pay still to come, and
+that no task has a second copy, which the store refuses to save.
 
-**Only tested:** reading the settings; the JSON of requests and replies; that 1,000 bytes covers the
-headers; which tasks are favored; sizing from a worker's history; that holds do expire; that a job
-within the quota is accepted, and the order of its refusals; the limits on reports and fragments; an
-upload that takes nearly all of the grace; a job's progress; which tasks are suspect, and what a
-redo copies; that a barred worker's pack is the one that she'd get without the hidden tasks; that
-nothing else that a worker is sent gives a check away; resuming a download; and crashes, power cuts,
-full memory, a full disk, retries and races. Drawn queues go through the search and the planner
-together, and drawn actions compare the server with a plain list of tasks, and with a plain model of
-bars. Who may see what is tested route by route, and by playing a scene with and without a secret
-and comparing all that outsiders are sent. Those scenes cover `GET /earnings`, which the access
-test reports as not tested.
+**Only tested:** reading the settings; the JSON of requests and replies, including the balance
+that's shown; that 1,000 bytes covers the headers; which tasks are favored; sizing from a worker's
+history; that holds do expire; that a job within the quota is accepted, and the order of its
+refusals; the limits on reports and fragments; an upload that takes nearly all of the grace; a job's
+progress; which tasks are suspect, and what a redo copies; that a barred worker's pack is the one
+that she'd get without the hidden tasks; that nothing else that a worker is sent gives a check away;
+resuming a download; and crashes, power cuts, full memory, a full disk, retries and races. Drawn
+queues go through the search and the planner together, and drawn actions compare the server with a
+plain list of tasks, and with a plain model of bars. Who may see what is tested route by route, and
+by playing a scene with and without a secret and comparing all that outsiders are sent. Those scenes
+cover `GET /earnings`, which the access test reports as not tested.
