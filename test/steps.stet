@@ -48,14 +48,14 @@ pub fn enter(path: Url, name: Str) -> (Text, web.Client) {
   (joined.id, api)
 }
 
-pub fn funded_shop(name: Str = "shop") -> web.Client {
+pub fn funded_shop(name: Str = "shop", kobo: Int = 1_000_000_000_000) -> web.Client {
   (id, shop) = enter("/join", name)
   (_, operator) = enter("/login", "operator")
   deposit = json.object()
     .put("reference", name)
     .put("member", id)
     .put("direction", "deposit")
-    .put("kobo", 1_000_000_000_000)
+    .put("kobo", kobo)
     .finish()
   _ = operator.post("/transfers", :json(deposit))
   shop
