@@ -1,0 +1,63 @@
+// What a member can use up by sending one request over and over. These go by the routes that the
+// server has, so a new one fails them until it has a sample here.
+import server/scenarios { Call, anonymous, served_routes, start, stored_rows, wait }
+import ./scenes { ask, careless_work, post_job, sign_up, task_ids, with_server }
+
+// A request that's accepted, at least at first, for each route that writes.
+fn samples() -> Map<Text, Call> {
+  (shop, _, job) = careless_work()
+  (bello, chidi, leaver) = (sign_up("bello"), sign_up("chidi"), sign_up("leaver"))
+  unwanted = post_job(shop, 1, 1).text_at("id")
+  member = shop.get("/account").text_at("member")
+  deposit = `{"reference":"again","direction":"deposit","kobo":1,"member":"` + member + `"}`
+  fragment = `{"answers":[{"answer":"yes","task":"` + task_ids(ask(bello))[0] + `"}]}`
+  new_job = `{"title":"Rice","pay_kobo":1,"tasks":[{"prompt":"Sealed?"}]}`
+  login = "name=musa&password=musa+password"
+  Map.of_pairs([
+    ("/join", anonymous().new_request("POST", "/join", login, :form)),
+    ("/login", anonymous().new_request("POST", "/login", login, :form)),
+    ("/logout", leaver.new_request("POST", "/logout", "")),
+    ("/transfers", scenes.operator().new_request("POST", "/transfers", deposit)),
+    ("/files", shop.new_request("POST", "/files", "a photo", :text)),
+    ("/jobs/:id/pay", shop.new_request("POST", "/jobs/{job}/pay", `{"pay_kobo":2400}`)),
+    ("/jobs/:id/redo", shop.new_request("POST", "/jobs/{job}/redo", "")),
+    ("/jobs/:id/drop-checks", shop.new_request("POST", "/jobs/{job}/drop-checks", "")),
+    ("/jobs/:id/cancel", shop.new_request("POST", "/jobs/{unwanted}/cancel", "")),
+    ("/packs", chidi.new_request("POST", "/packs", `{"free_bytes":9000,"allowance_bytes":9000}`)),
+    ("/answers", bello.new_request("POST", "/answers", fragment)),
+    ("/jobs", shop.new_request("POST", "/jobs", new_job)),  // last, as it uses up the quota
+  ])
+}
+
+fn samples_of_every_route() -> Map<Text, Call> {
+  calls = samples()
+  writing = served_routes().filter(((method, _)) => method != "GET").map(((_, path)) => path)
+  expect calls.keys().sorted() == writing.sorted()
+  calls
+}
+
+// Sends a request under new idempotency keys, and returns the statuses.
+fn repeat(call: Call, times: Size, round: Str) -> List<Int> {
+  List.filled_by(times, i => {
+    key: (Text, Text) = ("idempotency-key", "{call.path} {round} {i}")
+    Call { ..call, headers: call.headers + [key] }.send().status()
+  })
+}
+
+// The first round is long enough to reach a member's 20 sessions, and the shop's quota of tasks.
+test "no request goes on using memory as it's repeated" with scenarios {
+  set_time_limit(120s)
+  with_server(() => {
+    start(["TASK_QUOTA=30"])
+    var growing = List<Text>()
+    for route, call in samples_of_every_route() {
+      expect repeat(call, 25, "first")[0] < 300
+      wait(2m)  // A rate limit only slows a flood down.
+      rows = stored_rows().size
+      _ = repeat(call, 5, "second")
+      if stored_rows().size > rows { growing.push(route) }
+    }
+
+    expect growing == []
+  })
+}
