@@ -40,14 +40,18 @@ fn veteran(shop: web.Client, name: Str) -> web.Client {
   worker
 }
 
-// This costs the shop nothing, since each job is refunded.
-fn post_and_cancel(shop: web.Client) {
+// This costs the shop nothing, since each job is refunded. Returns whether any job was accepted.
+fn post_and_cancel(shop: web.Client) -> Bool {
+  var had_room = false
   for count in [1_000, 100, 5] {
     body = job(count, "x".repeat(1_000))
     while try_post(shop, "/jobs", body) is some(posted) {
       _ = try_post(shop, "/jobs/{posted.parse_json<Item>().id}/cancel", `{}`)
+      had_room = true
     }
   }
+
+  had_room
 }
 
 // The store itself would still take a file this small, so only the check of headroom refuses it.
@@ -75,7 +79,9 @@ fn main() {
 
   early = take_packs(workers[..10])
   if early.size != 10 { panic("a pack was refused though there was room") }
-  post_and_cancel(shop)
+
+  // A rewrite of the journal holds memory while it runs, so a refusal may not mean that it's full.
+  while post_and_cancel(shop) { _ = Timer.sleep(1s) }
   check_upload_is_refused(shop)
   late = take_packs(workers[10..])
 
