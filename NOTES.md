@@ -1,16 +1,16 @@
 # Notes
 
 ## Open questions
-- Should a change of pay reach tasks that are already in a pack? The ticket doesn't say. A cut can't,
-  or the pack might no longer pay its margin (rule 2). For now a rise doesn't either, so a pack pays
-  just what it said. The rise is still set aside for those tasks, since they may come back and have
-  to be offered at the new pay (rule 5).
+- Should logins be limited while the disk is full? They share the small reserve that's then left for
+  answers, and about 1,200 of them use it up (rule 3). For now they aren't, since a worker may have to
+  log in to return her work, and a full disk is the operator's to watch.
 
 ## Rules that must always hold
 1. A pack never makes me download more than the free space or the allowance that my phone stated.
    A file that several tasks share counts once, and one that I already have doesn't count.
 2. I'm never offered a pack that pays less than its data costs me plus the required margin.
-3. Work that I return before its deadline is paid, and only once, however often my phone sends it.
+3. Work that I return before its deadline is paid, and only once, however often my phone sends it,
+   and however often another member repeats a request.
 4. A task in my pack is mine alone until five minutes after its deadline, whatever its requester
    does. I hold only tasks that my pack lists, one pack at a time, and never a task of my own.
 5. The money for a task is set aside before it's offered, and nobody spends more than they have.
@@ -61,7 +61,6 @@
   were found had their pay cut too far, while their pack was being looked for.
 - A task gets one answer, and the first one stands. Requesters aren't told who gave it.
 - Half an emoji in an answer is saved as the replacement character, U+FFFD.
-- `POST /answers` ignores an `Idempotency-Key`, so a repeat gets `already_paid`.
 - A task that suits no phone waits, with its pay set aside, until its job is canceled.
 - A deposit counts for good, even once it's spent or paid out. So does a canceled task, toward the
   quota, and only a higher `TASK_QUOTA` makes up for it.

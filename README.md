@@ -64,6 +64,10 @@ and a `message`. `POST /packs` gives 409 with `no_pack` if it finds nothing that
 `pack_open` if the worker has a pack to finish, or `try_again` if others have just taken its tasks.
 A phone that loses the reply can repeat its `Idempotency-Key`, or find the pack in `GET /packs`.
 
+A job, a redo, a pack and a transfer give their first reply to a repeated key, for a day. The other
+routes ignore keys, including `pay`, `cancel`, `drop-checks`, uploads and answers. They run again,
+which is safe, except that a late repeat of a change of pay undoes any that came after it.
+
 `POST /jobs` refuses a job whole, with 402 `no_deposit`, 409 `task_quota` or 402 `low_balance`,
 which it checks in that order. Jobs that are already stored carry on, whatever the quota.
 A `redo` is refused in the same ways, but first with 409 `nothing_to_redo`.

@@ -1,9 +1,9 @@
 // Answers come back in fragments: any few at a time, in any order, and perhaps more than once.
 import json { Json }
 import server/http { Request, Response, SignedIn }
-import server/rules
 import server/saved_state { Tx }
 import server/verbs { Verbs }
+import ./headroom
 import ./state { State, database }
 import ./task { Answer, AnswerText, Choices, Task }
 
@@ -35,10 +35,7 @@ fn receive(caller: SignedIn<Text>, request: Request, fragment: Fragment) -> Resp
   claim before settle_all(_, _, answers) { answers == fragment.answers.map(sent => sent.decoded()) }
 
   returned = fragment.answers.map(sent => sent.decoded())
-
-  // A repeat is safe without a key, and stored replies could use up the room that answers need.
-  worker = rules.caller(caller).ignore_idempotency_key()
-  database.write(request, worker, (state, tx) => {
+  database.write(request, headroom.without_key(caller), (state, tx) => {
     claim settle_all called
     claim succeeds and result.status == 200  // A refusal would undo the payments.
 

@@ -2,7 +2,6 @@
 import json { Json }
 import server/attachments
 import server/http { Request, SignedIn }
-import server/rules
 import server/verbs { Verbs }
 import ./access
 import ./headroom
@@ -22,7 +21,7 @@ fn upload(caller: SignedIn<Text>, edit out: http.Stream, request: Request) {
   memory = headroom.measure()
   attachments.receive(
     request,
-    rules.caller(caller),
+    headroom.without_key(caller),
     database.upload_folder(),
     max_file_bytes,
     edit out,

@@ -36,12 +36,14 @@ fn samples_of_every_route() -> Map<Text, Call> {
   calls
 }
 
+fn send_under(call: Call, key: Str) -> scenarios.Reply {
+  header: (Text, Text) = ("idempotency-key", key)
+  Call { ..call, headers: call.headers + [header] }.send()
+}
+
 // Sends a request under new idempotency keys, and returns the statuses.
 fn repeat(call: Call, times: Size, round: Str) -> List<Int> {
-  List.filled_by(times, i => {
-    key: (Text, Text) = ("idempotency-key", "{call.path} {round} {i}")
-    Call { ..call, headers: call.headers + [key] }.send().status()
-  })
+  List.filled_by(times, i => send_under(call, "{call.path} {round} {i}").status())
 }
 
 // The first round is long enough to reach a member's 20 sessions, and the shop's quota of tasks.
@@ -59,5 +61,29 @@ test "no request goes on using memory as it's repeated" with scenarios {
     }
 
     expect growing == []
+  })
+}
+
+test "a job, a redo, a pack and a transfer give their first reply to a repeated key"
+    with scenarios {
+  with_server(() => {
+    calls = samples()
+    for route in ["/jobs", "/jobs/:id/redo", "/packs", "/transfers"] {
+      (first, again) = (send_under(calls[route], route), send_under(calls[route], route))
+      expect first.status() == 201 and again.status() == 201 and again.body == first.body
+    }
+  })
+}
+
+test "a change of pay, a cancel and a drop-checks ignore their key" with scenarios {
+  with_server(() => {
+    shop = scenes.requester("shop", 100_000).with_header("idempotency-key", "k")
+    job = post_job(shop, 10, 2_500).text_at("id")
+    for pay in [1_000, 2_000] {
+      expect scenes.set_pay(shop, job, pay).int_at("pay_kobo") == pay
+    }
+
+    expect scenes.drop_checks_of(shop, job).json_at("checks_dropped") == "true"
+    expect shop.post("/jobs/{job}/cancel", "").int_at("canceled") == 10
   })
 }

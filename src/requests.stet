@@ -148,7 +148,7 @@ fn uploaded_file(state: State, requester: Str, sha256: Str) -> FileRef {
 // Tasks that are in a pack stay there, and are refunded only if they come back unanswered.
 // They won't be offered again, so a rise that was set aside for them is returned now.
 fn cancel(caller: SignedIn<Text>, request: Request, id: Str) -> Response {
-  database.write(request, caller, (state, tx) => {
+  database.write(request, headroom.without_key(caller), (state, tx) => {
     job = Job { ..access.job(state, tx.user_id, id), is_canceled: true }
     state.jobs.put((tx.user_id, id), job)
     spec start = state
@@ -171,7 +171,7 @@ fn cancel(caller: SignedIn<Text>, request: Request, id: Str) -> Response {
 data NewPay is Json { pay_kobo: Pay }
 
 fn change_pay(caller: SignedIn<Text>, request: Request, id: Str, new: NewPay) -> Response {
-  database.write(request, caller, (state, tx) => {
+  database.write(request, headroom.without_key(caller), (state, tx) => {
     job = Job { ..access.job(state, tx.user_id, id), pay: new.pay_kobo }
     if job.is_canceled {
       fail error.conflict("The job has been canceled.", code: "job_canceled")
@@ -222,7 +222,7 @@ fn reprice_tasks(edit state: State, requester: Str, job_id: Str, pay: Pay) {
 
 // Each check is marked too, so that an index can count those that are left.
 fn drop_checks(caller: SignedIn<Text>, request: Request, id: Str) -> Response {
-  database.write(request, caller, (state, tx) => {
+  database.write(request, headroom.without_key(caller), (state, tx) => {
     job = Job { ..access.job(state, tx.user_id, id), checks_dropped: true }
     state.jobs.put((tx.user_id, id), job)
     spec start = state

@@ -16,8 +16,12 @@ fn record(operator: Staff<Text>, request: Request, new: NewTransfer) -> Response
   database.write(request, operator, (state, tx) => {
     transfer = Transfer { member: new.member, direction: new.direction, kobo: new.kobo }
     if state.transfers.get(new.reference) is some(earlier) {
-      if earlier == transfer { return http.json_of(200, new) }
-      fail error.conflict("That reference is for a different transfer.", code: "reference_used")
+      if earlier != transfer {
+        fail error.conflict("That reference is for a different transfer.", code: "reference_used")
+      }
+
+      tx.rollback()  // This leaves an idempotency key unused, so that a repeat takes no memory.
+      return http.json_of(200, new)
     }
 
     if tx.members.get(new.member) is none {
