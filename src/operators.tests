@@ -64,3 +64,81 @@ test "a new operator replaces the old one, but can't be an ordinary member" with
     expect deposit(log_in("hauwa", first_password), shop, 1) == 201
   })
 }
+
+table Name    | setting: Str | account: Str {
+  operator    | "operator"   | "operator"
+  capitals    | "OPERATOR"   | "operator"
+  hauwa       | "h@kano.ng"  | "h@kano.ng"
+  shop        | "shop"       | "shop"
+  unconfirmed | "a@kano.ng"  | "a@kano.ng"
+  bad         | "no/slash"   | ""
+  unset       | ""           | ""
+}
+
+table Password | setting: Str            | is_allowed: Bool {
+  first        | "operator password"     | true
+  second       | "another long password" | true
+  short        | "short"                 | false
+  unset        | ""                      | false
+}
+
+type Starts = List<(Name, Password)> where it.size <= 4
+
+// Who should be able to do what. `tokens` has each that's been given, and whether it still works.
+data Model {
+  operator: Text = "operator",
+  passwords: Map<Text, Text>,
+  tokens: List<(TestClient, Bool)> = [],
+}
+
+// Returns whether the log should warn.
+fn Model.start(edit self, name: Name, password: Password) -> Bool {
+  if name is :unset { return false }
+  is_a_members = @passwords.has(name.account) and name.account != @operator
+  if is_a_members or name is :bad or not password.is_allowed { return true }
+
+  // The operator may have to log in again even if the password is the same.
+  if @passwords.get(name.account) == password.setting {
+    @tokens.retain(token => token.0.name != name.account)
+  }
+
+  @operator = name.account
+  @passwords[name.account] = password.setting
+  for edit token in @tokens {
+    if token.0.name == name.account { token.1 = false }
+  }
+
+  false
+}
+
+fn Model.check(edit self, shop: TestClient) {
+  for name, password in @passwords {
+    for other in Password.all.filter(it => it.is_allowed and it.setting != password) {
+      expect try_login(name, other.setting).status() == 401
+    }
+
+    @tokens.push((log_in(name, password), true))
+  }
+
+  for (client, works) in @tokens {
+    expected = if not works { 401 } else if client.name == @operator { 201 } else { 403 }
+    expect deposit(client, shop, 1) == expected
+  }
+}
+
+test "after any starts, only the current operator's password and tokens record a transfer" (
+  starts: Starts,
+) with scenarios {
+  set_time_limit(5m)
+  with_server(() => {
+    shop = sign_up("shop")
+    _ = sign_up("a@kano.ng")
+    var model = Model { passwords: Map() }
+    for name in ["operator", "shop", "a@kano.ng"] { model.passwords[name] = "{name} password" }
+    model.check(shop)
+    for (name, password) in starts {
+      expect restart(name.setting, password.setting) == model.start(name, password)
+      model.check(shop)
+    }
+  })
+}
