@@ -31,6 +31,8 @@
     what's set aside for my tasks.
 15. Only I can change the pay of my job.
 16. A task in my pack pays what it did when I was given it, whatever its requester does.
+17. Only the current operator can record a transfer, and a password that's been replaced gives no
+    access.
 
 ## Other rules
 - The required margin is an amount for each pack, and not a percentage.
@@ -40,6 +42,10 @@
   isn't an answer.
 - To be paid is to have one's balance go up. Real money moves outside the service, and the operator
   records each deposit and payout.
+- A former operator is an ordinary member, with the same password and sessions. So their name can't
+  be the operator's again.
+- An empty `OPERATOR_NAME` is the same as none, and a missing password isn't an allowed one.
+- The service doesn't start if it can't save its operator, or has no memory to hash the password.
 - If the disk fills, only fragments of a few short answers are saved, while a small reserve lasts.
   Deadlines aren't put off, so the operator has to watch the disk.
 - Anyone may join and take packs, without the operator's approval.

@@ -13,10 +13,17 @@ a time, and each is paid as it arrives. Money is in kobo.
 | Setting | Default | |
 |-|-|-|
 | `HOST`, `PORT`, `DATA` | 127.0.0.1, 8080, data | Where it listens, and the folder for its data |
+| `OPERATOR_NAME`, `OPERATOR_PASSWORD` | none | The one account that records transfers |
 | `MARGIN_KOBO` | 2000 | The least that a pack pays beyond its data cost |
 | `KOBO_PER_MB` | 50 | The price of data, for a phone that reports none |
 | `PACK_HOURS` | 24 | The time from getting a pack to its deadline |
 | `TASK_QUOTA` | 50000 | The most tasks without an answer that a member may have, whether waiting, held or canceled |
+
+A start with `OPERATOR_NAME` makes that account the only operator, with just that password, and ends
+its sessions. So to shut out a password that has leaked, restart with a new one. Former operators
+become ordinary members, and their transfers stand. If the name is an ordinary member's, or the name
+or the password isn't allowed, nothing changes and the log warns of it. A service with no members
+yet then refuses to start. A password needs 8 characters or more, and can't be a common one.
 
 In another shell, take one task from its requester's deposit to its worker's pay:
 

@@ -14,6 +14,7 @@ import ./answers
 import ./deadlines
 import ./earnings
 import ./files
+import ./operators
 import ./packs
 import ./policy
 import ./requests
@@ -49,7 +50,7 @@ fn main() {
   with saved_state.Store = database.open(),
       settings.Given = settings.give(in_force),
       settings.Given = settings.give(Startup { at: Clock.now() }) {  // once the data is loaded
-    members.add_admin_from_env("OPERATOR_NAME", "OPERATOR_PASSWORD", database, operator_role)
+    operators.appoint_from_settings()
     cores.each(config.core_count(port), _ => {
       http.serve(
         host,

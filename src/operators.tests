@@ -1,5 +1,6 @@
 import json
 import server/scenarios { Reply, TestClient, anonymous, as_user, checkpoint, start }
+import ./main
 import ./scenes { balance, sign_up, with_server }
 
 const first_password = "operator password"
@@ -62,6 +63,38 @@ test "a new operator replaces the old one, but can't be an ordinary member" with
     expect restart("shop", "another long password")
     expect deposit(log_in("shop", "shop password"), shop, 1) == 403
     expect deposit(log_in("hauwa", first_password), shop, 1) == 201
+  })
+}
+
+test "a new service doesn't start without its operator" with scenarios {
+  (name, password) = each(("operator", "short"), ("operator", ""), ("no/slash", first_password))
+  scenarios.run(main.main, autostart: false, () => {
+    refusal = scenarios.run_command("OPERATOR_NAME={name} OPERATOR_PASSWORD='{password}'")
+    expect refusal.exit_code == 2 and refusal.stderr.contains("OPERATOR_")
+  })
+}
+
+test "a password is replaced even on a full disk" with scenarios {
+  with_server(() => {
+    leaked = log_in("operator", first_password)
+    scenarios.main_host().edit_disk(disk => { disk.free_bytes = 0 })
+    _ = restart("operator", "another long password")
+    expect leaked.get("/accounts").status() == 401
+    expect log_in("operator", "another long password").get("/accounts").status() == 200
+  })
+}
+
+test "whatever fails during a start, there's just one operator" with scenarios {
+  set_time_limit(120s)
+  with_server(() => {
+    former = log_in("operator", first_password)
+    simulate(() => start(["OPERATOR_NAME=hauwa"]))
+    _ = restart("", "")
+    has_hauwa = try_login("hauwa", first_password).status() == 200
+    expect former.get("/accounts").status() == if has_hauwa { 403 } else { 200 }
+    if has_hauwa {
+      expect log_in("hauwa", first_password).get("/accounts").status() == 200
+    }
   })
 }
 
