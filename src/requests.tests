@@ -473,3 +473,40 @@ test "a rival can't tell that the shop uploaded a file and posted a job" with sc
     except: ["POST /packs"],
   )  // Any member may be given the shop's tasks to do.
 }
+
+test "a member may ask for 30 changes of pay a minute, over all of their jobs" with scenarios {
+  with_server(() => {
+    (shop, rival) = (requester("shop", 100_000), requester("rival", 100_000))
+    (a, b) = (post_job(shop, 10, 2_500).text_at("id"), post_job(shop, 10, 2_500).text_at("id"))
+    for _ in 0..15 {
+      expect set_pay(shop, a, 1_000).status() == 200 and set_pay(shop, b, 1_000).status() == 200
+    }
+
+    expect balance(shop) == 80_000
+    refusal = set_pay(shop, a, 2_000)
+    expect refusal.status() == 429 and refusal.text_at("error") == "too_many"
+    expect shop.get("/jobs/{a}").int_at("pay_kobo") == 1_000
+    expect listed_pay(shop, a) == List.filled(10, 1_000) and balance(shop) == 80_000
+
+    expect set_pay(rival, post_job(rival, 1, 2_500).text_at("id"), 1_000).status() == 200
+    expect shop.post("/jobs/{b}/cancel", "").status() == 200 and balance(shop) == 90_000
+    wait(2m)
+    expect set_pay(shop, a, 2_000).status() == 200 and balance(shop) == 80_000
+  })
+}
+
+test "refused changes of pay count toward the 30, and requests for packs don't" with scenarios {
+  with_server(() => {
+    shop = requester("shop", 100_000)
+    job = post_job(shop, 10, 2_500).text_at("id")
+    for _ in 0..30 { expect ask(shop).text_at("error") == "no_pack" }
+    for _ in 0..15 {
+      expect set_pay(shop, job, 10_001).status() == 402 and set_pay(shop, "none", 1).status() == 404
+    }
+
+    wait(50s)
+    expect set_pay(shop, job, 1_000).status() == 429
+    wait(15s)
+    expect set_pay(shop, job, 1_000).status() == 200
+  })
+}
