@@ -1,6 +1,8 @@
 // What a member can use up by sending one request over and over. These go by the routes that the
 // server has, so a new one fails them until it has a sample here.
-import server/scenarios { Call, anonymous, served_routes, start, stored_rows, wait }
+import server/scenarios {
+  Call, anonymous, count_writes_containing, served_routes, start, stored_rows, wait,
+}
 import ./scenes { ask, careless_work, post_job, sign_up, task_ids, with_server }
 
 // A request that's accepted, at least at first, for each route that writes.
@@ -85,5 +87,27 @@ test "a change of pay, a cancel and a drop-checks ignore their key" with scenari
 
     expect scenes.drop_checks_of(shop, job).json_at("checks_dropped") == "true"
     expect shop.post("/jobs/{job}/cancel", "").int_at("canceled") == 10
+  })
+}
+
+// Tasks are most of what's stored, and one request may write a thousand. Each prompt here begins
+// with "Sealed?". The pay is switched each time, so that no change of it is the same as the last.
+test "no request has tasks written to disk over 30 times a minute" with scenarios {
+  set_time_limit(120s)
+  with_server(() => {
+    start(["TASK_QUOTA=30"])
+    var unlimited = List<Text>()
+    for route, call in samples_of_every_route() {
+      var writes = 0
+      for i in 0..40 {
+        before = count_writes_containing("Sealed?")
+        _ = Call { ..call, body: call.body.replace("2400", "240{i % 2}") }.send()
+        if count_writes_containing("Sealed?") > before { writes += 1 }
+      }
+
+      if writes > 30 { unlimited.push(route) }
+    }
+
+    expect unlimited == []
   })
 }
