@@ -84,4 +84,6 @@
 - A held task shows the pay that its worker will get, and a canceled one the pay that it last had.
 - A bad `pay_kobo` gets 400 before the job is looked for. A canceled job gets `job_canceled` even
   for the pay that it has, and whatever the balance.
+- Any well-formed request for a pack or a change of pay counts toward its 30 a minute, even if it's
+  refused, unless that's with 429. A restart clears the counts.
 - Accounts, files, jobs and answers are never deleted.

@@ -81,10 +81,11 @@ A `redo` is refused in the same ways, but first with 409 `nothing_to_redo`.
 
 ## Changing a job's pay
 
-`POST /jobs/:id/pay` with `{"pay_kobo":500}` raises or cuts the pay, as often as you like, and
-returns the job. A rise is taken from the balance at once, and a cut is returned to it. Tasks keep
-their ids and their place in the queue, and no quota is used. It's refused whole, with 409
-`job_canceled`, or with 402 `low_balance` if the balance can't cover all of the rise.
+`POST /jobs/:id/pay` with `{"pay_kobo":500}` raises or cuts the pay, and returns the job. A rise is
+taken from the balance at once, and a cut is returned to it. Tasks keep their ids and their place in
+the queue, and no quota is used. It's refused whole, with 409 `job_canceled`, or with 402
+`low_balance` if the balance can't cover all of the rise. A member may ask 30 times a minute, over
+all of their jobs, and one more gets 429 `too_many`.
 
 - **Waiting tasks** get the new pay, checks included. **Answered ones** keep what they were paid.
 - **A task in a pack** pays what its worker was promised, and gets the new pay only if it comes back

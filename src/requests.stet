@@ -3,6 +3,7 @@ import error
 import json { Json }
 import settings
 import server/http { Request, Response, SignedIn }
+import server/rate
 import server/saved_state { Tx }
 import server/verbs { Verbs }
 import ./access
@@ -170,7 +171,11 @@ fn cancel(caller: SignedIn<Text>, request: Request, id: Str) -> Response {
 
 data NewPay is Json { pay_kobo: Pay }
 
+// Each change writes all of the job's remaining tasks to disk again, and may cost nothing.
+const changes_of_pay = rate.Rate { name: "changes of pay", n: 30, per: 1m }
+
 fn change_pay(caller: SignedIn<Text>, request: Request, id: Str, new: NewPay) -> Response {
+  rate.enforce(changes_of_pay, caller.id)
   database.write(request, headroom.without_key(caller), (state, tx) => {
     job = Job { ..access.job(state, tx.user_id, id), pay: new.pay_kobo }
     if job.is_canceled {
