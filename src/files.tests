@@ -1,4 +1,6 @@
-import server/scenarios { power_loss, start }
+import server/scenarios {
+  main_host, power_loss, read_file_bytes, remove_file, send_sigterm, start, write_file,
+}
 import ./scenes { answer, ask, post_job, requester, sign_up, task_ids, with_server }
 
 test "a file is named by its contents, and outlasts a power cut" with scenarios {
@@ -77,5 +79,48 @@ test "in any order of answers, a file can be resumed for just as long as a task 
 test "a member without a deposit can't upload" with scenarios {
   with_server(() => {
     expect sign_up("amina").post("/files", "abc", :text).text_at("error") == "no_deposit"
+  })
+}
+
+type Damage = cut_short | deleted | changed
+
+// The paths of the stored files that are at least this long.
+fn stored_paths(bytes: Size) -> List<Text> {
+  main_host().edit_disk(disk => {
+    disk.files.filter_map((path, contents) => {
+      if path.contains("/blobs/") and contents.size >= bytes { some(copy path) } else { none }
+    })
+  })
+}
+
+fn damage(path: Str, how: Damage) {
+  var contents = read_file_bytes(path) else return
+  match how {
+    :cut_short => contents.truncate(1_000)
+    :deleted => return remove_file(path)
+    :changed => for i in 0..4 { contents[contents.size / 2 + i] +%= 1 }
+  }
+
+  write_file(path, contents)
+}
+
+test "uploading a damaged file again repairs it, for a pack that was made earlier" with scenarios {
+  how = each(Damage.all)
+  with_server(() => {
+    (shop, amina) = (requester("shop", 12_500), sign_up("amina"))
+    photo = "abc".repeat(100_000)
+    file = scenes.add_file(shop, photo)
+    _ = post_job(shop, 5, 2_500, [file])
+    expect task_ids(ask(amina, 20_000_000, 20_000_000)).size == 5
+
+    send_sigterm()
+    [path] = stored_paths(300_000) else panic("there's one file")
+    damage(path, how)
+    start([])
+    expect shop.post("/files", photo, :text).status() == 201
+    for _ in 0..2 {
+      for member in [amina, shop] { expect member.get("/files/{file}").body == photo }
+      start([])
+    }
   })
 }
