@@ -1,5 +1,5 @@
 import server/scenarios {
-  main_host, power_loss, read_file_bytes, remove_file, send_sigterm, start, write_file,
+  TestClient, main_host, power_loss, read_file_bytes, remove_file, send_sigterm, start, write_file,
 }
 import ./scenes { answer, ask, post_job, requester, sign_up, task_ids, with_server }
 
@@ -82,7 +82,7 @@ test "a member without a deposit can't upload" with scenarios {
   })
 }
 
-type Damage = cut_short | deleted | changed
+type Damage = cut_short | deleted | changed | emptied | lost_last_byte | lengthened
 
 // The paths of the stored files that are at least this long.
 fn stored_paths(bytes: Size) -> List<Text> {
@@ -98,7 +98,14 @@ fn damage(path: Str, how: Damage) {
   match how {
     :cut_short => contents.truncate(1_000)
     :deleted => return remove_file(path)
-    :changed => for i in 0..4 { contents[contents.size / 2 + i] +%= 1 }
+    :changed => for edit byte in contents[
+      contents.size / 2..min(contents.size / 2 + 4, contents.size)
+    ] {
+      byte +%= 1
+    }
+    :emptied => contents.clear()
+    :lost_last_byte => _ = contents.pop()
+    :lengthened => contents.push(0)
   }
 
   write_file(path, contents)
@@ -121,6 +128,72 @@ test "uploading a damaged file again repairs it, for a pack that was made earlie
     for _ in 0..2 {
       for member in [amina, shop] { expect member.get("/files/{file}").body == photo }
       start([])
+    }
+  })
+}
+
+// Each of them has uploaded the same file, and Amina holds a task of each of the others.
+type Owner = shop | rival | amina
+type FileStep = upload(Owner) | damage(Owner, Damage) | power_cut
+type FileSteps = List<FileStep> where it.size <= 6
+
+table Length | bytes: Size {
+  empty      | 0
+  short      | 2_000
+  long       | 140_000  // The store checks a file in pieces of 64 KiB.
+}
+
+// A member's copy. It's whole from when their upload gets 201 until it's damaged.
+data Upload { owner: TestClient, path: Text = "", is_whole: Bool = false }
+
+fn Upload.send(edit self, contents: Str) -> Text {
+  before = stored_paths(0)
+  reply = @owner.with_header("idempotency-key", "the same").post("/files", contents, :text)
+  expect reply.status() == 201 and reply.int_at("bytes") == contents.size
+  if stored_paths(0).first_where(path => not before.has(path)) is some(added) { @path = added }
+  @is_whole = true
+  reply.text_at("sha256")
+}
+
+test "a file downloads whole, and resumes, from its last upload until it's damaged" (
+  steps: FileSteps,
+  length: Length,
+) with scenarios {
+  set_time_limit(5m)
+  contents = "x".repeat(length.bytes)
+  with_server(() => {
+    var copies = Owner.all.map(who => Upload { owner: requester(who.name, 3_000) }), file = ""
+    for edit stored in copies { file = stored.send(contents) }
+    for stored in copies[..2] { _ = post_job(stored.owner, 1, 3_000, [file]) }
+    expect task_ids(ask(copies[2].owner)).size == 2
+
+    url = "/files/{file}"
+    for step in steps {
+      match step {
+        :upload(who) => {
+          edit stored = copies[Int(who)]
+          can_resume = stored.is_whole and who is not :amina and length is not :empty
+          version = if can_resume { stored.owner.get(url).header("etag") } else { "" }
+          expect stored.send(contents) == file
+          resuming = stored.owner.with_header("range", "bytes=4-").with_header("if-range", version)
+          if can_resume { expect resuming.get(url).status() == 206 }
+        }
+        :damage(who, how) => {
+          damage(copies[Int(who)].path, how)
+          copies[Int(who)].is_whole = false
+        }
+        :power_cut => {
+          power_loss()
+          start([])
+        }
+      }
+
+      for who in Owner.all {
+        is_owed = copies[Int(who)].is_whole or (who is :amina and copies.any(it => it.is_whole))
+        if not is_owed { continue }
+        reply = copies[Int(who)].owner.get(url)
+        expect reply.end is :status(200) and reply.body == contents
+      }
     }
   })
 }
