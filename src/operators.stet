@@ -36,8 +36,7 @@ fn refuse(setting: Literal, reason: LogLine) {
 fn make_only_operator(edit tx: Tx, name: Str, password: PasswordHash) {
   tx.allow_when_full()
   permission = members.allowed_by_app()
-  id = account_for(edit tx, name)
-  members.set_password(edit tx, id, password, permission, database)  // This ends its sessions.
+  id = account_with(edit tx, name, password)
   for member in tx.members.list().items {
     role = if member.id == id { operator_role } else { 0 }
     if member.role != role {
@@ -46,16 +45,18 @@ fn make_only_operator(edit tx: Tx, name: Str, password: PasswordHash) {
   }
 }
 
-// Returns the id of the operator who has this name, or else of a new account. Fails with 409 if the
-// name is an ordinary member's, since anyone may have joined with it.
-fn account_for(edit tx: Tx, name: Str) -> Text {
-  if tx.members.by_name(name) is some(member) and member.role >= operator_role { return member.id }
-  added = members.add_account(edit tx, name, members.no_password(), database)
-
-  // `by_name` finds an e-mail address only once it's confirmed.
-  if added.unconfirmed {
-    members.confirm_address(edit tx, added.id, name, members.allowed_by_app(), database)
+// Gives the password to the operator who has this name, or else to a new account, and returns its
+// id. Fails with 409 if the name is an ordinary member's, since anyone may have joined with it.
+fn account_with(edit tx: Tx, name: Str, password: PasswordHash) -> Text {
+  permission = members.allowed_by_app()
+  if tx.members.by_name(name) is some(member) and member.role >= operator_role {
+    members.set_password(edit tx, member.id, password, permission, database)  // and ends sessions
+    return member.id
   }
 
+  added = members.add_account(edit tx, name, password, database)
+
+  // `by_name` finds an e-mail address only once it's confirmed.
+  if added.unconfirmed { members.confirm_address(edit tx, added.id, name, permission, database) }
   added.id
 }

@@ -66,6 +66,15 @@ test "a new operator replaces the old one, but can't be an ordinary member" with
   })
 }
 
+test "an operator who is named by an e-mail address can be given a new password" with scenarios {
+  with_server(() => {
+    for password in [first_password, "another long password", "a third password"] {
+      expect not restart("h@kano.ng", password)
+      expect log_in("h@kano.ng", password).get("/accounts").status() == 200
+    }
+  })
+}
+
 test "a new service doesn't start without its operator" with scenarios {
   (name, password) = each(("operator", "short"), ("operator", ""), ("no/slash", first_password))
   scenarios.run(main.main, autostart: false, () => {
