@@ -33,6 +33,7 @@
 16. A task in my pack pays what it did when I was given it, whatever its requester does.
 17. Only the current operator can record a transfer, and a password that's been replaced gives no
     access.
+18. Once my upload gets 201, the service has a whole copy of that file.
 
 ## Other rules
 - The required margin is an amount for each pack, and not a percentage.
@@ -70,6 +71,8 @@
 - A task that suits no phone waits, with its pay set aside, until its job is canceled.
 - A deposit counts for good, even once it's spent or paid out. So does a canceled task, toward the
   quota, and only a higher `TASK_QUOTA` makes up for it.
+- An upload repairs only its own requester's copy. A worker gets the first whole one of those that
+  she may have: her pack's requesters', and then her own. A download can't resume across a repair.
 - A task that names a file twice needs it once.
 - Choices are compared byte for byte, so "Yes" and "yes" are two. A null `choices` or `expected` is
   the same as none, and replies leave out those and `redone_as` where there's none.

@@ -55,7 +55,7 @@ call $amina /earnings    # {"earned_kobo":2500,"data_cost_kobo":1,"net_kobo":249
 | | `GET /files/:sha256` | A file that one of those tasks needs. Resume with `Range` and `If-Range` |
 | | `POST /answers` | Gives an outcome for each: `paid`, `already_paid`, `not_held` (too late, or not theirs) or `invalid` (blank, too long, not text or not one of the task's `choices`) |
 | | `GET /earnings`, `GET /packs` | Earnings after data costs, in total and by pack, newest first |
-| A requester | `POST /files` | Stores the body, once they've made a deposit |
+| A requester | `POST /files` | Stores the body, once they've made a deposit. Sending it again repairs a copy that's damaged or lost |
 | | `POST /jobs` | Posts tasks, once they've made a deposit, and sets `pay_kobo` aside for each |
 | | `GET /jobs`, `GET /jobs/:id` | How many tasks are waiting, held, answered, canceled and `suspect`, and `checks_right` and `checks_wrong` |
 | | `GET /jobs/:id/tasks` | Each task, with its `pay_kobo`, answer, `expected`, `suspect` and `redone_as` |

@@ -21,19 +21,21 @@ pub fn check_quota(state: State, member: Str, new_tasks: Size, quota: Int) {
 }
 
 // A file is for the member who uploaded it, and for a worker while they hold a task that needs it.
-pub fn file(state: State, member: Str, sha256: Str) -> attachments.File {
-  error.found(state.files.get((lender(state, member, sha256) else member, sha256)))
+// Returns each copy of it that this member may have, in the order to try them.
+pub fn copies(state: State, member: Str, sha256: Str) -> List<attachments.File> {
+  var owners = Set.of(lenders(state, member, sha256))
+  owners.add(member)
+  owners.keys().filter_map(owner => state.files.get((owner, sha256)))
 }
 
-// The requester whose copy of a file a worker gets, or none if they hold no task that needs it. A
-// download can only resume from the same copy, so the choice doesn't change as tasks are answered.
-fn lender(state: State, worker: Str, sha256: Str) -> Text? {
+// The requesters whose copies of a file a worker may have, if they hold a task that needs it. A
+// download can only resume from the same copy, so the list doesn't change as tasks are answered.
+fn lenders(state: State, worker: Str, sha256: Str) -> List<Text> {
   held = state.tasks.all_with_key(it => it.holder, worker).values()
-  some(:held(hold)) = held.first_where(task => task.needs(sha256))?.status else return none
+  some(:held(hold)) = held.first_where(task => task.needs(sha256))?.status else return []
   given = state.packs.get((worker, hold.pack)) else panic("only a pack holds a task")
-  first = given.offer.task_ids.first_where(id => state.task(id).needs(sha256))
-    else panic("a pack lists the tasks that it holds")
-  state.task(first).requester
+  tasks = given.offer.task_ids.map(id => state.task(id))
+  tasks.filter(task => task.needs(sha256)).map(task => task.requester)
 }
 
 pub fn job(state: State, member: Str, id: Str) -> Job { error.found(state.jobs.get((member, id))) }

@@ -1,11 +1,15 @@
 // Uploading and downloading the photos, voice clips and reference files that tasks need.
+import codec
+import error
 import json { Json }
-import server/attachments
+import sha256 { Sha256 }
+import server/attachments { File }
+import server/blobs
 import server/http { Request, SignedIn }
 import server/verbs { Verbs }
 import ./access
 import ./headroom
-import ./state { database }
+import ./state { State, database }
 import ./units { max_file_bytes }
 
 pub fn add_routes(edit router: http.Router<Text>) {
@@ -17,31 +21,85 @@ pub fn add_routes(edit router: http.Router<Text>) {
 
 data Uploaded is Json { sha256: Text, bytes: Int }
 
+fn describe(file: File) -> Uploaded { Uploaded { sha256: file.sha256, bytes: file.blob.size } }
+
+// A whole copy is kept, since a phone may be partway through downloading it, and can't resume from
+// another. Any other is replaced. `attachments.receive` has no place to check which it is.
 fn upload(caller: SignedIn<Text>, edit out: http.Stream, request: Request) {
-  memory = headroom.measure()
-  attachments.receive(
-    request,
-    headroom.without_key(caller),
+  access.check_has_deposit(database.state(), caller.id)
+  headroom.measure().check()
+  check_body_is_the_file(request)
+
+  var hash = Sha256.new(), kept: File? = none
+  uploaded = attachments.create(
+    caller,
+    caller.id,
     database.upload_folder(),
     max_file_bytes,
-    edit out,
+    () => {
+      if out.next_chunk(request) is some(chunk) {
+        hash.add(chunk)
+        return chunk
+      }
+
+      kept = whole_copy(caller.id, codec.hex(hash.digest()))
+      if kept is not none { fail error.conflict("It's already stored.") }  // to drop the new copy
+      none
+    },
     database,
-    (state, tx) => {
-      access.check_has_deposit(state, tx.user_id)
-      memory.check()
-      tx.user_id
-    },
     (state, tx, file) => {
-      // Keep the first copy of a file, since a phone may be partway through downloading it.
-      key: (Text, Text) = (tx.user_id, file.sha256)
-      if not state.files.has(key) { state.files.insert(key, file) }
-      http.json_of(201, Uploaded { sha256: file.sha256, bytes: file.blob.size })
+      save(edit state, tx.user_id, file)
+      describe(file)
     },
-  )
+  ) catch e {
+    describe(kept else fail e)
+  }
+
+  out.send(http.json_of(201, uploaded))
+}
+
+fn check_body_is_the_file(request: Request) {
+  is_complete = (request.header("upload-complete") else "?1") == "?1"
+    and (request.header("upload-incomplete") else "?0") == "?0"
+  if request.header("content-range") is not none or not is_complete {
+    fail error.bad_request("partial uploads aren't supported")
+  }
+
+  encoding = (request.header("content-encoding") else "").lower_ascii()
+  if encoding is not "" | "identity" or request.media_type() == "multipart/form-data" {
+    fail error.new(415, "send the unencoded file as the whole body", code: "bad_type")
+  }
+}
+
+fn save(edit state: State, owner: Str, file: File) {
+  if state.files.get((owner, file.sha256)) is some(was)
+      and (was.sha256, was.blob.size) != (file.sha256, file.blob.size) {
+    panic("files with the same hash have the same bytes")
+  }
+
+  state.files.put((owner, file.sha256), file)
+}
+
+fn whole_copy(owner: Str, hash: Str) -> File? {
+  file = try database.state().files.get((owner, hash))
+  if is_whole(file) { file } else { none }
+}
+
+// Reads the file as a download would, which checks each piece of it.
+fn is_whole(file: File) -> Bool {
+  blobs.read(database.upload_folder(), file.blob, 0, file.blob.size, _ => {}) catch _ {
+    return false
+  }
+
+  true
 }
 
 fn download(caller: SignedIn<Text>, edit out: http.Stream, sha256: Str, request: Request) {
-  file = database.read(request, state => access.file(state, caller.id, sha256))
+  copies = database.read(request, state => access.copies(state, caller.id, sha256))
+
+  // One requester's damaged copy mustn't hide another's. Checking the last would change nothing.
+  last = error.found(copies.last())
+  file = copies[..copies.size - 1].first_where(is_whole) else last
   attachments.send(
     request,
     database.upload_folder(),

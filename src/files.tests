@@ -1,3 +1,4 @@
+import tasks
 import server/scenarios {
   TestClient, main_host, power_loss, read_file_bytes, remove_file, send_sigterm, start, write_file,
 }
@@ -82,13 +83,30 @@ test "a member without a deposit can't upload" with scenarios {
   })
 }
 
+test "a part of a file, or one that's compressed or in a form, is refused" with scenarios {
+  (header, value, status) = each(
+    ("content-range", "bytes 0-2/6", 400),
+    ("upload-complete", "?0", 400),
+    ("upload-complete", "?1", 201),
+    ("upload-incomplete", "?1", 400),
+    ("content-encoding", "gzip", 415),
+    ("content-encoding", "Identity", 201),
+    ("content-type", "multipart/form-data; boundary=a", 415),
+  )
+  with_server(() => {
+    expect requester("shop", 1).with_header(header, value).post("/files", "abc", :text).status()
+      == status
+  })
+}
+
 type Damage = cut_short | deleted | changed | emptied | lost_last_byte | lengthened
 
 // The paths of the stored files that are at least this long.
 fn stored_paths(bytes: Size) -> List<Text> {
   main_host().edit_disk(disk => {
     disk.files.filter_map((path, contents) => {
-      if path.contains("/blobs/") and contents.size >= bytes { some(copy path) } else { none }
+      is_upload = path.contains("/blobs/") and not path.ends_with("/-kit")  // the folder's marker
+      if is_upload and contents.size >= bytes { some(copy path) } else { none }
     })
   })
 }
@@ -128,6 +146,21 @@ test "uploading a damaged file again repairs it, for a pack that was made earlie
     for _ in 0..2 {
       for member in [amina, shop] { expect member.get("/files/{file}").body == photo }
       start([])
+    }
+  })
+}
+
+test "whatever fails, a repair that got 201 is kept" with scenarios {
+  set_time_limit(120s)
+  with_server(() => {
+    (shop, photo) = (requester("shop", 1), "abc".repeat(1_000))
+    file = scenes.add_file(shop, photo)
+    for path in stored_paths(0) { damage(path, :changed) }
+    replies = simulate(() => tasks.map_index(2, _ => shop.post("/files", photo, :text)))
+    power_loss()
+    start([])
+    if replies.any(reply => reply.end is :status(201)) {
+      expect shop.get("/files/{file}").body == photo
     }
   })
 }

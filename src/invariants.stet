@@ -17,7 +17,7 @@ pub State is saved_state.Stored {
     proved require kept_transfers
 
     kept_files = tx.keeps_rule(
-      "only its owner adds a file, and it never changes",
+      "only its owner stores a file, and its bytes never change",
       files_are_final(before, after, tx),
     )
     proved require kept_files
@@ -172,8 +172,13 @@ fn transfers_are_final(before: State, after: State, tx: Tx) -> Bool {
   )
 }
 
+// A damaged file is repaired by storing another copy in its place.
 fn files_are_final(before: State, after: State, tx: Tx) -> Bool {
-  after.files.all_changes(before.files, ((owner, _), was, _) => was is none and owner == tx.user_id)
+  after.files.all_changes(before.files, ((owner, _), was, row) => {
+    file = row else return false
+    earlier = was else return owner == tx.user_id
+    owner == tx.user_id and file.sha256 == earlier.sha256 and file.blob.size == earlier.blob.size
+  })
 }
 
 fn jobs_are_own(before: State, after: State, tx: Tx) -> Bool {
@@ -256,7 +261,7 @@ fn drops_follow_jobs(before: State, after: State) -> Bool {
   })
 }
 
-// Neither a task's files nor an upload can change later.
+// Neither a task's files nor an upload's bytes can change later.
 fn new_tasks_have_real_files(before: State, after: State) -> Bool {
   after.tasks.all_changes(before.tasks, (_, was, row) => {
     (none, some(task)) = (was, row) else return true

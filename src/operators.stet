@@ -57,6 +57,9 @@ fn account_with(edit tx: Tx, name: Str, password: PasswordHash) -> Text {
   added = members.add_account(edit tx, name, password, database)
 
   // `by_name` finds an e-mail address only once it's confirmed.
-  if added.unconfirmed { members.confirm_address(edit tx, added.id, name, permission, database) }
+  if added.unconfirmed {
+    members.confirm_address(edit tx, added.id, name, permission, database)
+  }
+
   added.id
 }

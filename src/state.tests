@@ -86,10 +86,13 @@ test "money comes and goes only by the operator's transfers" {
 }
 
 test "a file stays as its owner uploaded it" {
-  rule = "only its owner adds a file, and it never changes"
+  rule = "only its owner stores a file, and its bytes never change"
   expect broken_by("shop", state => state.files.remove(("shop", "photo"))) == rule
   expect broken_by("amina", state => state.files.put(("shop", "new"), attachments.fake_file()))
     == rule
+
+  other = attachments.fake_file(each("Photo", "a photo"))
+  expect broken_by("shop", state => state.files.put(("shop", "photo"), other)) == rule
 }
 
 test "a task is paid for by its requester" {
