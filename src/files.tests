@@ -230,3 +230,47 @@ test "a file downloads whole, and resumes, from its last upload until it's damag
     }
   })
 }
+
+// Returns the refusal's code, or "stored".
+fn try_upload(owner: TestClient, name: Str, bytes: Size) -> Text {
+  reply = owner.post("/files", name.repeat(bytes), :text)
+  if reply.status() == 201 { return "stored" }
+  expect reply.status() == 403
+  reply.text_at("error")
+}
+
+test "the operator sets how much one requester's files may total" with scenarios {
+  with_server(() => {
+    start(["FILE_QUOTA_BYTES=600000"])
+    shop = requester("shop", 2_500)
+    for name in ["a", "a", "b"] { expect try_upload(shop, name, 300_000) == "stored" }
+    expect try_upload(shop, "c", 1) == "over_quota"
+    file = scenes.add_file(shop, "a".repeat(300_000))
+    expect try_upload(requester("rival", 1), "d", 300_000) == "stored"
+
+    start(["FILE_QUOTA_BYTES=600001"])
+    expect try_upload(shop, "c", 1) == "stored"
+
+    start(["FILE_QUOTA_BYTES=100000"])
+    expect shop.get("/files/{file}").body == "a".repeat(300_000)
+    expect post_job(shop, 1, 2_500, [file]).status() == 201
+    expect try_upload(shop, "e", 1) == "over_quota"
+  })
+}
+
+test "two uploads can't use the same room in the quota" with scenarios {
+  with_server(() => {
+    start(["FILE_QUOTA_BYTES=3"])
+    shop = requester("shop", 1)
+    outcomes = simulate(only: [], () => tasks.map_index(2, i => try_upload(shop, "{i}", 3)))
+    expect outcomes.sorted() == ["over_quota", "stored"]
+  })
+}
+
+test "the server won't start with a quota of no bytes" with scenarios {
+  with_server(() => {
+    scenarios.kill()
+    refusal = scenarios.run_command("FILE_QUOTA_BYTES=0")
+    expect refusal.exit_code == 2 and refusal.stderr.contains("FILE_QUOTA_BYTES")
+  })
+}
