@@ -274,3 +274,34 @@ test "the server won't start with a quota of no bytes" with scenarios {
     expect refusal.exit_code == 2 and refusal.stderr.contains("FILE_QUOTA_BYTES")
   })
 }
+
+type Small = Int where 0 <= it <= 4
+type QuotaStep = upload(by_rival: Bool, bytes: Small) | set_quota(Small) | lose_every_file
+type QuotaSteps = List<QuotaStep> where it.size <= 12
+
+// There's one file of each size, so a requester's files are a set of sizes.
+test "only a new file that would pass the quota is refused, and each counts once" (
+  steps: QuotaSteps,
+) with scenarios {
+  set_time_limit(5m)
+  with_server(() => {
+    start(["FILE_QUOTA_BYTES=5"])
+    owners = [requester("shop", 1), requester("rival", 1)]
+    var quota = 5, stored = [Set<Int>(), Set<Int>()]
+    for step in steps {
+      match step {
+        :upload(by_rival, bytes) => {
+          who = if by_rival { 1 } else { 0 }
+          fits = stored[who].has(bytes) or stored[who].keys().sum() + bytes <= quota
+          expect try_upload(owners[who], "x", bytes) == if fits { "stored" } else { "over_quota" }
+          if fits { stored[who].add(bytes) }
+        }
+        :set_quota(small) => {
+          quota = 2 * small + 1
+          start(["FILE_QUOTA_BYTES={quota}"])
+        }
+        :lose_every_file => for path in stored_paths(0) { damage(path, :deleted) }
+      }
+    }
+  })
+}
