@@ -18,6 +18,7 @@ a time, and each is paid as it arrives. Money is in kobo.
 | `KOBO_PER_MB` | 50 | The price of data, for a phone that reports none |
 | `PACK_HOURS` | 24 | The time from getting a pack to its deadline |
 | `TASK_QUOTA` | 50000 | The most tasks without an answer that a member may have, whether waiting, held or canceled |
+| `FILE_QUOTA_BYTES` | 1073741824 | The most that one requester's files may total, at least 1. Stored files stay usable if it's lowered |
 
 A start with `OPERATOR_NAME` makes that account the only operator, with just that password, and ends
 its sessions. So to shut out a password that has leaked, restart with a new one. Former operators
@@ -145,17 +146,23 @@ clean, and anyone may join.
   No task is taken back in the first hour after the service starts, so that phones can return the
   work that an outage held up. The deadline that's shown doesn't change.
 
-A file may have 100 MB, and a requester's files 1 GiB. A job may have 1,000 tasks, each with 16
-files, a prompt of 1,000 bytes and an answer of 2,000. A phone may list about 14,000 files, and ask
-30 times a minute. Rows are kept in memory and journaled to disk. Each request for a pack looks at
-every waiting task. With 100,000 of them, a pack or a refusal took 0.2 to 0.5 s. Queues built to be
-slow took 0.8 to 1.4 s: every job nearly made a pack, from files shared at random, and either each
-task had 16 files or the worker's limit was 200. A barred worker waits about as long, or up to half
-as long again if each of her tasks shares many files with those that the bar hides. Counting suspect
-tasks reads a job's answers, so a page of 200 jobs with 1,000 answers each took 0.2 s.
+A file may have 100 MB. A new one gets 403 `over_quota` if it would take its requester past
+`FILE_QUOTA_BYTES`, or 507 `too_many_files` past 100,000 files. A file that's uploaded again counts
+once, and if its stored copy was whole, a download of it still resumes.
+
+A job may have 1,000 tasks, each with 16 files, a prompt of 1,000 bytes and an answer of 2,000. A
+phone may list about 14,000 files, and ask 30 times a minute. Rows are kept in memory and journaled
+to disk. Each request for a pack looks at every waiting task. With 100,000 of them, a pack or a
+refusal took 0.2 to 0.5 s. Queues built to be slow took 0.8 to 1.4 s: every job nearly made a pack,
+from files shared at random, and either each task had 16 files or the worker's limit was 200. A
+barred worker waits about as long, or up to half as long again if each of her tasks shares many
+files with those that the bar hides. Counting suspect tasks reads a job's answers, so a page of 200
+jobs with 1,000 answers each took 0.2 s.
 
 Each held task keeps 6 KB of memory free for its answer. New files, jobs and packs get 507 once the
 rows and that room come to 70% of `STET_MEMORY`, which is the machine's memory unless it's set.
+Answered tasks have no quota and are never deleted, so the operator has to watch the memory, as well
+as the disk. A full disk refuses work that's on time.
 
 ## What's proved and what's tested
 

@@ -20,6 +20,12 @@ pub fn check_quota(state: State, member: Str, new_tasks: Size, quota: Int) {
   }
 }
 
+pub fn check_file_quota(stored_bytes: Size, new_bytes: Size, quota: Int) {
+  if stored_bytes + new_bytes > quota {
+    fail error.new(403, "Your files may total at most {quota} bytes.", code: "over_quota")
+  }
+}
+
 // A file is for the member who uploaded it, and for a worker while they hold a task that needs it.
 // Returns each copy of it that this member may have, in the order to try them.
 pub fn copies(state: State, member: Str, sha256: Str) -> List<attachments.File> {

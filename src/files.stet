@@ -2,13 +2,17 @@
 import codec
 import error
 import json { Json }
+import settings
 import sha256 { Sha256 }
+import system
 import server/attachments { File }
 import server/blobs
 import server/http { Request, SignedIn }
+import server/saved_state { Tx }
 import server/verbs { Verbs }
 import ./access
 import ./headroom
+import ./policy { Policy, default_file_quota }
 import ./state { State, database }
 import ./units { max_file_bytes }
 
@@ -17,6 +21,13 @@ pub fn add_routes(edit router: http.Router<Text>) {
   router.with(http.Options { max_body: max_file_bytes, stream_body: true }, group => {
     group.write_stream("POST /files", upload)
   })
+}
+
+// `save` enforces the quota. The store's own also limits a member's unfinished uploads, so it's
+// kept high enough that those sent together under a small quota aren't refused as busy.
+pub fn store_limits(policy: Policy) -> attachments.Options {
+  bytes = Size.of(max(policy.file_quota, default_file_quota)) else system.no_limit
+  attachments.Options { max_bytes_per_owner: bytes, max_files_per_owner: 100_000 }
 }
 
 data Uploaded is Json { sha256: Text, bytes: Int }
@@ -48,7 +59,7 @@ fn upload(caller: SignedIn<Text>, edit out: http.Stream, request: Request) {
     },
     database,
     (state, tx, file) => {
-      save(edit state, tx.user_id, file)
+      save(edit state, tx, file)
       describe(file)
     },
   ) catch e {
@@ -71,13 +82,18 @@ fn check_body_is_the_file(request: Request) {
   }
 }
 
-fn save(edit state: State, owner: Str, file: File) {
-  if state.files.get((owner, file.sha256)) is some(was)
-      and (was.sha256, was.blob.size) != (file.sha256, file.blob.size) {
-    panic("files with the same hash have the same bytes")
+// A repair takes no more of the quota, so it's allowed even if that has been lowered.
+fn save(edit state: State, tx: Tx, file: File) {
+  key: (Text, Text) = (tx.user_id, file.sha256)
+  if state.files.get(key) is some(was) {
+    is_same = was.sha256 == file.sha256 and was.blob.size == file.blob.size
+    if not is_same { panic("files with the same hash have the same bytes") }
+  } else {
+    quota = settings.Given<Policy>.get().file_quota
+    access.check_file_quota(tx.files.bytes_used_by(tx.user_id), file.blob.size, quota)
   }
 
-  state.files.put((owner, file.sha256), file)
+  state.files.put(key, file)
 }
 
 fn whole_copy(owner: Str, hash: Str) -> File? {

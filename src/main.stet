@@ -44,10 +44,11 @@ fn main() {
   port = settings.port("PORT") else 8080
   in_force = policy.from_settings()
   http_config = http.Config { max_body: 65_536, staff_role: operator_role }
+  store_options = saved_state.Options { files: files.store_limits(in_force) }
 
   // Check the settings first, since opening the data may upgrade it, and that can't be undone.
   http_config.validate(host)
-  with saved_state.Store = database.open(),
+  with saved_state.Store = database.open(store_options),
       settings.Given = settings.give(in_force),
       settings.Given = settings.give(Startup { at: Clock.now() }) {  // once the data is loaded
     operators.appoint_from_settings()

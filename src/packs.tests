@@ -417,7 +417,7 @@ test "from any queue, a pack fits, pays, keeps the rules and is no worse than an
   }
 
   budget = min(report.free_bytes, report.allowance_bytes)
-  policy = Policy { margin, kobo_per_mb: 50, time_allowed: 24h, task_quota: 1 }
+  policy = Policy { margin, kobo_per_mb: 50, time_allowed: 24h, task_quota: 1, file_quota: 1 }
 
   before = queue_of(jobs)
   open = before.tasks.all()

@@ -36,7 +36,13 @@ fn add_task(edit state: State, id: Str) {
   _ = state.accounts.update("shop", account => { account.committed += 100 })
 }
 
-const lenient = Policy { margin: 0, kobo_per_mb: 0, time_allowed: 0s, task_quota: 100 }
+const lenient = Policy {
+  margin: 0,
+  kobo_per_mb: 0,
+  time_allowed: 0s,
+  task_quota: 100,
+  file_quota: 100,
+}
 
 // Returns the name of the first rule that a member's edit of the sample breaks.
 fn broken_by(
