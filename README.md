@@ -176,6 +176,8 @@ disk is full, that may fail too, and work that isn't saved in time goes unpaid (
 - A pack that goes over its worker's limit has at most 25 tasks. Working out the limit is only
   tested.
 - A task's files are its requester's uploads, at their real sizes.
+- Only its owner stores or replaces a file, and none is removed.
+- Only someone with the operator's role records a transfer. Who has that role is only tested.
 - A task's pay never changes while it's held, or once it's answered or canceled.
 - Only a job's requester changes its pay, or what its tasks are offered at, and a task can only move
   to its job's pay. That a new task starts with its job's pay and choices is only tested.
@@ -228,8 +230,9 @@ a page's cursor give nothing else away, is only tested.
 
 **Checked on every call:** that a pack's tasks are still waiting as they're handed out, that the
 tasks found for a job that's being canceled, repriced or having its checks dropped are its own, that
-a check expects one of its choices, that only a held task has a change of pay still to come, and
-that no task has a second copy, which the store refuses to save.
+a check expects one of its choices, that a file is replaced only by one with the same hash and size,
+that only a held task has a change of pay still to come, and that no task has a second copy, which
+the store refuses to save.
 
 **Only tested:** reading the settings; the JSON of requests and replies, including the balance
 that's shown; that 1,000 bytes covers the headers; which tasks are favored; sizing from a worker's
@@ -237,8 +240,10 @@ history; that holds do expire; that a job within the quota is accepted, and the 
 refusals; the limits on reports and fragments; an upload that takes nearly all of the grace; a job's
 progress; which tasks are suspect, and what a redo copies; that a barred worker's pack is the one
 that she'd get without the hidden tasks; that nothing else that a worker is sent gives a check away;
-resuming a download; and crashes, power cuts, full memory, a full disk, retries and races. Drawn
-queues go through the search and the planner together, and drawn actions compare the server with a
-plain list of tasks, and with a plain model of bars. Who may see what is tested route by route, and
-by playing a scene with and without a secret and comparing all that outsiders are sent. Those scenes
-cover `GET /earnings`, which the access test reports as not tested.
+resuming a download; repairing a damaged file; the quota of files; replacing the operator or their
+password; the limit on changes of pay; that no route's repeats go on using memory; and crashes,
+power cuts, full memory, a full disk, retries and races. Drawn queues go through the search and the
+planner together, and drawn actions compare the server with a plain list of tasks, and with plain
+models of bars, operators, damaged files and the quota of files. Who may see what is tested route by
+route, and by playing a scene with and without a secret and comparing all that outsiders are sent.
+Those scenes cover `GET /earnings`, which the access test reports as not tested.
