@@ -2,8 +2,8 @@
 
 ## Open questions
 - Should logins be limited while the disk is full? They share the small reserve that's then left for
-  answers, and about 1,200 of them use it up (rule 3). For now they aren't, since a worker may have to
-  log in to return her work, and a full disk is the operator's to watch.
+  answers, and about 1,200 of them use it up (rule 3). For now they aren't, since a worker may have
+  to log in to return her work, and a full disk is the operator's to watch.
 
 ## Rules that must always hold
 1. A pack never makes me download more than the free space or the allowance that my phone stated.
@@ -71,8 +71,10 @@
 - A task that suits no phone waits, with its pay set aside, until its job is canceled.
 - A deposit counts for good, even once it's spent or paid out. So does a canceled task, toward the
   quota, and only a higher `TASK_QUOTA` makes up for it.
-- An upload repairs only its own requester's copy. A worker gets the first whole one of those that
-  she may have: her pack's requesters', and then her own. A download can't resume across a repair.
+- If several of a pack's requesters have the same file, its worker gets the first one's copy, unless
+  one of them, or she herself, has uploaded it again.
+- Once a file has been uploaded again, a `Range` is served whichever of the service's tags is in
+  `If-Range`, or with none.
 - A task that names a file twice needs it once.
 - Choices are compared byte for byte, so "Yes" and "yes" are two. A null `choices` or `expected` is
   the same as none, and replies leave out those and `redone_as` where there's none.

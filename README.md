@@ -148,7 +148,8 @@ clean, and anyone may join.
 
 A file may have 100 MB. A new one gets 403 `over_quota` if it would take its requester past
 `FILE_QUOTA_BYTES`, or 507 `too_many_files` past 100,000 files. A file that's uploaded again counts
-once, and if its stored copy was whole, a download of it still resumes.
+once, and a download of it still resumes. It then takes twice its size on disk, since a spare copy is
+kept in `DATA/spares` for that. Losing a spare only makes such a download start again.
 
 A job may have 1,000 tasks, each with 16 files, a prompt of 1,000 bytes and an answer of 2,000. A
 phone may list about 14,000 files, and ask 30 times a minute. Rows are kept in memory and journaled

@@ -27,11 +27,11 @@ pub fn check_file_quota(stored_bytes: Size, new_bytes: Size, quota: Int) {
 }
 
 // A file is for the member who uploaded it, and for a worker while they hold a task that needs it.
-// Returns each copy of it that this member may have, in the order to try them.
-pub fn copies(state: State, member: Str, sha256: Str) -> List<attachments.File> {
+// Returns each copy of it that this member may have, with its owner.
+pub fn copies(state: State, member: Str, sha256: Str) -> List<(Text, attachments.File)> {
   var owners = Set.of(lenders(state, member, sha256))
   owners.add(member)
-  owners.keys().filter_map(owner => state.files.get((owner, sha256)))
+  owners.keys().filter_map(owner => (owner, try state.files.get((owner, sha256))))
 }
 
 // The requesters whose copies of a file a worker may have, if they hold a task that needs it. A

@@ -1,23 +1,22 @@
 // Uploading and downloading the photos, voice clips and reference files that tasks need.
-import codec
 import error
 import json { Json }
 import settings
-import sha256 { Sha256 }
 import system
 import server/attachments { File }
-import server/blobs
 import server/http { Request, SignedIn }
 import server/saved_state { Tx }
 import server/verbs { Verbs }
 import ./access
 import ./headroom
 import ./policy { Policy, default_file_quota }
+import ./spares
 import ./state { State, database }
 import ./units { max_file_bytes }
 
 pub fn add_routes(edit router: http.Router<Text>) {
-  router.stream("GET /files/:sha256", download)
+  // Checking the largest spare can take longer than the usual limit, but it lets others run.
+  router.with(http.Options { cpu: 10s }, group => group.stream("GET /files/:sha256", download))
   router.with(http.Options { max_body: max_file_bytes, stream_body: true }, group => {
     group.write_stream("POST /files", upload)
   })
@@ -32,41 +31,32 @@ pub fn store_limits(policy: Policy) -> attachments.Options {
 
 data Uploaded is Json { sha256: Text, bytes: Int }
 
-fn describe(file: File) -> Uploaded { Uploaded { sha256: file.sha256, bytes: file.blob.size } }
-
-// A whole copy is kept, since a phone may be partway through downloading it, and can't resume from
-// another. Any other is replaced. `attachments.receive` has no place to check which it is.
+// The copy that's stored may be damaged, so an upload replaces it. This can't use
+// `attachments.receive`, which doesn't share the body.
 fn upload(caller: SignedIn<Text>, edit out: http.Stream, request: Request) {
   access.check_has_deposit(database.state(), caller.id)
   headroom.measure().check()
   check_body_is_the_file(request)
+  file = spares.with_incoming(
+    incoming => attachments.create(
+      caller,
+      caller.id,
+      database.upload_folder(),
+      max_file_bytes,
+      () => {
+        chunk = out.next_chunk(request)
+        if chunk is some(bytes) { incoming.add(bytes) } else { incoming.keep_if_stored(caller.id) }
+        chunk
+      },
+      database,
+      (state, tx, new) => {
+        save(edit state, tx, new)
+        new
+      },
+    )
+  )
 
-  var hash = Sha256.new(), kept: File? = none
-  uploaded = attachments.create(
-    caller,
-    caller.id,
-    database.upload_folder(),
-    max_file_bytes,
-    () => {
-      if out.next_chunk(request) is some(chunk) {
-        hash.add(chunk)
-        return chunk
-      }
-
-      kept = whole_copy(caller.id, codec.hex(hash.digest()))
-      if kept is not none { fail error.conflict("It's already stored.") }  // to drop the new copy
-      none
-    },
-    database,
-    (state, tx, file) => {
-      save(edit state, tx, file)
-      describe(file)
-    },
-  ) catch e {
-    describe(kept else fail e)
-  }
-
-  out.send(http.json_of(201, uploaded))
+  out.send(http.json_of(201, Uploaded { sha256: file.sha256, bytes: file.blob.size }))
 }
 
 fn check_body_is_the_file(request: Request) {
@@ -82,7 +72,7 @@ fn check_body_is_the_file(request: Request) {
   }
 }
 
-// A repair takes no more of the quota, so it's allowed even if that has been lowered.
+// Replacing a copy takes no more of the quota, so it's allowed even if that has been lowered.
 fn save(edit state: State, tx: Tx, file: File) {
   key: (Text, Text) = (tx.user_id, file.sha256)
   if state.files.get(key) is some(was) {
@@ -96,30 +86,19 @@ fn save(edit state: State, tx: Tx, file: File) {
   state.files.put(key, file)
 }
 
-fn whole_copy(owner: Str, hash: Str) -> File? {
-  file = try database.state().files.get((owner, hash))
-  if is_whole(file) { file } else { none }
-}
-
-// Reads the file as a download would, which checks each piece of it.
-fn is_whole(file: File) -> Bool {
-  blobs.read(database.upload_folder(), file.blob, 0, file.blob.size, _ => {}) catch _ {
-    return false
-  }
-
-  true
-}
-
 fn download(caller: SignedIn<Text>, edit out: http.Stream, sha256: Str, request: Request) {
   copies = database.read(request, state => access.copies(state, caller.id, sha256))
+  (_, first) = error.found(copies.first())
+  for (owner, _) in copies {
+    if spares.open_whole(owner, sha256) is some(spare) {
+      return spares.send(request, spare, sha256, edit out)
+    }
+  }
 
-  // One requester's damaged copy mustn't hide another's. Checking the last would change nothing.
-  last = error.found(copies.last())
-  file = copies[..copies.size - 1].first_where(is_whole) else last
   attachments.send(
     request,
     database.upload_folder(),
-    file,
+    first,
     "application/octet-stream",
     "file",
     edit out,

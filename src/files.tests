@@ -28,6 +28,40 @@ test "a broken download resumes, even if the file was uploaded again" with scena
   })
 }
 
+test "a download resumes however often its file is uploaded, and leaves one spare" with scenarios {
+  header = each("if-range", "if-match")
+  with_server(() => {
+    shop = requester("shop", 1)
+    var versions = List<Text>()
+    for _ in 0..3 {
+      url = "/files/{scenes.add_file(shop, "abcdef")}"
+      versions.push(shop.get(url).header("etag"))
+      power_loss()
+      start([])
+      for version in versions {
+        rest = shop.with_header("range", "bytes=4-").with_header(header, version).get(url)
+        expect rest.status() == 206 and rest.body == "ef" and rest.header("etag") == version
+      }
+    }
+
+    expect spare_count() == 1
+  })
+}
+
+test "a download resumes while its file is being uploaded again" with scenarios {
+  with_server(() => {
+    shop = requester("shop", 1)
+    url = "/files/{scenes.add_file(shop, "abcdef")}"
+    resuming =
+      shop.with_header("range", "bytes=4-").with_header("if-range", shop.get(url).header("etag"))
+    (_, rest) = simulate(
+      only: [],
+      () => tasks.all(() => scenes.add_file(shop, "abcdef"), () => resuming.get(url)),
+    )
+    expect rest.status() == 206 and rest.body == "ef"
+  })
+}
+
 test "a download resumes after an answer, though two requesters uploaded its file" with scenarios {
   with_server(() => {
     for name in ["shop", "rival"] {
@@ -111,6 +145,10 @@ fn stored_paths(bytes: Size) -> List<Text> {
   })
 }
 
+fn spare_count() -> Int {
+  main_host().edit_disk(disk => disk.files.count((path, _) => path.contains("/spares/")))
+}
+
 fn damage(path: Str, how: Damage) {
   var contents = read_file_bytes(path) else return
   match how {
@@ -162,12 +200,14 @@ test "whatever fails, a repair that got 201 is kept" with scenarios {
     if replies.any(reply => reply.end is :status(201)) {
       expect shop.get("/files/{file}").body == photo
     }
+
+    expect spare_count() <= 1
   })
 }
 
 // Each of them has uploaded the same file, and Amina holds a task of each of the others.
 type Owner = shop | rival | amina
-type FileStep = upload(Owner) | damage(Owner, Damage) | power_cut
+type FileStep = upload(Owner) | damage(Owner, Damage) | damage_spare(Owner, Damage) | power_cut
 type FileSteps = List<FileStep> where it.size <= 6
 
 table Length | bytes: Size {
@@ -177,12 +217,19 @@ table Length | bytes: Size {
 }
 
 // A member's copy. It's whole from when their upload gets 201 until it's damaged.
-data Upload { owner: TestClient, path: Text = "", is_whole: Bool = false }
+data Upload { owner: TestClient, path: Text = "", is_whole: Bool = false, has_spare: Bool = false }
+
+fn Upload.damage_spare(edit self, file: Str, how: Damage) {
+  member = @owner.get("/account").text_at("member")
+  damage("data/spares/{member}-{file}", how)
+  @has_spare = false
+}
 
 fn Upload.send(edit self, contents: Str) -> Text {
   before = stored_paths(0)
   reply = @owner.with_header("idempotency-key", "the same").post("/files", contents, :text)
   expect reply.status() == 201 and reply.int_at("bytes") == contents.size
+  @has_spare = not @path.is_empty()
   if stored_paths(0).first_where(path => not before.has(path)) is some(added) { @path = added }
   @is_whole = true
   reply.text_at("sha256")
@@ -213,8 +260,10 @@ test "a file downloads whole, and resumes, from its last upload until it's damag
         }
         :damage(who, how) => {
           damage(copies[Int(who)].path, how)
+          copies[Int(who)].damage_spare(file, how)
           copies[Int(who)].is_whole = false
         }
+        :damage_spare(who, how) => copies[Int(who)].damage_spare(file, how)
         :power_cut => {
           power_loss()
           start([])
@@ -222,7 +271,13 @@ test "a file downloads whole, and resumes, from its last upload until it's damag
       }
 
       for who in Owner.all {
-        is_owed = copies[Int(who)].is_whole or (who is :amina and copies.any(it => it.is_whole))
+        // Amina is sent the shop's copy, unless one of the three has been uploaded again.
+        is_owed = if who is :amina {
+          copies[0].is_whole or copies.any(it => it.has_spare)
+        } else {
+          copies[Int(who)].is_whole
+        }
+
         if not is_owed { continue }
         reply = copies[Int(who)].owner.get(url)
         expect reply.end is :status(200) and reply.body == contents
@@ -263,7 +318,7 @@ test "two uploads can't use the same room in the quota" with scenarios {
     start(["FILE_QUOTA_BYTES=3"])
     shop = requester("shop", 1)
     outcomes = simulate(only: [], () => tasks.map_index(2, i => try_upload(shop, "{i}", 3)))
-    expect outcomes.sorted() == ["over_quota", "stored"]
+    expect outcomes.sorted() == ["over_quota", "stored"] and spare_count() == 0
   })
 }
 

@@ -18,6 +18,7 @@ import ./operators
 import ./packs
 import ./policy
 import ./requests
+import ./spares
 import ./state { database, operator_role }
 import ./task { Startup }
 import ./transfers
@@ -52,6 +53,7 @@ fn main() {
       settings.Given = settings.give(in_force),
       settings.Given = settings.give(Startup { at: Clock.now() }) {  // once the data is loaded
     operators.appoint_from_settings()
+    spares.remove_incoming()
     cores.each(config.core_count(port), _ => {
       http.serve(
         host,

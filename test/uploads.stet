@@ -22,7 +22,11 @@ fn main() {
   server = steps.start([exec.Variable { name: "FILE_QUOTA_BYTES", value: "1200000000" }])
   for number in 10..12 { check_upload(shop, largest(number), 201) }
   check_upload(shop, "x", 403)
-  check_upload(shop, largest(0), 201)
+  again = steps.upload(shop, largest(0))
+  if shop.request("/files/{again}", web.Request { max_body: 100_000_000 }).body
+      != largest(0).bytes {
+    panic("a file that was uploaded again didn't download whole")
+  }
 
   _ = exec.stop(server, :kill, 0s)
 }
