@@ -133,6 +133,16 @@ test "a part of a file, or one that's compressed or in a form, is refused" with 
   })
 }
 
+test "an upload to a full disk is refused, and leaves nothing behind" with scenarios {
+  free_bytes = each(0, 4_000)
+  with_server(() => {
+    shop = requester("shop", 1)
+    main_host().edit_disk(disk => { disk.free_bytes = free_bytes })
+    expect shop.post("/files", "abc".repeat(1_000), :text).status() == 507
+    expect spare_count() == 0 and stored_paths(0).is_empty()
+  })
+}
+
 type Damage = cut_short | deleted | changed | emptied | lost_last_byte | lengthened
 
 // The paths of the stored files that are at least this long.
