@@ -3,7 +3,8 @@
 An HTTP service that puts together packs of paid, offline work to fit a phone's storage and data.
 Requesters post photo and voice checks. A phone reports its free space, its data allowance and the
 files that it has, and gets a pack that reuses those files where it can. Answers come back a few at
-a time, and each is paid as it arrives. Money is in kobo.
+a time, and each is paid into the worker's balance as it arrives. Balances are in kobo. Real money
+moves outside the service, and the operator records each deposit and payout.
 
 ## Running it
 
@@ -162,14 +163,14 @@ jobs with 1,000 answers each took 0.2 s.
 
 Each held task keeps 6 KB of memory free for its answer. New files, jobs and packs get 507 once the
 rows and that room come to 70% of `STET_MEMORY`, which is the machine's memory unless it's set.
-Answered tasks have no quota and are never deleted, so the operator has to watch the memory, as well
-as the disk. A full disk refuses work that's on time.
+Accounts, files, jobs and answers are never deleted, and answered tasks have no quota, so the
+operator has to watch the memory, as well as the disk. A full disk refuses work that's on time.
 
 ## What's proved and what's tested
 
 The proofs take the store, HTTP and sign-in libraries on trust. They don't rule out a panic, a
 timeout or a failed save, after which a phone has to send its request again. While the memory or the
-disk is full, that may fail too, and work that isn't saved in time goes unpaid (see REVIEWS.md).
+disk is full, that may fail too, and work that isn't saved in time goes unpaid.
 
 **Proved for every route and job,** and checked again before each save (src/invariants.stet):
 - A new pack's pay is the sum of its stored tasks' pay, and covers its data cost plus the operator's
