@@ -70,7 +70,7 @@ test "choices reach the phone, count toward its bytes, and are the only answers"
 test "a job without choices is sent without them, and takes any answer" with scenarios {
   with_server(() => {
     (shop, amina) = (requester("shop", 100_000), sign_up("amina"))
-    expect not post_questions(shop, questions(5), pay: 500, choices: none).contains("choices")
+    expect not post_job(shop, 5, 500).contains("choices")
     pack = ask(amina)
     expect pack.int_at("download_bytes") == 1_485 and not pack.contains("choices")
     expect answer(amina, task_ids(pack), "x").int_at("balance_kobo") == 2_500

@@ -57,7 +57,7 @@ test "a bar counts all of one requester's jobs, even canceled ones, and no other
   with_server(() => {
     (shop, amina) = (requester("shop", 100_000), sign_up("amina"))
     other = if is_one_requester { shop } else { requester("rival", 100_000) }
-    plain = post_questions(shop, questions(2), choices: none).text_at("id")
+    plain = post_job(shop, 2, 2_500).text_at("id")
     canceled = post_questions(shop, checks(2, "no")).text_at("id")
     last = post_questions(other, checks(1, "no")).text_at("id")
     ids = task_ids(ask(amina))

@@ -4,8 +4,7 @@ import server/request_search
 import server/scenarios { TestClient, move_clock, power_loss, start, wait }
 import ./scenes {
   Question, add_file, answer, ask, balance, listed_ids, listed_pay, log_in, post_job,
-  post_questions, post_tasks, redo_job, requester, set_pay, sign_up, task_ids, transfer,
-  with_server,
+  post_questions, redo_job, requester, set_pay, sign_up, task_ids, transfer, with_server,
 }
 
 // Three of them have been redone, and one is still to be. No task is left waiting.
@@ -20,7 +19,7 @@ fn leave_suspect_tasks(shop: TestClient, name: Str, photo: Str) {
   _ = ask(careless, allowance: 1_990, stored: [photo])
   _ = answer(careless, ids[..3], yes)
   _ = shop.post("/jobs/{redo_job(shop, job).text_at("id")}/cancel", "")
-  _ = answer(careless, ids[3..], yes)
+  expect answer(careless, ids[3..], yes).json_at("outcomes") == `["paid"]`
 }
 
 // A customer here is a requester, and a worker who holds all of their remaining tasks.
@@ -31,7 +30,8 @@ fn set_up_customer(name: Str) -> Customer {
   unwanted = post_job(shop, 1, 3_000, [photo]).text_at("id")
   _ = shop.post("/jobs/{unwanted}/cancel", "")
   leave_suspect_tasks(shop, name, photo)
-  job = post_tasks(shop, 2_000, [[photo], [photo]], prompt: "Is this {name}?").text_at("id")
+  question = Question { prompt: "Is this {name}?", files: [photo] }
+  job = post_questions(shop, [question, question], 2_000, choices: none).text_at("id")
   _ = set_pay(shop, job, 3_000)
 
   // Any worker may take any requester's tasks, which would rightly mix two customers. So this phone
@@ -54,7 +54,7 @@ fn set_up_busy_customer(name: Str) -> Customer {
   partner = requester("{name}partner", 3_000)
   clip = add_file(partner, "a clip for {name}")
   _ = post_job(partner, 1, 3_000, [clip])
-  _ = ask(customer.people[0], allowance: 1_200, stored: [clip])
+  expect task_ids(ask(customer.people[0], allowance: 1_200, stored: [clip])).size == 1
   customer
 }
 
@@ -119,9 +119,9 @@ fn shop_balance(model: [ModelTask]) -> Int {
 fn ModelTask.is_held_by(self, worker: Worker) -> Bool { @fate is :held(by, _) and by == worker }
 
 fn post_three(shop: TestClient) -> List<ModelTask> {
-  job = post_job(shop, 3, 3_000).text_at("id")
-  listed = shop.get("/jobs/{job}/tasks")
-  List.filled_by(3, i => ModelTask { id: listed.text_at("items.{i}.id"), job })
+  posted = post_job(shop, 3, 3_000)
+  expect posted.int_at("tasks") == 3
+  listed_ids(shop, posted).map(id => ModelTask { id, job: posted.text_at("id") })
 }
 
 fn check_post(edit model: List<ModelTask>, shop: TestClient, quota: Quota) {

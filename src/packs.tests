@@ -1,7 +1,8 @@
 import tasks
 import server/scenarios { Reply, kill, move_clock, start, wait }
 import ./scenes {
-  add_file, add_sized_file, ask, post_job, post_tasks, requester, sign_up, task_ids, with_server,
+  Question, add_file, add_sized_file, ask, listed_ids, post_job, post_questions, requester, sign_up,
+  task_ids, with_server,
 }
 import ./task { Answer, AnswerText, Startup, Status }
 
@@ -14,18 +15,17 @@ test "all that a phone receives fits in the bytes that it stated" with scenarios
   with_server(() => {
     (shop, amina) = (requester("shop", 100_000), sign_up("amina"))
     catalog = add_file(shop, "c".repeat(10_000))
-    needs: List<List<Text>> =
-      ["1", "2", "3", "4"].map(n => [catalog, add_file(shop, n.repeat(3_000))])
-
-    // JSON makes this six times as long.
-    _ = post_tasks(shop, 2_000, needs, prompt: "?" + "\u{1}".repeat(999))
+    photos = ["1", "2", "3", "4"].map(n => add_file(shop, n.repeat(3_000)))
+    prompt = "?" + "\u{1}".repeat(999)  // JSON makes this six times as long.
+    asked = photos.map(photo => Question { prompt, files: [catalog, photo] })
+    _ = post_questions(shop, asked, 2_000, choices: none)
 
     pack = ask(amina, free, allowance)
     expect task_ids(pack).size == 2 and pack.int_at("downloads.size") == 3
     files = List.filled_by(3, i => amina.get("/files/{pack.text_at("downloads.{i}.sha256")}"))
     expect files.sum(file => file.body.size) == 16_000
     expect size_on_wire(pack) + files.sum(size_on_wire) <= pack.int_at("download_bytes") <= 35_000
-    expect amina.get("/files/{needs[3][1]}").status() == 404
+    expect amina.get("/files/{photos[3]}").status() == 404
   })
 }
 
@@ -56,8 +56,8 @@ test "a job that fits and pays isn't hidden by a bulkier one and a cheaper one" 
   with_server(() => {
     shop = requester("shop", 100_000)
     for (pay, photo_bytes) in [(500, 10_000), (900, 45_000)] {
-      photos: List<List<Text>> = List.filled_by(5, i => [add_file(shop, "{i}".repeat(photo_bytes))])
-      _ = post_tasks(shop, pay, photos)
+      photos = List.filled_by(5, i => add_file(shop, "{i}".repeat(photo_bytes)))
+      _ = post_questions(shop, photos.map(photo => Question { files: [photo] }), pay, choices: none)
     }
 
     _ = post_job(shop, 5, 100)
@@ -75,11 +75,9 @@ fn post_with_photos(
   photo_bytes: Size,
 ) -> List<Text> {
   shared_file = add_sized_file(shop, "catalog", catalog_bytes)
-  needs: List<List<Text>> =
-    List.filled_by(count, i => [shared_file, add_sized_file(shop, "photo {i}", photo_bytes)])
-  job = post_tasks(shop, pay, needs, prompt: "Sealed? yes or no").text_at("id")
-  listed = shop.get("/jobs/{job}/tasks?limit={count}")
-  List.filled_by(count, i => listed.text_at("items.{i}.id"))
+  photos = List.filled_by(count, i => add_sized_file(shop, "photo {i}", photo_bytes))
+  asked = photos.map(photo => Question { files: [shared_file, photo] })
+  listed_ids(shop, post_questions(shop, asked, pay, choices: none))
 }
 
 test "a job that nearly fills the phone isn't hidden by one better-paid task" with scenarios {

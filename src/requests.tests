@@ -2,7 +2,7 @@ import tasks
 import server/scenarios { anonymous, kill, move_clock, start, wait }
 import server/two_worlds
 import ./scenes {
-  add_file, answer, ask, balance, careless_work, checks, listed_ids, post_tasks, redo_job, transfer,
+  add_file, answer, ask, balance, careless_work, checks, listed_ids, Question, redo_job, transfer,
   post_job, post_questions, questions, requester, sign_up, task_ids, with_server, set_pay,
   listed_pay,
 }
@@ -188,7 +188,7 @@ test "a redo posts a copy of each suspect task, once" with scenarios {
 
     again = redo_job(shop, job)
     expect again.status() == 201 and again.int_at("tasks") == 5 and balance(shop) == 37_500
-    expect again.contains(`"title":"Seals","pay_kobo":2500,"choices":["yes","no"]`)
+    expect again.contains(`"title":"shop's photos","pay_kobo":2500,"choices":["yes","no"]`)
     (originals, copied) =
       (shop.get("/jobs/{job}/tasks"), shop.get("/jobs/{again.text_at("id")}/tasks"))
     for i in 0..5 {
@@ -232,7 +232,8 @@ test "a canceled job without choices is redone with its files, as its tasks beco
   with_server(() => {
     (shop, amina, bello) = (requester("shop", 100_000), sign_up("amina"), sign_up("bello"))
     files: List<Text> = [add_file(shop, "catalog"), add_file(shop, "photo")]
-    plain = post_tasks(shop, 2_500, [files, files[..1]], prompt: "Which brand?")
+    asked = [2, 1].map(count => Question { prompt: "Which brand?", files: files[..count] })
+    plain = post_questions(shop, asked, choices: none)
     (job, ids) = (plain.text_at("id"), listed_ids(shop, plain))
     checked = listed_ids(shop, post_questions(shop, checks(3, "no")))
     _ = ask(amina)
@@ -266,7 +267,7 @@ test "whatever fails, redos that are sent at once copy each task once" with scen
 test "a rise brings a cheap job to a newcomer" with scenarios {
   with_server(() => {
     (shop, amina) = (requester("shop", 100_000), sign_up("amina"))
-    posted = post_questions(shop, questions(40), 50, choices: none)
+    posted = post_job(shop, 40, 50)
     expect balance(shop) == 98_000 and ask(amina).text_at("error") == "no_pack"
 
     raised = set_pay(shop, posted.text_at("id"), 500)
@@ -284,7 +285,7 @@ test "a rise brings a cheap job to a newcomer" with scenarios {
 test "a cut is returned once, and answered tasks keep their pay" with scenarios {
   with_server(() => {
     (shop, amina, bello) = (requester("shop", 100_000), sign_up("amina"), sign_up("bello"))
-    posted = post_questions(shop, questions(10), choices: none)
+    posted = post_job(shop, 10, 2_500)
     job = posted.text_at("id")
     _ = answer(amina, task_ids(ask(amina)))
     expect balance(shop) == 75_000
@@ -304,7 +305,7 @@ test "a cut is returned once, and answered tasks keep their pay" with scenarios 
 test "a rise needs the whole balance for it, and a job that isn't canceled" with scenarios {
   with_server(() => {
     shop = requester("shop", 100_000)
-    job = post_questions(shop, questions(10), choices: none).text_at("id")
+    job = post_job(shop, 10, 2_500).text_at("id")
     too_much = set_pay(shop, job, 10_001)
     expect too_much.status() == 402 and too_much.text_at("error") == "low_balance"
     expect shop.get("/jobs/{job}").int_at("pay_kobo") == 2_500
@@ -325,7 +326,7 @@ test "a rise needs the whole balance for it, and a job that isn't canceled" with
 test "a bad pay, or someone else's, changes nothing" with scenarios {
   with_server(() => {
     (shop, amina) = (requester("shop", 100_000), sign_up("amina"))
-    job = post_questions(shop, questions(10), choices: none).text_at("id")
+    job = post_job(shop, 10, 2_500).text_at("id")
     for pay in [0, -1, 100_000_001] { expect set_pay(shop, job, pay).status() == 400 }
     for body in [`{"pay_kobo":2.5}`, `{}`] {
       expect shop.post("/jobs/{job}/pay", body).status() == 400
@@ -341,9 +342,9 @@ test "a change of pay uses no quota, and tasks keep their ids and their place" w
   with_server(() => {
     start(["TASK_QUOTA=10"])
     (shop, amina) = (requester("shop", 100_000), sign_up("amina"))
-    first = post_questions(shop, questions(5), 500, choices: none)
+    first = post_job(shop, 5, 500)
     ids = listed_ids(shop, first)
-    _ = post_questions(shop, questions(5), 900, choices: none)
+    _ = post_job(shop, 5, 900)
     expect set_pay(shop, first.text_at("id"), 900).status() == 200 and balance(shop) == 91_000
     expect task_ids(ask(amina)) == ids
   })

@@ -47,56 +47,35 @@ pub fn add_sized_file(owner: TestClient, name: Str, bytes: Size) -> Text {
   add_file(owner, name.pad_end(bytes))
 }
 
-data NewTask is json.Json { prompt: Text, files: List<Text> }
-
-// Posts a job with a task for each list of files.
-pub fn post_tasks(
-  owner: TestClient,
-  pay: Int,
-  needs: [List<Text>],
-  prompt: Str = "Is it clear?",
-) -> Reply {
-  listed = needs.map(files => NewTask { prompt, files })
-  owner.post(
-    "/jobs",
-    json.object()
-      .put("title", "{owner.name}'s photos")
-      .put("pay_kobo", pay)
-      .put("tasks", listed)
-      .finish(),
-  )
-}
-
-// Posts a job whose tasks all need the same files.
-pub fn post_job(owner: TestClient, count: Size, pay: Int, files: [Text] = []) -> Reply {
-  post_tasks(owner, pay, List.filled(count, copy files))
-}
-
 pub data Question is json.Json {
   prompt: Text = "Sealed? yes or no",
   files: List<Text> = [],
   expected: Text? = none,
 }
 
+data NewJob is json.Json { title: Text, pay_kobo: Int, choices: List<Text>?, tasks: List<Question> }
+
+// The title has its owner's name unless it's given, so that the access test can tell whose it is.
 pub fn post_questions(
   owner: TestClient,
   questions: [Question],
   pay: Int = 2_500,
   choices: List<Text>? = ["yes", "no"],
+  title: Text? = none,
 ) -> Reply {
-  owner.post("/jobs", json.encode(Questions {
-    title: "Seals",
+  job = NewJob {
+    title: title else "{owner.name}'s photos",
     pay_kobo: pay,
     choices,
     tasks: questions,
-  }))
+  }
+
+  owner.post("/jobs", json.encode(job))
 }
 
-data Questions is json.Json {
-  title: Text,
-  pay_kobo: Int,
-  choices: List<Text>?,
-  tasks: List<Question>,
+// Posts a job without choices, whose tasks all need the same files.
+pub fn post_job(owner: TestClient, count: Size, pay: Int, files: [Text] = []) -> Reply {
+  post_questions(owner, List.filled(count, Question { files }), pay, choices: none)
 }
 
 pub fn questions(count: Size) -> List<Question> { List.filled(count, Question {}) }
