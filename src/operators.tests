@@ -1,7 +1,6 @@
-import json
-import server/scenarios { Reply, TestClient, anonymous, as_user, checkpoint, start }
+import server/scenarios { TestClient, checkpoint, start }
 import ./main
-import ./scenes { balance, sign_up, with_server }
+import ./scenes { balance, deposit, log_in, sign_up, try_enter, with_server }
 
 const first_password = "operator password"
 
@@ -12,57 +11,38 @@ fn restart(name: Str, password: Str) -> Bool {
   since.was_logged("WARNING")
 }
 
-fn try_login(name: Str, password: Str) -> Reply {
-  anonymous().post("/login", json.object().put("name", name).put("password", password).finish())
-}
-
-fn log_in(name: Str, password: Str) -> TestClient {
-  as_user(name).with_login(try_login(name, password))
-}
-
-// Returns the status.
-fn deposit(by: TestClient, member: TestClient, kobo: Int) -> Int {
-  body = json.object()
-    .put("reference", "{by.name} {balance(member)}")
-    .put("member", member.get("/account").text_at("member"))
-    .put("direction", "deposit")
-    .put("kobo", kobo)
-    .finish()
-  by.post("/transfers", body).status()
-}
-
 test "a new password shuts out the old one and its tokens" with scenarios {
   with_server(() => {
     (shop, leaked) = (sign_up("shop"), log_in("operator", first_password))
-    expect deposit(leaked, shop, 10_000) == 201
+    expect deposit(shop, 10_000, by: leaked) == 201
 
     expect not restart("operator", "another long password")
-    expect try_login("operator", first_password).status() == 401
-    expect deposit(leaked, shop, 1) == 401
-    expect deposit(log_in("operator", "another long password"), shop, 5_000) == 201
+    expect try_enter("/login", "operator", first_password).status() == 401
+    expect deposit(shop, 1, by: leaked) == 401
+    expect deposit(shop, 5_000, by: log_in("operator", "another long password")) == 201
     expect balance(shop) == 15_000
 
     expect restart("operator", "short")
-    expect deposit(log_in("operator", "another long password"), shop, 1) == 201
+    expect deposit(shop, 1, by: log_in("operator", "another long password")) == 201
     expect not restart("", "")
-    expect deposit(log_in("operator", "another long password"), shop, 1) == 201
+    expect deposit(shop, 1, by: log_in("operator", "another long password")) == 201
   })
 }
 
 test "a new operator replaces the old one, but can't be an ordinary member" with scenarios {
   with_server(() => {
     shop = sign_up("shop")
-    expect deposit(log_in("operator", first_password), shop, 10_000) == 201
+    expect deposit(shop, 10_000, by: log_in("operator", first_password)) == 201
 
     expect not restart("hauwa", first_password)
-    expect deposit(log_in("hauwa", first_password), shop, 5_000) == 201
+    expect deposit(shop, 5_000, by: log_in("hauwa", first_password)) == 201
     former = log_in("operator", first_password)
-    expect deposit(former, shop, 1) == 403 and former.get("/accounts").status() == 403
+    expect deposit(shop, 1, by: former) == 403 and former.get("/accounts").status() == 403
     expect balance(shop) == 15_000
 
     expect restart("shop", "another long password")
-    expect deposit(log_in("shop", "shop password"), shop, 1) == 403
-    expect deposit(log_in("hauwa", first_password), shop, 1) == 201
+    expect deposit(shop, 1, by: log_in("shop", "shop password")) == 403
+    expect deposit(shop, 1, by: log_in("hauwa", first_password)) == 201
   })
 }
 
@@ -99,7 +79,7 @@ test "whatever fails during a start, there's just one operator" with scenarios {
     former = log_in("operator", first_password)
     simulate(() => start(["OPERATOR_NAME=hauwa"]))
     _ = restart("", "")
-    has_hauwa = try_login("hauwa", first_password).status() == 200
+    has_hauwa = try_enter("/login", "hauwa", first_password).status() == 200
     expect former.get("/accounts").status() == if has_hauwa { 403 } else { 200 }
     if has_hauwa {
       expect log_in("hauwa", first_password).get("/accounts").status() == 200
@@ -156,7 +136,7 @@ fn Model.start(edit self, name: Name, password: Password) -> Bool {
 fn Model.check(edit self, shop: TestClient) {
   for name, password in @passwords {
     for other in Password.all.filter(it => it.is_allowed and it.setting != password) {
-      expect try_login(name, other.setting).status() == 401
+      expect try_enter("/login", name, other.setting).status() == 401
     }
 
     @tokens.push((log_in(name, password), true))
@@ -164,7 +144,7 @@ fn Model.check(edit self, shop: TestClient) {
 
   for (client, works) in @tokens {
     expected = if not works { 401 } else if client.name == @operator { 201 } else { 403 }
-    expect deposit(client, shop, 1) == expected
+    expect deposit(shop, 1, by: client) == expected
   }
 }
 

@@ -8,19 +8,33 @@ pub fn with_server(scene: fn()) {
   scenarios.run(main.main, settings: settings, scene)
 }
 
-fn enter(path: Str, name: Str) -> TestClient {
-  as_user(name).with_login(anonymous().post(path, "name={name}&password={name}+password", :form))
+fn password_of(name: Str) -> Text { "{name} password" }
+
+// Sends a name and a password to /join or /login.
+pub fn try_enter(path: Str, name: Str, password: Str) -> Reply {
+  anonymous().post(path, "name={name.percent_encode()}&password={password.percent_encode()}", :form)
 }
 
-pub fn sign_up(name: Str) -> TestClient { enter("/join", name) }
+pub fn sign_up(name: Str) -> TestClient {
+  as_user(name).with_login(try_enter("/join", name, password_of(name)))
+}
 
-pub fn log_in(name: Str) -> TestClient { enter("/login", name) }
+pub fn log_in(name: Str, password: Text? = none) -> TestClient {
+  as_user(name).with_login(try_enter("/login", name, password else password_of(name)))
+}
 
 pub fn operator() -> TestClient { log_in("operator") }
 
 pub fn balance(member: TestClient) -> Int { member.get("/account").int_at("balance_kobo") }
 
-pub fn transfer(reference: Str, member: TestClient, direction: Str, kobo: Int) -> Reply {
+// The operator sends it, unless `by` is given.
+pub fn transfer(
+  reference: Str,
+  member: TestClient,
+  direction: Str,
+  kobo: Int,
+  by: TestClient? = none,
+) -> Reply {
   id = member.get("/account").text_at("member")
   body = json.object()
     .put("reference", reference)
@@ -28,12 +42,17 @@ pub fn transfer(reference: Str, member: TestClient, direction: Str, kobo: Int) -
     .put("direction", direction)
     .put("kobo", kobo)
     .finish()
-  operator().post("/transfers", body)
+  (by else operator()).post("/transfers", body)
 }
 
-pub fn requester(name: Str, deposit: Int) -> TestClient {
+// Its reference is made from the member's name and balance. Returns the status.
+pub fn deposit(member: TestClient, kobo: Int, by: TestClient? = none) -> Int {
+  transfer("{member.name} {balance(member)}", member, "deposit", kobo, by).status()
+}
+
+pub fn requester(name: Str, kobo: Int) -> TestClient {
   member = sign_up(name)
-  expect transfer(name, member, "deposit", deposit).status() == 201
+  expect deposit(member, kobo) == 201
   member
 }
 
