@@ -1,6 +1,7 @@
 import tasks
 import server/scenarios {
-  TestClient, main_host, power_loss, read_file_bytes, remove_file, send_sigterm, start, write_file,
+  Reply, TestClient, main_host, power_loss, read_file_bytes, remove_file, send_sigterm, start,
+  write_file,
 }
 import ./scenes { answer, ask, post_job, requester, sign_up, task_ids, with_server }
 
@@ -16,15 +17,20 @@ test "a file is named by its contents, and outlasts a power cut" with scenarios 
   })
 }
 
+// Asks for all but the first four bytes, as a phone does whose download of this version broke off.
+fn resume(member: TestClient, url: Str, version: Str, header: Str = "if-range") -> Reply {
+  member.with_header("range", "bytes=4-").with_header(header, version).get(url)
+}
+
+fn is_the_rest(reply: Reply, bytes: Str) -> Bool { reply.status() == 206 and reply.body == bytes }
+
 test "a broken download resumes, even if the file was uploaded again" with scenarios {
   with_server(() => {
     shop = requester("shop", 1)
     file = scenes.add_file(shop, "abcdef")
     version = shop.get("/files/{file}").header("etag")
     expect scenes.add_file(shop, "abcdef") == file
-    rest =
-      shop.with_header("range", "bytes=4-").with_header("if-range", version).get("/files/{file}")
-    expect rest.status() == 206 and rest.body == "ef"
+    expect is_the_rest(resume(shop, "/files/{file}", version), "ef")
   })
 }
 
@@ -39,8 +45,8 @@ test "a download resumes however often its file is uploaded, and leaves one spar
       power_loss()
       start([])
       for version in versions {
-        rest = shop.with_header("range", "bytes=4-").with_header(header, version).get(url)
-        expect rest.status() == 206 and rest.body == "ef" and rest.header("etag") == version
+        rest = resume(shop, url, version, header)
+        expect is_the_rest(rest, "ef") and rest.header("etag") == version
       }
     }
 
@@ -52,13 +58,12 @@ test "a download resumes while its file is being uploaded again" with scenarios 
   with_server(() => {
     shop = requester("shop", 1)
     url = "/files/{scenes.add_file(shop, "abcdef")}"
-    resuming =
-      shop.with_header("range", "bytes=4-").with_header("if-range", shop.get(url).header("etag"))
+    version = shop.get(url).header("etag")
     (_, rest) = simulate(
       only: [],
-      () => tasks.all(() => scenes.add_file(shop, "abcdef"), () => resuming.get(url)),
+      () => tasks.all(() => scenes.add_file(shop, "abcdef"), () => resume(shop, url, version)),
     )
-    expect rest.status() == 206 and rest.body == "ef"
+    expect is_the_rest(rest, "ef")
   })
 }
 
@@ -74,8 +79,7 @@ test "a download resumes after an answer, though two requesters uploaded its fil
     path = "/files/{pack.text_at("downloads.0.sha256")}"
     version = amina.get(path).header("etag")
     _ = answer(amina, task_ids(pack)[..1])
-    rest = amina.with_header("range", "bytes=4-").with_header("if-range", version).get(path)
-    expect rest.status() == 206 and rest.body == "ef"
+    expect is_the_rest(resume(amina, path, version), "ef")
   })
 }
 
@@ -99,10 +103,9 @@ test "in any order of answers, a file can be resumed for just as long as a task 
     for done, at in order {
       _ = answer(amina, [ids[at]])
       for i, file in files {
-        resuming = amina.with_header("range", "bytes=4-").with_header("if-range", versions[i])
-        rest = resuming.get("/files/{hashes[file]}")
+        rest = resume(amina, "/files/{hashes[file]}", versions[i])
         if order[done + 1..].any(later => file.contains("{later}")) {
-          expect rest.status() == 206 and rest.body == file
+          expect is_the_rest(rest, file)
         } else {
           expect rest.status() == 404
         }
@@ -265,8 +268,7 @@ test "a file downloads whole, and resumes, from its last upload until it's damag
           can_resume = stored.is_whole and who is not :amina and length is not :empty
           version = if can_resume { stored.owner.get(url).header("etag") } else { "" }
           expect stored.send(contents) == file
-          resuming = stored.owner.with_header("range", "bytes=4-").with_header("if-range", version)
-          if can_resume { expect resuming.get(url).status() == 206 }
+          if can_resume { expect resume(stored.owner, url, version).status() == 206 }
         }
         :damage(who, how) => {
           damage(copies[Int(who)].path, how)
