@@ -1,74 +1,79 @@
-// Tests of the step that turns what a search found into a pack. The scenes are in
-// pack_scenes.tests.
+// Tests of the step that turns what a search found into a pack. See also pack_scenes.tests.
 import ./queues { Catalog, DrawnJobs, Small, answer_checks, bytes_and_net, catalog, queue_of }
 import ./task { Startup }
+import ./units { Pay }
 
-test "a phone is told to ask again if its shortlist has gone to others" {
-  terms = Terms { free_bytes: 9_000, allowance_bytes: 9_000, kobo_per_mb: 50, margin: 0 }
-  phone = Phone { terms, stored: Set() }
+// Amina's request for a pack, in its two steps, so that a test can change the queue between them.
+data Asking { state: State, phone: Phone }
+
+// The shop has a task waiting at each of these pays, with its position as its id. Tasks that pay
+// the same are one job. Data is free, and they all fit.
+fn Asking.new(pays: [Pay], margin: Kobo) -> Asking {
   var state = State {}
-  state.tasks.put("t", Task { job: "job", requester: "shop", pay: 100, prompt: "?", files: [] })
-  found = search.for_phone(state, "amina", phone, 5)
-  expect choose(state, "amina", found, phone, 5).task_ids == ["t"]
-
-  hold = Hold { worker: "bello", pack: "pack", deadline: Moment.epoch() }
-  state.tasks.put("t", Task { ..state.task("t"), status: :held(hold) })
-  expect choose(state, "amina", found, phone, 5) fails e and "{e.text()}".contains("Ask again")
-}
-
-test "a phone asks again, and doesn't go over its limit, if the better-paid tasks have gone" {
-  terms = Terms { free_bytes: 9_000, allowance_bytes: 9_000, kobo_per_mb: 0, margin: 100 }
-  phone = Phone { terms, stored: Set() }
-  var state = State {}
-  for i, pay in [100] + List.filled(10, 10) {
+  for i, pay in pays {
     state.tasks.put("{i}", Task { job: "{pay}", requester: "shop", pay, prompt: "?", files: [] })
   }
 
-  found = search.for_phone(state, "amina", phone, 5)
-  state.tasks.put("0", Task { ..state.task("0"), status: :canceled })
-  expect choose(state, "amina", found, phone, 5) fails e and "{e.text()}".contains("Ask again")
-  expect search_and_choose(state, "amina", phone, 5)?.task_ids.size == 10
+  terms = Terms { free_bytes: 90_000, allowance_bytes: 90_000, kobo_per_mb: 0, margin }
+  Asking { state, phone: Phone { terms, stored: Set() } }
+}
+
+fn Asking.search(self, limit: TaskLimit = 5) -> Found {
+  search.for_phone(@state, "amina", @phone, limit)
+}
+
+fn Asking.choose(self, found: Found, limit: TaskLimit = 5) -> Offer {
+  choose(@state, "amina", found, @phone, limit)
+}
+
+fn Asking.is_told(self, words: Str, found: Found, limit: TaskLimit = 5) -> Bool {
+  _ = @choose(found, limit) catch refusal { return "{refusal.text()}".contains(words) }
+  false
+}
+
+test "a phone is told to ask again if its shortlist has gone to others" {
+  var asking = Asking([100], margin: 0)
+  found = asking.search()
+  expect asking.choose(found).task_ids == ["0"]
+
+  hold = Hold { worker: "bello", pack: "pack", deadline: Moment.epoch() }
+  asking.state.tasks.put("0", Task { ..asking.state.task("0"), status: :held(hold) })
+  expect asking.is_told("Ask again", found)
+}
+
+test "a phone asks again, and doesn't go over its limit, if the better-paid tasks have gone" {
+  var asking = Asking([100] + List.filled<Pay>(10, 10), margin: 100)
+  found = asking.search()
+  asking.state.tasks.put("0", Task { ..asking.state.task("0"), status: :canceled })
+  expect asking.is_told("Ask again", found)
+  expect asking.choose(asking.search()).task_ids.size == 10
 }
 
 test "a pack is made at the pay that its tasks have after the search" {
-  terms = Terms { free_bytes: 9_000, allowance_bytes: 9_000, kobo_per_mb: 0, margin: 50 }
-  phone = Phone { terms, stored: Set() }
-  var state = State {}
-  state.tasks.put("t", Task { job: "job", requester: "shop", pay: 100, prompt: "?", files: [] })
-  found = search.for_phone(state, "amina", phone, 5)
-  state.tasks.put("t", state.task("t").repriced(50))
-  expect choose(state, "amina", found, phone, 5).pay == 50
+  var asking = Asking([100], margin: 50)
+  found = asking.search()
+  asking.state.tasks.put("0", asking.state.task("0").repriced(50))
+  expect asking.choose(found).pay == 50
 
-  state.tasks.put("t", state.task("t").repriced(49))
-  expect choose(state, "amina", found, phone, 5) fails e and "{e.text()}".contains("Ask again")
+  asking.state.tasks.put("0", asking.state.task("0").repriced(49))
+  expect asking.is_told("Ask again", found)
 }
 
 test "a phone is told to ask again if its limit grew during the search" {
-  terms = Terms { free_bytes: 90_000, allowance_bytes: 90_000, kobo_per_mb: 0, margin: 40 }
-  phone = Phone { terms, stored: Set() }
-  var state = State {}
-  for i in 0..40 {
-    state.tasks.put("{i}", Task { job: "job", requester: "shop", pay: 1, prompt: "?", files: [] })
-  }
-
-  expect choose(state, "amina", search.for_phone(state, "amina", phone, 20), phone, 40) fails e
-    and "{e.text()}".contains("Ask again")
+  asking = Asking(List.filled<Pay>(40, 1), margin: 40)
+  expect asking.is_told("Ask again", asking.search(limit: 20), limit: 40)
 }
 
 test "a phone is told to ask again if a bar started or was lifted during the search" {
-  terms = Terms { free_bytes: 9_000, allowance_bytes: 9_000, kobo_per_mb: 50, margin: 0 }
-  phone = Phone { terms, stored: Set() }
-  var state = State {}
-  state.tasks.put("t", Task { job: "job", requester: "shop", pay: 100, prompt: "?", files: [] })
-  before_bar = search.for_phone(state, "amina", phone, 5)
-  answer_checks(edit state, "shop", 3, "yes")
-  expect choose(state, "amina", before_bar, phone, 5) fails e and "{e.text()}".contains("Ask again")
+  var asking = Asking([100], margin: 0)
+  before_bar = asking.search()
+  answer_checks(edit asking.state, "shop", 3, "yes")
+  expect asking.is_told("Ask again", before_bar)
 
-  barred = search.for_phone(state, "amina", phone, 5)
-  expect choose(state, "amina", barred, phone, 5) fails e
-    and "{e.text()}".contains("No waiting work")
-  answer_checks(edit state, "shop", 9, "no")
-  expect choose(state, "amina", barred, phone, 5) fails e and "{e.text()}".contains("Ask again")
+  barred = asking.search()
+  expect asking.is_told("No waiting work", barred)
+  answer_checks(edit asking.state, "shop", 9, "no")
+  expect asking.is_told("Ask again", barred)
 }
 
 test "from any queue, a pack fits, pays, keeps the rules and is no worse than any one task" (

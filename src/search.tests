@@ -98,23 +98,17 @@ data EvenJob { base_pay: u8, photo_kb: u8, catalog_kb: u8? }
 
 fn even_queue(jobs: [EvenJob], tasks_in_each: Size) -> State {
   var state = State {}
-  for number, job in jobs {
-    for _ in 0..tasks_in_each {
-      id = state.tasks.size().zero_pad(5)
-      state.tasks.put(id, Task {
-        job: "{number}",
-        requester: "shop",
-        pay: 1 + Int(job.base_pay) + 2 * Int(job.photo_kb),
-        prompt: "?",
-        files: [
-          FileRef { sha256: "catalog {number}", bytes: Int(job.catalog_kb else 0) * 1_000 },
-          FileRef { sha256: id, bytes: Int(job.photo_kb) * 1_000 },
-        ],
-      })
-    }
+  for job in jobs {
+    pay = 1 + Int(job.base_pay) + 2 * Int(job.photo_kb)
+    (catalog_bytes, photo_bytes) = (Int(job.catalog_kb else 0) * 1_000, Int(job.photo_kb) * 1_000)
+    _ = add_job(edit state, tasks_in_each, pay, catalog_bytes, photo_bytes)
   }
 
   state
+}
+
+fn pack_from(state: State, terms: Terms, limit: TaskLimit) -> Offer? {
+  search_and_choose(state, "amina", Phone { terms, stored: Set() }, limit)
 }
 
 test "where each job could fill a pack, a mix is no worse than any one job" (
@@ -134,7 +128,7 @@ test "where each job could fill a pack, a mix is no worse than any one job" (
 
     if best == 0 { continue }
     terms = Terms { free_bytes: budget, allowance_bytes: budget, kobo_per_mb, margin: best }
-    found = search_and_choose(state, "amina", Phone { terms, stored: Set() }, 5)
+    found = pack_from(state, terms, 5)
     expect found is some(made) and made.net() >= best and made.task_ids.size <= 5
   }
 }
@@ -154,10 +148,6 @@ fn add_uneven_job(edit state: State, number: Size, job: UnevenJob) {
     pay = 200 + Int(job.base_pay)
     state.tasks.put(id, Task { job: "{number}", requester: "shop", pay, prompt: "?", files })
   }
-}
-
-fn pack_from(state: State, terms: Terms, limit: TaskLimit) -> Offer? {
-  search_and_choose(state, "amina", Phone { terms, stored: Set() }, limit)
 }
 
 test "if one job alone would give a pack, so does any queue that it's in" (
