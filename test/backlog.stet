@@ -4,39 +4,27 @@
 import exec
 import json
 import web
-import ./steps { NewTask, Pack }
-
-fn job(count: Size, take task: NewTask) -> Text {
-  json.object()
-    .put("title", "Photos")
-    .put("pay_kobo", 300)
-    .put("tasks", List.filled(count, task))
-    .finish()
-}
+import ./steps { NewJob, NewTask, report }
 
 // Posts as many tasks as the quota allows, in jobs that each have a catalog of 100,000 bytes.
 fn fill_quota(shop: web.Client, name: Str) {
   for number in 0..50 {
     catalog = steps.upload(shop, "{name} {number}".pad_end(100_000))
-    _ = shop.post("/jobs", :json(job(1_000, NewTask { prompt: "Sealed?", files: [catalog] })))
+    _ = steps.post_job(shop, NewJob(1_000, NewTask { files: [catalog] }, pay_kobo: 300))
   }
 
-  one_more = job(1, NewTask { prompt: "Sealed?", files: [] })
+  one_more = json.encode(NewJob(1, pay_kobo: 300))
   if shop.send("/jobs", web.Request { method: "POST", body: :json(one_more) }).status()
       != some(409) {
     panic("a job went past the quota")
   }
 }
 
-fn report(bytes: Int) -> Text {
-  json.object().put("free_bytes", bytes).put("allowance_bytes", bytes).finish()
-}
-
 // Returns how long it took.
 fn be_refused(worker: web.Client) -> Duration {
   asked = Clock.monotonic()
-  call = web.Request { method: "POST", body: :json(report(102_600)) }  // room for four tasks
-  if worker.send("/packs", call).status() != some(409) { panic("four tasks made a pack") }
+  call = web.Request { method: "POST", body: :json(report(102_600)) }  // room for three tasks
+  if worker.send("/packs", call).status() != some(409) { panic("three tasks made a pack") }
   Clock.monotonic() - asked
 }
 
@@ -62,9 +50,7 @@ fn main() {
   time_refusals(amina, bars: 0)
   time_refusals(bello, bars: 1)
   time_refusals(chidi, bars: 2)
-  if amina.post_json<Pack>("/packs", report(1_000_000)).tasks.size != 7 {
-    panic("the pack is the wrong size")
-  }
+  if steps.take_pack(amina, 1_000_000).tasks.size != 7 { panic("the pack is the wrong size") }
 
   _ = exec.stop(server, :kill, 0s)
 }

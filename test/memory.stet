@@ -3,17 +3,7 @@ import exec
 import json
 import tasks
 import web
-import ./steps { Balance, Item, NewTask, Pack, Returned, enter, funded_shop, pay, start }
-
-const report = `{"free_bytes":1000000,"allowance_bytes":1000000}`
-
-fn job(count: Size, prompt: Str) -> Text {
-  json.object()
-    .put("title", "Photos")
-    .put("pay_kobo", pay)
-    .put("tasks", List.filled(count, NewTask { prompt, files: [] }))
-    .finish()
-}
+import ./steps { Item, NewJob, NewTask, Pack, answer_all, funded_shop, pay, post_job, start }
 
 // Returns none if the server has no room.
 fn try_post(member: web.Client, path: Url, body: Str) -> web.Response? {
@@ -23,28 +13,11 @@ fn try_post(member: web.Client, path: Url, body: Str) -> web.Response? {
   sent.require_success(call)
 }
 
-// Returns the worker's balance.
-fn answer(worker: web.Client, pack: Pack, text: Str) -> Int {
-  answers = pack.tasks.map(task => Returned { task: task.id, answer: text })
-  worker.post_json<Balance>("/answers", json.object().put("answers", answers).finish()).balance_kobo
-}
-
-// A worker who has done 315 tasks, and so gets the largest packs.
-fn veteran(shop: web.Client, name: Str) -> web.Client {
-  (_, worker) = enter("/join", name)
-  _ = shop.post("/jobs", :json(job(315, "Clear?")))
-  for _ in 0..6 {
-    _ = answer(worker, worker.post_json<Pack>("/packs", report), "yes")
-  }
-
-  worker
-}
-
 // This costs the shop nothing, since each job is refunded. Returns whether any job was accepted.
 fn post_and_cancel(shop: web.Client) -> Bool {
   var had_room = false
   for count in [1_000, 100, 5] {
-    body = job(count, "x".repeat(1_000))
+    body = json.encode(NewJob(count, NewTask { prompt: "x".repeat(1_000) }))
     while try_post(shop, "/jobs", body) is some(posted) {
       _ = try_post(shop, "/jobs/{posted.parse_json<Item>().id}/cancel", `{}`)
       had_room = true
@@ -64,7 +37,7 @@ fn check_upload_is_refused(shop: web.Client) {
 fn take_packs(workers: [web.Client]) -> List<Pack> {
   var packs = List<Pack>()
   for worker in workers {
-    reply = try_post(worker, "/packs", report) else break
+    reply = try_post(worker, "/packs", steps.report()) else break
     packs.push(reply.parse_json<Pack>())
   }
 
@@ -74,8 +47,9 @@ fn take_packs(workers: [web.Client]) -> List<Pack> {
 fn main() {
   server = start([exec.Variable { name: "STET_MEMORY", value: "128M" }, steps.large_quota()])
   shop = funded_shop()
-  workers = List.filled_by(30, i => veteran(shop, "worker{i}"))
-  for _ in workers { _ = shop.post("/jobs", :json(job(200, "Clear?"))) }
+  for _ in 0..30 { _ = post_job(shop, NewJob(315)) }
+  workers = List.filled_by(30, i => steps.veteran("worker{i}"))
+  for _ in workers { _ = post_job(shop, NewJob(200)) }
 
   early = take_packs(workers[..10])
   if early.size != 10 { panic("a pack was refused though there was room") }
@@ -87,7 +61,7 @@ fn main() {
 
   // Every pack that was given is paid in full, even with the longest answers.
   for i, pack in early + late {
-    if answer(workers[i], pack, "y".repeat(2_000)) != 515 * pay { panic("the pay is wrong") }
+    if answer_all(workers[i], pack, "y".repeat(2_000)) != 515 * pay { panic("the pay is wrong") }
   }
 
   _ = exec.stop(server, :kill, 0s)

@@ -3,11 +3,9 @@
 import exec
 import json { Json }
 import web
-import ./steps { Check, Item, Pack }
+import ./steps { NewJob, NewTask }
 
 data Progress is Json { tasks: Int, checks_right: Int, suspect: Int }
-
-const report = `{"free_bytes":5000000,"allowance_bytes":5000000}`
 
 // JSON makes these six times as long.
 fn long_text(bytes: Size, last: Int) -> Text { "\u{1}".repeat(bytes - 1) + "{last}" }
@@ -25,14 +23,14 @@ fn main() {
   (_, amina) = steps.enter("/join", "amina")
   choices = List.filled_by(8, i => long_text(40, i))
   files = List.filled_by(16, i => steps.upload(shop, "file {i}"))
-  largest = Check { prompt: long_text(1_000, 0), files, expected: choices[7] }
-  job = shop.post_json<Item>("/jobs", steps.job_of_checks(choices, List.filled(1_000, largest))).id
-  before = shop.get_json<steps.Balance>("/account").balance_kobo
+  largest = NewTask { prompt: long_text(1_000, 0), files, expected: choices[7] }
+  job = steps.post_job(shop, NewJob { choices, tasks: List.filled(1_000, largest) })
+  before = steps.balance(shop)
   _ = post(shop, "/jobs/{job}/pay", `{"pay_kobo":100000000}`)
-  taken = before - shop.get_json<steps.Balance>("/account").balance_kobo
+  taken = before - steps.balance(shop)
   if taken != 1_000 * (100_000_000 - steps.pay) { panic("the rise wasn't set aside") }
   for _ in 0..10 {
-    steps.answer_all(amina, amina.post_json<Pack>("/packs", report), choices[7])
+    _ = steps.answer_all(amina, steps.take_pack(amina), choices[7])
   }
 
   if post(shop, "/jobs/{job}/drop-checks").checks_right != 1_000 { panic("a check wasn't counted") }

@@ -4,40 +4,14 @@ import exec
 import json { Json }
 import tasks
 import web
-import ./steps { Item, NewTask, Pack, answer_all, enter, funded_shop }
+import ./steps { NewJob, NewTask, answer_all, enter, funded_shop, post_job, take_pack }
 
 data Earnings is Json { earned_kobo: Int }
 
-const report = `{"free_bytes":20000000,"allowance_bytes":20000000}`
-
-fn post_job(shop: web.Client, count: Size) {
-  job = json.object()
-    .put("title", "Photos")
-    .put("pay_kobo", 2_500)
-    .put("tasks", List.filled(count, NewTask { prompt: "Clear?", files: [] }))
-    .finish()
-  _ = shop.post("/jobs", :json(job))
-}
-
-// A worker who has finished six packs, and so gets the largest ones.
-fn veteran(name: Str) -> web.Client {
-  (_, worker) = enter("/join", name)
-  for _ in 0..6 {
-    answer_all(worker, worker.post_json<Pack>("/packs", report), "yes")
-  }
-
-  worker
-}
-
 // Its title and choices make each reply about it as long as can be.
-fn post_cheap_job(member: web.Client) -> Text {
-  job = json.object()
-    .put("title", "t".repeat(200))
-    .put("pay_kobo", 1)
-    .put("choices", List.filled_by(8, i => "{i}".repeat(40)))
-    .put("tasks", [NewTask { prompt: "Clear?", files: [] }])
-    .finish()
-  member.post_json<Item>("/jobs", job).id
+fn cheap_job() -> NewJob {
+  choices = List.filled_by(8, i => "{i}".repeat(40))
+  NewJob { title: "t".repeat(200), pay_kobo: 1, choices, tasks: [NewTask {}] }
 }
 
 // Sends a request 70,000 times, whatever replies it gets.
@@ -57,21 +31,21 @@ fn flood(member: web.Client, job: Str, action: Str) {
 fn main() {
   server = steps.start([exec.Variable { name: "STET_MEMORY", value: "128M" }])
   shop = funded_shop("shop", 30_000_000)
-  for _ in 0..11 { post_job(shop, 1_000) }
-  workers = List.filled_by(20, i => veteran("worker{i}"))
-  packs = workers.map(worker => worker.post_json<Pack>("/packs", report))
+  for _ in 0..11 { _ = post_job(shop, NewJob(1_000, pay_kobo: 2_500)) }
+  workers = List.filled_by(20, i => steps.veteran("worker{i}"))
+  packs = workers.map(worker => take_pack(worker))
 
   musa = funded_shop("musa", 1)
-  job = post_cheap_job(musa)
+  job = post_job(musa, cheap_job())
   for action in ["pay", "drop-checks", "cancel"] {
     flood(musa, job, action)
     (_, newcomer) = enter("/join", "after-{action}")
-    if newcomer.post_json<Pack>("/packs", report).tasks.size != 5 { panic("a pack is too small") }
-    post_job(shop, 1)
+    if take_pack(newcomer).tasks.size != 5 { panic("a pack is too small") }
+    _ = post_job(shop, NewJob(1, pay_kobo: 2_500))
   }
 
   for i, worker in workers {
-    answer_all(worker, packs[i], "y".repeat(2_000))
+    _ = answer_all(worker, packs[i], "y".repeat(2_000))
     if worker.get_json<Earnings>("/earnings").earned_kobo != 1_287_500 { panic("the pay is wrong") }
   }
 

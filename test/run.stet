@@ -1,29 +1,15 @@
 // Runs the built server with real sockets and files, at the largest size of each request. TASKS
 // sets how many tasks are waiting, for timing a larger backlog by hand.
 import exec
-import json { Json }
 import settings
 import tasks
 import unix
 import web
-import ./steps
-
-fn post_job(shop: web.Client, take task: steps.NewTask) -> Text {
-  job = json.object()
-    .put("title", "Photos")
-    .put("pay_kobo", steps.pay)
-    .put("tasks", List.filled(1_000, task))
-    .finish()
-  shop.post_json<steps.Item>("/jobs", job).id
-}
+import ./steps { NewJob, NewTask, post_job }
 
 // Takes a pack, downloads its files and answers it. Returns how many tasks it had.
 fn work(worker: web.Client, allowance: Int, stored: [Text]) -> Int {
-  report = json.object()
-    .put("free_bytes", allowance)
-    .put("allowance_bytes", allowance)
-    .put("stored_files", stored)
-    .finish()
+  report = steps.report(allowance, stored)
   asked = Clock.monotonic()
   reply = worker.post("/packs", :json(report))
   pack = reply.parse_json<steps.Pack>()
@@ -35,8 +21,7 @@ fn work(worker: web.Client, allowance: Int, stored: [Text]) -> Int {
 
   if not (received <= pack.download_bytes <= allowance) { panic("the pack was too large") }
 
-  answers = pack.tasks.map(task => steps.Returned { task: task.id, answer: "\u{1}".repeat(2_000) })
-  _ = worker.post("/answers", :json(json.object().put("answers", answers).finish()))
+  _ = steps.answer_all(worker, pack, "\u{1}".repeat(2_000))
   pack.tasks.size
 }
 
@@ -46,12 +31,12 @@ fn main() {
   (_, amina) = steps.enter("/join", "amina")
 
   largest_file = steps.upload(shop, "x".repeat(100_000_000))
-  first_job = post_job(shop, steps.NewTask { prompt: "Clear?", files: [largest_file] })
+  first_job = post_job(shop, NewJob(1_000, NewTask { files: [largest_file] }))
   if work(amina, 101_000_000, []) != 5 { panic("the first pack is the wrong size") }
   _ = shop.post("/jobs/{first_job}/cancel", :empty)
 
   most_files = List.filled_by(16, i => steps.upload(shop, "file {i}"))
-  _ = post_job(shop, steps.NewTask { prompt: "\u{1}".repeat(1_000), files: most_files })
+  _ = post_job(shop, NewJob(1_000, NewTask { prompt: "\u{1}".repeat(1_000), files: most_files }))
   most_stored = List.filled_by(14_000, i => i.zero_pad(64))
   for size in [10, 20, 40, 80, 160, 200] {
     if work(amina, 2_000_000, most_stored) != size { panic("a pack is the wrong size") }
@@ -59,7 +44,10 @@ fn main() {
 
   for job in 0..(settings.int("TASKS", 1_000) else 20_000) / 1_000 {
     files: List<Text> = [most_files[0], steps.upload(shop, "catalog {job}")]
-    _ = post_job(shop, steps.NewTask { prompt: "Does this photo match the catalog?", files })
+    _ = post_job(shop, NewJob(1_000, NewTask {
+      prompt: "Does this photo match the catalog?",
+      files,
+    }))
   }
 
   if work(amina, 2_000_000, []) != 200 { panic("the backlog gave too small a pack") }
@@ -68,9 +56,7 @@ fn main() {
 
   _ = exec.stop(server, :kill, 0s)
   server = steps.start()
-  if amina.get_json<steps.Balance>("/account").balance_kobo != 715 * steps.pay {
-    panic("the pay is wrong")
-  }
+  if steps.balance(amina) != 715 * steps.pay { panic("the pay is wrong") }
 
   // On Windows, :term is a kill.
   stopped = exec.stop(server, :term, 10s)

@@ -4,16 +4,32 @@ import json
 import settings
 import web
 
+pub const pay = 10_000
+
+const roomy = 20_000_000  // bytes, on a phone that isn't short of them
+
+pub data NewTask { prompt: Text = "Clear?", files: List<Text> = [], expected: Text? = none }
+
+pub data NewJob is json.Json {
+  title: Text = "Photos",
+  pay_kobo: Int = pay,
+  choices: List<Text>? = none,
+  tasks: List<NewTask>,
+}
+
+// A job whose tasks are all the same.
+pub fn NewJob.new(count: Size, take task: NewTask = NewTask {}, pay_kobo: Int = pay) -> NewJob {
+  NewJob { pay_kobo, tasks: List.filled(count, task) }
+}
+
+data Report is json.Json { free_bytes: Int, allowance_bytes: Int, stored_files: List<Text> }
+data Returned is json.Json { task: Text, answer: Text }
+
 data Joined is json.Json { id: Text, token: Text }
 pub data Stored is json.Json { sha256: Text }
-pub data NewTask is json.Json { prompt: Text, files: List<Text> }
-pub data Check is json.Json { prompt: Text, files: List<Text>, expected: Text }
 pub data Item is json.Json { id: Text }
 pub data Pack is json.Json { download_bytes: Int, downloads: List<Stored>, tasks: List<Item> }
-pub data Returned is json.Json { task: Text, answer: Text }
-pub data Balance is json.Json { balance_kobo: Int }
-
-pub const pay = 10_000
+data Balance is json.Json { balance_kobo: Int }
 
 // Lets one requester fill the memory or the queue.
 pub fn large_quota() -> exec.Variable { exec.Variable { name: "TASK_QUOTA", value: "1000000000" } }
@@ -65,24 +81,38 @@ pub fn upload(shop: web.Client, contents: Str) -> Text {
   shop.post("/files", :bytes("application/octet-stream", contents)).parse_json<Stored>().sha256
 }
 
-pub fn job_of_checks(choices: [Text], checks: [Check]) -> Text {
-  json.object()
-    .put("title", "Checks")
-    .put("pay_kobo", pay)
-    .put("choices", choices)
-    .put("tasks", checks)
-    .finish()
+pub fn balance(member: web.Client) -> Int { member.get_json<Balance>("/account").balance_kobo }
+
+// Returns the job's id.
+pub fn post_job(shop: web.Client, job: NewJob) -> Text {
+  shop.post_json<Item>("/jobs", json.encode(job)).id
 }
 
-pub fn answer_all(worker: web.Client, pack: Pack, text: Str) {
+// The report of a phone that has this many bytes both of free space and of allowance.
+pub fn report(bytes: Int = roomy, stored_files: [Text] = []) -> Text {
+  json.encode(Report { free_bytes: bytes, allowance_bytes: bytes, stored_files })
+}
+
+pub fn take_pack(worker: web.Client, bytes: Int = roomy) -> Pack {
+  worker.post_json<Pack>("/packs", report(bytes))
+}
+
+// Returns the worker's balance.
+pub fn answer_all(worker: web.Client, pack: Pack, text: Str) -> Int {
   answers = pack.tasks.map(task => Returned { task: task.id, answer: text })
-  _ = worker.post("/answers", :json(json.object().put("answers", answers).finish()))
+  worker.post_json<Balance>("/answers", json.object().put("answers", answers).finish()).balance_kobo
+}
+
+// A new worker who finishes six packs, and so gets the largest ones. That takes 315 waiting tasks.
+pub fn veteran(name: Str) -> web.Client {
+  (_, worker) = enter("/join", name)
+  for _ in 0..6 { _ = answer_all(worker, take_pack(worker), "yes") }
+  worker
 }
 
 // Has a worker fail three of the shop's checks. Nothing else may be waiting.
 pub fn get_barred(worker: web.Client, shop: web.Client) {
-  checks = List.filled(3, Check { prompt: "Sealed?", files: [], expected: "no" })
-  _ = shop.post("/jobs", :json(job_of_checks(["yes", "no"], checks)))
-  pack = worker.post_json<Pack>("/packs", `{"free_bytes":9000,"allowance_bytes":9000}`)
-  answer_all(worker, pack, "yes")
+  checks = List.filled(3, NewTask { expected: "no" })
+  _ = post_job(shop, NewJob { choices: ["yes", "no"], tasks: checks })
+  _ = answer_all(worker, take_pack(worker), "yes")
 }
