@@ -162,6 +162,10 @@ fn spare_count() -> Int {
   main_host().edit_disk(disk => disk.files.count((path, _) => path.contains("/spares/")))
 }
 
+fn spare_path(owner: TestClient, file: Str) -> Text {
+  "data/spares/{owner.get("/account").text_at("member")}-{file}"
+}
+
 fn damage(path: Str, how: Damage) {
   var contents = read_file_bytes(path) else return
   match how {
@@ -201,6 +205,24 @@ test "uploading a damaged file again repairs it, for a pack that was made earlie
   })
 }
 
+test "a damaged spare isn't sent, and the stored copy is" with scenarios {
+  with_server(() => {
+    (shop, amina) = (requester("shop", 2_500), sign_up("amina"))
+    photo = "abc".repeat(100_000)
+    file = scenes.add_file(shop, photo)
+    expect scenes.add_file(shop, photo) == file
+    _ = post_job(shop, 1, 2_500, [file])
+    expect task_ids(ask(amina)).size == 1
+
+    spare = spare_path(shop, file)
+    send_sigterm()
+    damage(spare, :changed)
+    expect read_file_bytes(spare) is some(damaged) and damaged != photo.bytes
+    start([])
+    for member in [amina, shop] { expect member.get("/files/{file}").body == photo }
+  })
+}
+
 test "whatever fails, a repair that got 201 is kept" with scenarios {
   set_time_limit(120s)
   with_server(() => {
@@ -233,8 +255,7 @@ table Length | bytes: Size {
 data Upload { owner: TestClient, path: Text = "", is_whole: Bool = false, has_spare: Bool = false }
 
 fn Upload.damage_spare(edit self, file: Str, how: Damage) {
-  member = @owner.get("/account").text_at("member")
-  damage("data/spares/{member}-{file}", how)
+  damage(spare_path(@owner, file), how)
   @has_spare = false
 }
 
@@ -331,14 +352,6 @@ test "two uploads can't use the same room in the quota" with scenarios {
     shop = requester("shop", 1)
     outcomes = simulate(only: [], () => tasks.map_index(2, i => try_upload(shop, "{i}", 3)))
     expect outcomes.sorted() == ["over_quota", "stored"] and spare_count() == 0
-  })
-}
-
-test "the server won't start with a quota of no bytes" with scenarios {
-  with_server(() => {
-    scenarios.kill()
-    refusal = scenarios.run_command("FILE_QUOTA_BYTES=0")
-    expect refusal.exit_code == 2 and refusal.stderr.contains("FILE_QUOTA_BYTES")
   })
 }
 

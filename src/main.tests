@@ -1,10 +1,14 @@
 // Tests that cross all of the features. Each feature's own scenes are beside its module.
 import server/access_test { Customer }
 import server/request_search
-import server/scenarios { TestClient, move_clock, power_loss, start, wait }
+import server/scenarios { TestClient, anonymous, move_clock, power_loss, start, wait }
 import ./scenes {
   Question, add_file, answer, ask, balance, listed_ids, listed_pay, log_in, post_job,
   post_questions, redo_job, requester, set_pay, sign_up, task_ids, transfer, with_server,
+}
+
+test "the health check needs no token" with scenarios {
+  with_server(() => { expect anonymous().get("/healthz").status() == 200 })
 }
 
 // Three of them have been redone, and one is still to be. No task is left waiting.

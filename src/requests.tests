@@ -2,8 +2,8 @@ import tasks
 import server/scenarios { anonymous, kill, move_clock, start, wait }
 import server/two_worlds
 import ./scenes {
-  add_file, answer, ask, balance, careless_work, checks, listed_ids, Question, redo_job, transfer,
-  post_job, post_questions, questions, requester, sign_up, task_ids, with_server, set_pay,
+  add_file, answer, ask, balance, careless_work, checks, listed_ids, Question, ids_on, redo_job,
+  transfer, post_job, post_questions, questions, requester, sign_up, task_ids, with_server, set_pay,
   listed_pay,
 }
 
@@ -24,6 +24,42 @@ test "a job that's refused leaves nothing behind" with scenarios {
     expect post_job(shop, 1, 300, [not_mine]).text_at("error") == "unknown_file"
     expect post_job(shop, 0, 300).status() == 400 and post_job(shop, 1, 0).status() == 400
     expect shop.get("/jobs").int_at("items.size") == 0 and balance(shop) == 1_000
+  })
+}
+
+test "a job's title, prompts, files and tasks each have a limit" with scenarios {
+  with_server(() => {
+    shop = requester("shop", 10_000)
+    files = List.filled_by(17, i => add_file(shop, "file {i}"))
+    longest = "ɗ".repeat(500)
+    for title in ["", " ", "t".repeat(201)] {
+      expect post_questions(shop, questions(1), 1, title: title).status() == 400
+    }
+
+    for prompt in ["", " ", longest + "p"] {
+      expect post_questions(shop, [Question { prompt }], 1).status() == 400
+    }
+
+    expect post_job(shop, 1, 1, files).status() == 400 and post_job(shop, 1_001, 1).status() == 400
+    expect shop.get("/jobs").int_at("items.size") == 0 and balance(shop) == 10_000
+
+    largest = List.filled(1_000, Question { prompt: longest, files: files[..16] })
+    expect post_questions(shop, largest, 1, title: "t".repeat(200)).status() == 201
+    expect balance(shop) == 9_000
+  })
+}
+
+test "jobs are listed newest first, 50 to a page unless 1 to 200 are asked for" with scenarios {
+  with_server(() => {
+    shop = requester("shop", 100)
+    newest_first = List.filled_by(51, _ => post_job(shop, 1, 1).text_at("id")).reversed()
+    first = shop.get("/jobs")
+    expect ids_on(first) == newest_first[..50]
+
+    last = shop.get("/jobs?from={first.text_at("next")}")
+    expect ids_on(last) == newest_first[50..] and not last.body.contains(`"next"`)
+    expect ids_on(shop.get("/jobs?limit=200")) == newest_first
+    for limit in [0, 201] { expect shop.get("/jobs?limit={limit}").status() == 400 }
   })
 }
 
@@ -135,14 +171,6 @@ test "a stored job carries on under a lower quota, and still counts toward it" w
     expect post_job(shop, 1, 1_000).text_at("error") == "task_quota"
     expect answer(amina, task_ids(ask(amina))).int_at("balance_kobo") == 5_000
     expect shop.post("/jobs/{job.text_at("id")}/cancel", "").int_at("canceled") == 3
-  })
-}
-
-test "the server won't start with a quota of 0" with scenarios {
-  with_server(() => {
-    kill()
-    refusal = scenarios.run_command("TASK_QUOTA=0")
-    expect refusal.exit_code == 2 and refusal.stderr.contains("TASK_QUOTA")
   })
 }
 

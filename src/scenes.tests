@@ -103,10 +103,13 @@ pub fn checks(count: Size, expected: Str) -> List<Question> {
   List.filled(count, Question { expected })
 }
 
+pub fn ids_on(page: Reply) -> List<Text> {
+  List.filled_by(page.int_at("items.size"), i => page.text_at("items.{i}.id"))
+}
+
 // The ids of the tasks of the job in this reply, in the order that they were posted.
 pub fn listed_ids(owner: TestClient, job: Reply) -> List<Text> {
-  listed = owner.get("/jobs/{job.text_at("id")}/tasks?limit=200")
-  List.filled_by(listed.int_at("items.size"), i => listed.text_at("items.{i}.id"))
+  ids_on(owner.get("/jobs/{job.text_at("id")}/tasks?limit=200"))
 }
 
 // The shop posts 20 tasks, of which the first three expect "no". Amina answers five with "yes", and

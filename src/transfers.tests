@@ -13,6 +13,28 @@ test "a reference moves money once" with scenarios {
   })
 }
 
+test "a transfer has limits, and only one that's accepted uses up its reference" with scenarios {
+  with_server(() => {
+    (shop, rival) = (sign_up("shop"), sign_up("rival"))
+    (longest, most) = ("r".repeat(200), 1_000_000_000_000)
+    expect transfer(longest, shop, "deposit", most).status() == 201
+    for reference in ["", longest + "r"] {
+      expect transfer(reference, shop, "deposit", 1).status() == 400
+    }
+
+    expect transfer("more", shop, "deposit", most + 1).status() == 400
+    for (member, direction) in [(rival, "deposit"), (shop, "payout")] {
+      reused = transfer(longest, member, direction, most)
+      expect reused.status() == 409 and reused.text_at("error") == "reference_used"
+    }
+
+    overdrawn = transfer("out", rival, "payout", 1)
+    expect overdrawn.status() == 402 and overdrawn.text_at("error") == "low_balance"
+    expect transfer("out", shop, "payout", 1).status() == 201
+    expect balance(shop) == 999_999_999_999 and balance(rival) == 0
+  })
+}
+
 test "of two payouts that race for one balance, one is refused" with scenarios {
   with_server(() => {
     shop = sign_up("shop")
