@@ -220,7 +220,7 @@ full, whatever its other answers are. That holds for a wrong answer to a check, 
 who's barred. No other answer is paid. Reading the fragment is only tested. One that's malformed, or
 has over 1,000 answers or 3 MB, is refused whole.
 
-**Proved of repricing a job's tasks** (src/requests.stet): every waiting one gets the new pay, and
+**Proved of repricing a job's tasks** (src/job_changes.stet): every waiting one gets the new pay, and
 every held one is set to come back at it. No other task changes, and none changes its stage. That
 `POST /jobs/:id/pay` takes this step, with the job and the pay that were sent, is only tested. So is
 when it refuses.

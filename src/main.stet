@@ -14,10 +14,12 @@ import ./answers
 import ./deadlines
 import ./earnings
 import ./files
+import ./job_changes
+import ./job_posting
+import ./job_views
 import ./operators
 import ./packs
 import ./policy
-import ./requests
 import ./spares
 import ./state { database, operator_role }
 import ./task { Startup }
@@ -27,7 +29,9 @@ fn add_routes(edit router: http.Router<Text>) {
   accounts.add_routes(edit router)
   transfers.add_routes(edit router)
   files.add_routes(edit router)
-  requests.add_routes(edit router)
+  job_views.add_routes(edit router)
+  job_posting.add_routes(edit router)
+  job_changes.add_routes(edit router)
   packs.add_routes(edit router)
   answers.add_routes(edit router)
   deadlines.add_routes(edit router)

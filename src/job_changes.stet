@@ -1,0 +1,116 @@
+// What a requester can do to a job once it's posted: cancel it, change its pay or drop its checks.
+import error
+import json { Json }
+import server/http { Request, Response, SignedIn }
+import server/rate
+import server/verbs { Verbs }
+import ./access
+import ./headroom
+import ./job_views
+import ./state { Job, State, database }
+import ./task { Task }
+import ./units { Pay }
+
+pub fn add_routes(edit router: http.Router<Text>) {
+  router.write("POST /jobs/:id/cancel", cancel)
+  router.write("POST /jobs/:id/pay", change_pay)
+  router.write("POST /jobs/:id/drop-checks", drop_checks)
+}
+
+// Tasks that are in a pack stay there, and are refunded only if they come back unanswered.
+// They won't be offered again, so a rise that was set aside for them is returned now.
+fn cancel(caller: SignedIn<Text>, request: Request, id: Str) -> Response {
+  database.write(request, headroom.without_key(caller), (state, tx) => {
+    job = Job { ..access.job(state, tx.user_id, id), is_canceled: true }
+    state.jobs.put((tx.user_id, id), job)
+    spec start = state
+    for task_id in state.tasks.all_with_key(it => it.job, id).keys() {
+      invariant state.tasks.size() == start.tasks.size()
+
+      task = state.task(task_id)
+      if task.job != id or task.requester != tx.user_id { panic("a job lists only its own tasks") }
+      if task.status is :waiting {
+        state.refund(task_id)
+      } else if task.next_pay is not none {
+        state.update_task(task_id, Task { ..task, next_pay: none })
+      }
+    }
+
+    http.json_of(200, job_views.view(state, tx.user_id, id, job))
+  })
+}
+
+data NewPay is Json { pay_kobo: Pay }
+
+// Each change writes all of the job's remaining tasks to disk again, and may cost nothing.
+const changes_of_pay = rate.Rate { name: "changes of pay", n: 30, per: 1m }
+
+fn change_pay(caller: SignedIn<Text>, request: Request, id: Str, new: NewPay) -> Response {
+  rate.enforce(changes_of_pay, caller.id)
+  database.write(request, headroom.without_key(caller), (state, tx) => {
+    job = Job { ..access.job(state, tx.user_id, id), pay: new.pay_kobo }
+    if job.is_canceled {
+      fail error.conflict("The job has been canceled.", code: "job_canceled")
+    }
+
+    state.jobs.put((tx.user_id, id), job)
+    reprice_tasks(edit state, tx.user_id, id, job.pay)
+    http.json_of(200, job_views.view(state, tx.user_id, id, job))
+  })
+}
+
+// If the balance runs out partway, the failure undoes the whole change.
+fn reprice_tasks(edit state: State, requester: Str, job_id: Str, pay: Pay) {
+  spec start = old state
+  claim if succeeds {
+    every key: Text {
+      if start.tasks.row(key) is some(was) {
+        state.tasks.row(key) is some(task)
+          and task.status == was.status
+          and if was.job == job_id and was.status is :waiting | :held(_) {
+            (task.next_pay else task.pay) == pay
+          } else {
+            task == was
+          }
+      }
+    }
+  }
+
+  ids = state.tasks.all_with_key(it => it.job, job_id).keys()
+  for done, id in ids {
+    invariant state.tasks.size() == start.tasks.size()
+    invariant every key: Text {
+      if ids[..done].has(key) {
+        start.tasks.row(key) is some(was) and state.tasks.row(key) == was.repriced(pay)
+      } else {
+        state.tasks.row(key) == start.tasks.row(key)
+      }
+    }
+
+    task = state.task(id)
+    if task.job != job_id or task.requester != requester { panic("a job lists only its own tasks") }
+    repriced = task.repriced(pay)
+    if repriced == task { continue }
+    state.account(requester).check_covers(repriced.committed() - task.committed())
+    state.update_task(id, repriced)
+  }
+}
+
+// Each check is marked too, so that an index can count those that are left.
+fn drop_checks(caller: SignedIn<Text>, request: Request, id: Str) -> Response {
+  database.write(request, headroom.without_key(caller), (state, tx) => {
+    job = Job { ..access.job(state, tx.user_id, id), checks_dropped: true }
+    state.jobs.put((tx.user_id, id), job)
+    spec start = state
+    for task_id in state.tasks.all_with_key(it => it.job, id).keys() {
+      invariant state.tasks.size() == start.tasks.size()
+
+      task = state.task(task_id)
+      if task.job != id or task.requester != tx.user_id { panic("a job lists only its own tasks") }
+      if task.expected is none or task.is_dropped { continue }
+      state.tasks.put(task_id, Task { ..task, is_dropped: true })
+    }
+
+    http.json_of(200, job_views.view(state, tx.user_id, id, job))
+  })
+}
