@@ -17,27 +17,21 @@ pub fn add_routes(edit router: http.Router<Text>) {
   router.write("POST /jobs/:id/drop-checks", drop_checks)
 }
 
-// Tasks that are in a pack stay there, and are refunded only if they come back unanswered.
-// They won't be offered again, so a rise that was set aside for them is returned now.
 fn cancel(caller: SignedIn<Text>, request: Request, id: Str) -> Response {
   database.write(request, headroom.without_key(caller), (state, tx) => {
     job = Job { ..access.job(state, tx.user_id, id), is_canceled: true }
     state.jobs.put((tx.user_id, id), job)
-    spec start = state
-    for task_id in state.tasks.all_with_key(it => it.job, id).keys() {
-      invariant state.tasks.size() == start.tasks.size()
-
-      task = state.task(task_id)
-      if task.job != id or task.requester != tx.user_id { panic("a job lists only its own tasks") }
-      if task.status is :waiting {
-        state.refund(task_id)
-      } else if task.next_pay is not none {
-        state.update_task(task_id, Task { ..task, next_pay: none })
-      }
-    }
-
+    change_tasks(edit state, tx.user_id, id, after_cancel)
     http.json_of(200, job_views.view(state, tx.user_id, id, job))
   })
+}
+
+// A waiting task is refunded now. One that's in a pack stays there, and is refunded only if it
+// comes back unanswered. It won't be offered again, so a rise that was set aside for it is returned
+// now.
+fn after_cancel(task: Task) -> Task? {
+  if task.status is :waiting { return Task { ..task, status: :canceled } }
+  if task.next_pay is none { none } else { Task { ..task, next_pay: none } }
 }
 
 data NewPay is Json { pay_kobo: Pay }
@@ -59,7 +53,6 @@ fn change_pay(caller: SignedIn<Text>, request: Request, id: Str, new: NewPay) ->
   })
 }
 
-// If the balance runs out partway, the failure undoes the whole change.
 fn reprice_tasks(edit state: State, requester: Str, job_id: Str, pay: Pay) {
   spec start = old state
   claim if succeeds {
@@ -76,12 +69,38 @@ fn reprice_tasks(edit state: State, requester: Str, job_id: Str, pay: Pay) {
     }
   }
 
+  change_tasks(edit state, requester, job_id, task => after_change_of_pay(task, pay))
+}
+
+fn after_change_of_pay(task: Task, pay: Pay) -> Task? {
+  repriced = task.repriced(pay)
+  if repriced == task { none } else { repriced }
+}
+
+fn drop_checks(caller: SignedIn<Text>, request: Request, id: Str) -> Response {
+  database.write(request, headroom.without_key(caller), (state, tx) => {
+    job = Job { ..access.job(state, tx.user_id, id), checks_dropped: true }
+    state.jobs.put((tx.user_id, id), job)
+    change_tasks(edit state, tx.user_id, id, after_drop)
+    http.json_of(200, job_views.view(state, tx.user_id, id, job))
+  })
+}
+
+// Each check is marked, as well as its job, so that an index can count those that are left.
+fn after_drop(task: Task) -> Task? {
+  if task.expected is none or task.is_dropped { none } else { Task { ..task, is_dropped: true } }
+}
+
+// Replaces each of a job's tasks with what `change` returns, unless that's none, and moves the
+// requester's balance to match. If the balance runs out partway, the failure undoes it all.
+fn change_tasks(edit state: State, requester: Str, job_id: Str, change: pure fn(Task) -> Task?) {
+  spec start = state
   ids = state.tasks.all_with_key(it => it.job, job_id).keys()
   for done, id in ids {
     invariant state.tasks.size() == start.tasks.size()
     invariant every key: Text {
       if ids[..done].has(key) {
-        start.tasks.row(key) is some(was) and state.tasks.row(key) == was.repriced(pay)
+        start.tasks.row(key) is some(was) and state.tasks.row(key) == (change(was) else was)
       } else {
         state.tasks.row(key) == start.tasks.row(key)
       }
@@ -89,28 +108,9 @@ fn reprice_tasks(edit state: State, requester: Str, job_id: Str, pay: Pay) {
 
     task = state.task(id)
     if task.job != job_id or task.requester != requester { panic("a job lists only its own tasks") }
-    repriced = task.repriced(pay)
-    if repriced == task { continue }
-    state.account(requester).check_covers(repriced.committed() - task.committed())
-    state.update_task(id, repriced)
+    changed = change(task) else continue
+    rise = changed.committed() - task.committed()
+    if rise > 0 { state.account(requester).check_covers(rise) }
+    state.update_task(id, changed)
   }
-}
-
-// Each check is marked too, so that an index can count those that are left.
-fn drop_checks(caller: SignedIn<Text>, request: Request, id: Str) -> Response {
-  database.write(request, headroom.without_key(caller), (state, tx) => {
-    job = Job { ..access.job(state, tx.user_id, id), checks_dropped: true }
-    state.jobs.put((tx.user_id, id), job)
-    spec start = state
-    for task_id in state.tasks.all_with_key(it => it.job, id).keys() {
-      invariant state.tasks.size() == start.tasks.size()
-
-      task = state.task(task_id)
-      if task.job != id or task.requester != tx.user_id { panic("a job lists only its own tasks") }
-      if task.expected is none or task.is_dropped { continue }
-      state.tasks.put(task_id, Task { ..task, is_dropped: true })
-    }
-
-    http.json_of(200, job_views.view(state, tx.user_id, id, job))
-  })
 }
