@@ -27,15 +27,18 @@ pub fn check_file_quota(stored_bytes: Size, new_bytes: Size, quota: Int) {
 }
 
 // A file is for the member who uploaded it, and for a worker while they hold a task that needs it.
-// Returns each copy of it that this member may have, with its owner.
-pub fn copies(state: State, member: Str, sha256: Str) -> List<(Text, attachments.File)> {
-  var owners = Set.of(lenders(state, member, sha256))
-  owners.add(member)
-  owners.keys().filter_map(owner => (owner, try state.files.get((owner, sha256))))
+// Returns each copy of it that this member may have, with its owner. The order decides which is
+// sent: the lenders' come first, and the member's own comes last.
+pub fn file_copies(state: State, member: Str, sha256: Str) -> List<(Text, attachments.File)> {
+  var owners = List<Text>()
+  for lender in lenders(state, member, sha256) { owners.push_unique(lender) }
+  owners.push_unique(member)
+  owners.filter_map(owner => (owner, try state.files.get((owner, sha256))))
 }
 
-// The requesters whose copies of a file a worker may have, if they hold a task that needs it. A
-// download can only resume from the same copy, so the list doesn't change as tasks are answered.
+// The requesters whose copies of a file a worker may have, if they hold a task that needs it, in
+// the order of their tasks in the pack. A download can only resume from the same copy, so the list
+// doesn't change as tasks are answered.
 fn lenders(state: State, worker: Str, sha256: Str) -> List<Text> {
   held = state.tasks.all_with_key(it => it.holder, worker).values()
   some(:held(hold)) = held.first_where(task => task.needs(sha256))?.status else return []

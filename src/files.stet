@@ -9,6 +9,7 @@ import server/saved_state { Tx }
 import server/verbs { Verbs }
 import ./access
 import ./headroom
+import ./incoming
 import ./policy { Policy, default_file_quota }
 import ./spares
 import ./state { State, database }
@@ -31,29 +32,18 @@ pub fn store_limits(policy: Policy) -> attachments.Options {
 
 data Uploaded is Json { sha256: Text, bytes: Int }
 
-// The copy that's stored may be damaged, so an upload replaces it. This can't use
-// `attachments.receive`, which doesn't share the body.
+// The copy that's stored may be damaged, so an upload replaces it. The spare is kept first, so that
+// a download always has one or the other to resume from.
 fn upload(caller: SignedIn<Text>, edit out: http.Stream, request: Request) {
   access.check_has_deposit(database.state(), caller.id)
   headroom.measure().check()
   check_body_is_the_file(request)
-  file = spares.with_incoming(
-    incoming => attachments.create(
-      caller,
-      caller.id,
-      database.upload_folder(),
-      max_file_bytes,
-      () => {
-        chunk = out.next_chunk(request)
-        if chunk is some(bytes) { incoming.add(bytes) } else { incoming.keep_if_stored(caller.id) }
-        chunk
-      },
-      database,
-      (state, tx, new) => {
-        save(edit state, tx, new)
-        new
-      },
-    )
+  file = incoming.receive(
+    caller,
+    request,
+    edit out,
+    before_saving: body => spares.keep_if_stored(caller.id, body.sha256(), body.path),
+    save: (state, tx, new) => save(edit state, tx, new),
   )
 
   out.send(http.json_of(201, Uploaded { sha256: file.sha256, bytes: file.blob.size }))
@@ -73,7 +63,7 @@ fn check_body_is_the_file(request: Request) {
 }
 
 // Replacing a copy takes no more of the quota, so it's allowed even if that has been lowered.
-fn save(edit state: State, tx: Tx, file: File) {
+fn save(edit state: State, tx: Tx, file: File) -> File {
   key: (Text, Text) = (tx.user_id, file.sha256)
   if state.files.get(key) is some(was) {
     is_same = was.sha256 == file.sha256 and was.blob.size == file.blob.size
@@ -84,10 +74,12 @@ fn save(edit state: State, tx: Tx, file: File) {
   }
 
   state.files.put(key, file)
+  file
 }
 
+// Sends the first whole spare among the copies that the caller may have, or else the first copy.
 fn download(caller: SignedIn<Text>, edit out: http.Stream, sha256: Str, request: Request) {
-  copies = database.read(request, state => access.copies(state, caller.id, sha256))
+  copies = database.read(request, state => access.file_copies(state, caller.id, sha256))
   (_, first) = error.found(copies.first())
   for (owner, _) in copies {
     if spares.open_whole(owner, sha256) is some(spare) {

@@ -14,13 +14,13 @@ import ./answers
 import ./deadlines
 import ./earnings
 import ./files
+import ./incoming
 import ./job_changes
 import ./job_posting
 import ./job_views
 import ./operators
 import ./packs
 import ./policy
-import ./spares
 import ./state { database, operator_role }
 import ./task { Startup }
 import ./transfers
@@ -57,7 +57,7 @@ fn main() {
       settings.Given = settings.give(in_force),
       settings.Given = settings.give(Startup { at: Clock.now() }) {  // once the data is loaded
     operators.appoint_from_settings()
-    spares.remove_incoming()
+    incoming.remove_leftovers()
     cores.each(config.core_count(port), _ => {
       http.serve(
         host,

@@ -5,49 +5,21 @@
 // spare, which can resume any download of it.
 import codec
 import error
-import file_changes
 import io
 import sha256 { Sha256 }
 import tasks
 import server/http { Request }
 import ./state { database }
 
-fn folder() -> Path { "{database.upload_folder().path}/spares" }
+pub fn folder() -> Path { "{database.upload_folder().path}/spares" }
 
 fn path_of(owner: Str, hash: Str) -> Path { "{folder()}/{owner}-{hash}" }
 
-// An upload's bytes so far, which are dropped unless they're kept as a spare.
-pub type Incoming { path: Path, file: io.File, hash: Sha256 = Sha256.new() }
-
-pub fn Incoming.add(edit self, bytes: [u8]) {
-  @hash.add(bytes)
-  @file.add(bytes) catch e { fail e.no_effect_error() }
-}
-
-// Call this before the store's copy is replaced, so that a download always has one to resume from.
-pub fn Incoming.keep_if_stored(self, owner: Str) {
-  hash = codec.hex(@hash.digest())
+// Makes the file at `upload` a spare, if its owner has stored one with this hash before.
+pub fn keep_if_stored(owner: Str, hash: Str, upload: Path) {
   if database.state().files.has((owner, hash)) {
-    io.rename(@path, path_of(owner, hash)) catch e { fail e.no_effect_error() }
+    io.rename(upload, path_of(owner, hash)) catch e { fail e.no_effect_error() }
   }
-}
-
-pub fn with_incoming<T: Owned>(receive: fn(edit Incoming) -> T fails error.Error) -> T {
-  io.make_folders(folder(), durable: false)
-  (name, file) = file_changes.create_temp(folder())
-  var incoming = Incoming { path: "{folder()}/{name}", file }
-  received = receive(edit incoming) catch e {
-    as_cleanup(() => io.remove(incoming.path, durable: false))
-    fail e
-  }
-
-  io.remove(incoming.path, durable: false)
-  received
-}
-
-// Removes what a crash left of unfinished uploads.
-pub fn remove_incoming() {
-  _ = file_changes.remove_temps(folder()) catch io.Error { reason: :missing, .. } { 0 }
 }
 
 // Returns none if there's no spare, or it's damaged or can't be read. The store has the file too.
