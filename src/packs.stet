@@ -60,10 +60,10 @@ const reports = rate.Rate { name: "reports", n: 30, per: 1m }
 fn create(caller: SignedIn<Text>, request: Request, report: Report) -> Response {
   claim before give_pack(_, _, given, _) { given == report }
   claim before give_pack(_, _, _, used) {
-    any search.for_phone returned result_of_search { used == result_of_search }
+    any search.find_tasks returned result_of_search { used == result_of_search }
   }
 
-  claim before search.for_phone(_, worker, searched_for, _) {
+  claim before search.find_tasks(_, worker, searched_for, _) {
     worker == caller.id and any settings.Given<Policy>.get() returned in_force {
       is_as_reported(searched_for, report, in_force)
     }
@@ -73,7 +73,7 @@ fn create(caller: SignedIn<Text>, request: Request, report: Report) -> Response 
   phone = report.phone(settings.Given<Policy>.get())
   found = database.read(
     request,
-    state => search.for_phone(state, caller.id, phone, limit_for(state, caller.id)),
+    state => search.find_tasks(state, caller.id, phone, limit_for(state, caller.id)),
   )
 
   memory = headroom.measure()
@@ -209,7 +209,9 @@ fn choose(state: State, worker: Str, found: Found, phone: Phone, limit: Size) ->
     }
   }
 
-  candidates = search.candidates(state, worker, found.ids)
+  // The worker's last answers may have started or lifted a bar since the search looked.
+  barred_by = bars.against(state, worker)
+  candidates = search.candidates(state, worker, barred_by, found.ids)
   var planned = planner.plan(candidates, phone, limit)
   if planned is none and found.may_go_over {
     planned = planner.plan_smallest(candidates, phone, sizing.max_over_limit)
@@ -220,8 +222,8 @@ fn choose(state: State, worker: Str, found: Found, phone: Phone, limit: Size) ->
     return made
   }
 
-  // A worker's limit changes if their last answers arrive during the search, and a bar may lift.
-  has_bar_lifted = found.barred_by.any(requester => not bars.is_barred(state, requester, worker))
+  // Those answers may have changed their limit too.
+  has_bar_lifted = found.barred_by.any(requester => not barred_by.has(requester))
   if not found.ids.is_empty() or found.task_limit != limit or has_bar_lifted {
     fail error.conflict("Others have just taken those tasks. Ask again.", code: "try_again")
   }

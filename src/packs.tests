@@ -19,7 +19,7 @@ fn Asking.new(pays: [Pay], margin: Kobo) -> Asking {
 }
 
 fn Asking.search(self, limit: TaskLimit = 5) -> Found {
-  search.for_phone(@state, "amina", @phone, limit)
+  search.find_tasks(@state, "amina", @phone, limit)
 }
 
 fn Asking.choose(self, found: Found, limit: TaskLimit = 5) -> Offer {
@@ -107,7 +107,7 @@ test "from any queue, a pack fits, pays, keeps the rules and is no worse than an
   var after = copy before, tx = saved_state.fake_tx("amina", Moment.epoch())
   with settings.Given = settings.give(policy),
       settings.Given = settings.give(Startup { at: Moment.epoch() }) {
-    found = search.for_phone(before, "amina", report.phone(policy), 5)
+    found = search.find_tasks(before, "amina", report.phone(policy), 5)
     pack = give_pack(edit after, edit tx, report, found) catch refusal {
       expect singles.is_empty() and "{refusal.text()}".contains("No waiting work")
       return

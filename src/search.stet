@@ -22,13 +22,13 @@ pub data Found {
   barred_by: Set<Text> = Set(),
 }
 
-pub fn for_phone(state: State, worker: Str, phone: Phone, task_limit: TaskLimit) -> Found {
+pub fn find_tasks(state: State, worker: Str, phone: Phone, task_limit: TaskLimit) -> Found {
   claim has_no_repeats(result.ids)
   claim if has_sound_files(state) { has_best_single(state, worker, phone, result.ids) }
 
   barred_by = bars.against(state, worker)
   mix = whole_mix(state, worker, barred_by, phone, task_limit)
-  mixed = candidates(state, worker, mix)
+  mixed = candidates(state, worker, barred_by, mix)
   if planner.plan(mixed, phone, task_limit) is not none {
     return Found { ids: mix, task_limit, barred_by }
   }
@@ -63,7 +63,7 @@ fn whole_mix(
   claim has_no_repeats(result)
   claim has_best_single(state, worker, phone, result)
 
-  lone_job(state, barred_by) else shortlist.for_phone(state, worker, phone, task_limit)
+  lone_job(state, barred_by) else shortlist.best_ids(state, worker, barred_by, phone, task_limit)
 }
 
 fn can_go_over(tasks: [Candidate], phone: Phone) -> Bool {
@@ -122,7 +122,8 @@ fn candidates_in(state: State, worker: Str, barred_by: Set<Text>, job: Str) -> L
 }
 
 // Those of these tasks that the worker may take.
-pub fn candidates(state: State, worker: Str, ids: [Text]) -> List<Candidate> {
+pub fn candidates(state: State, worker: Str, barred_by: Set<Text>, ids: [Text]) -> List<Candidate> {
+  proved require bars.are_against(state, worker, barred_by)
   claim every one in result {
     is_stored(state, one) and access.is_open_to(state, worker, one.id)
   }
@@ -135,7 +136,6 @@ pub fn candidates(state: State, worker: Str, ids: [Text]) -> List<Candidate> {
     }
   }
 
-  barred_by = bars.against(state, worker)
   available =
     state.tasks.get_all(ids).filter(((_, task)) => access.may_take(worker, barred_by, task))
   available.map(((id, task)) => task.candidate(id))

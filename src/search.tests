@@ -35,7 +35,7 @@ test "a job's pack within the limit comes before any pack that's over it" {
   _ = add_job(edit state, 30, 100)
   _ = add_job(edit state, 1, 600, 500_000, 60_000)
   hidden = add_job(edit state, 8, 500, 1_500_000, 250_000)
-  expect for_phone(state, "amina", phone_with(3_000_000, 2_300), 5)
+  expect find_tasks(state, "amina", phone_with(3_000_000, 2_300), 5)
     == Found { ids: hidden, task_limit: 5 }
 }
 
@@ -45,18 +45,18 @@ test "a job is found though it takes all 25 tasks to pay for its catalog" {
   oldest = add_job(edit state, 25, 200, 58_000_000)
   _ = add_job(edit state, 25, 200, 58_000_000)
   phone = phone_with(60_000_000, 2_000)
-  expect for_phone(state, "amina", phone, 5)
+  expect find_tasks(state, "amina", phone, 5)
     == Found { ids: oldest, task_limit: 5, may_go_over: true }
-  expect for_phone(state, "shop", phone, 5).ids.is_empty()  // They're the shop's own.
+  expect find_tasks(state, "shop", phone, 5).ids.is_empty()  // They're the shop's own.
 }
 
 test "a job that's alone is planned with the same tasks as when it's tried among others" {
   var state = State {}
   ids = add_job(edit state, 1_000, 500)
-  expect for_phone(state, "amina", phone_with(1_000_000, 2_000), 5).ids == ids
+  expect find_tasks(state, "amina", phone_with(1_000_000, 2_000), 5).ids == ids
 
   _ = add_job(edit state, 1, 10)
-  expect candidates_in(state, "amina", Set(), ids[0]) == candidates(state, "amina", ids)
+  expect candidates_in(state, "amina", Set(), ids[0]) == candidates(state, "amina", Set(), ids)
 }
 
 test "a job is still alone beside tasks that a bar hides" {
@@ -86,8 +86,8 @@ test "a barred worker's search goes as if that requester's tasks weren't waiting
 
   terms = Terms { free_bytes: free * 20_000, allowance_bytes: 20_000_000, kobo_per_mb, margin }
   phone = Phone { terms, stored: Set() }
-  found = for_phone(queue, "amina", phone, 5)
-  expect Found { ..found, barred_by: Set() } == for_phone(without, "amina", phone, 5)
+  found = find_tasks(queue, "amina", phone, 5)
+  expect Found { ..found, barred_by: Set() } == find_tasks(without, "amina", phone, 5)
   expect search_and_choose(queue, "amina", phone, 5)
     == search_and_choose(without, "amina", phone, 5)
 }

@@ -12,7 +12,14 @@ import ./task { whole_queue }
 
 // Returns the ids of the tasks that lead each of the planner's rankings, and of some that share
 // their files, oldest first. It's empty if no task both fits the phone and is worth its data.
-pub fn for_phone(state: State, worker: Str, phone: Phone, task_limit: TaskLimit) -> List<Text> {
+pub fn best_ids(
+  state: State,
+  worker: Str,
+  barred_by: Set<Text>,
+  phone: Phone,
+  task_limit: TaskLimit,
+) -> List<Text> {
+  proved require bars.are_against(state, worker, barred_by)
   claim has_no_repeats(result) and every id in result { access.is_open_to(state, worker, id) }
 
   // However long the queue is, the task that would gain the most by itself is listed, or its equal.
@@ -26,7 +33,6 @@ pub fn for_phone(state: State, worker: Str, phone: Phone, task_limit: TaskLimit)
 
   // There are spares, since other workers may take some of these first.
   wanted = task_limit + 200
-  barred_by = bars.against(state, worker)
   boards = rank(state, worker, barred_by, phone, Room(phone.terms, task_limit), wanted)
 
   var ids = Set<Text>(), known = Map<Text, List<Text>>()

@@ -23,6 +23,11 @@ fn add(edit state: State, pay: Pay, sha256: Str, bytes: FileSize) -> Text {
   id
 }
 
+fn listed_for(state: State, worker: Str, stored: [Text] = []) -> List<Text> {
+  phone = Phone { terms, stored: Set.of(stored) }
+  best_ids(state, worker, bars.against(state, worker), phone, 5)
+}
+
 test "a long queue of unsuitable tasks doesn't hide a good one" {
   var state = State {}
   for i in 0..1_000 {
@@ -31,9 +36,8 @@ test "a long queue of unsuitable tasks doesn't hide a good one" {
   }
 
   good = add(edit state, 10, "stored", 9_000_000)
-  phone = Phone { terms, stored: Set.of<Text>(["stored"]) }
-  expect for_phone(state, "amina", phone, 5) == [good]
-  expect for_phone(state, "shop", phone, 5).is_empty()
+  expect listed_for(state, "amina", ["stored"]) == [good]
+  expect listed_for(state, "shop", ["stored"]).is_empty()
 }
 
 test "tasks that share a file are listed together, however far apart they were posted" {
@@ -42,7 +46,7 @@ test "tasks that share a file are listed together, however far apart they were p
     _ = add(edit state, 100, "catalog {(i % 500).zero_pad(3)}", 4_000_000)
   }
 
-  ids = for_phone(state, "amina", Phone { terms, stored: Set() }, 5)
+  ids = listed_for(state, "amina")
   expect ids.size < 500 and ["00000", "00500", "01000", "01500", "02000"].all(id => ids.has(id))
 }
 
@@ -59,8 +63,8 @@ test "a task that a bar hides doesn't share the cost of a file" {
   var state = State {}
   ids = List.filled_by(5, _ => add(edit state, 100, "catalog", 4_000_000))
   for id in ids[1..] { hide(edit state, id) }
-  expect for_phone(state, "amina", Phone { terms, stored: Set() }, 5).is_empty()
-  expect for_phone(state, "bello", Phone { terms, stored: Set() }, 5) == ids
+  expect listed_for(state, "amina").is_empty()
+  expect listed_for(state, "bello") == ids
 }
 
 test "tasks that a bar hides don't take the places of those that share a file" {
@@ -69,6 +73,6 @@ test "tasks that a bar hides don't take the places of those that share a file" {
     List.filled_by(5_000, i => add(edit state, 100, "catalog {(i % 500).zero_pad(3)}", 4_000_000))
   for id in posted[..2_500] { hide(edit state, id) }
 
-  ids = for_phone(state, "amina", Phone { terms, stored: Set() }, 5)
+  ids = listed_for(state, "amina")
   expect ["02500", "03000", "03500", "04000", "04500"].all(id => ids.has(id))
 }

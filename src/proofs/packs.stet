@@ -13,7 +13,7 @@ pub fn search_and_choose(state: State, worker: Str, phone: Phone, limit: TaskLim
     }
   }
 
-  found = search.for_phone(state, worker, phone, limit)
+  found = search.find_tasks(state, worker, phone, limit)
   choose(state, worker, found, phone, limit) catch _ { return none }
 }
 
