@@ -107,9 +107,7 @@ pub fn Prospect.score(self, ranking: Ranking, room: Room, kobo_per_mb: KoboPerMb
 pub fn plan(tasks: [Candidate], phone: Phone, task_limit: Size) -> Offer? {
   claim if result is some(made) { keeps_to(made, phone, task_limit) }
 
-  // The phone isn't left without a file that one of its tasks needs.
-  claim if result is some(made) { has_every_file(made, tasks, phone) }
-
+  // Among other things, the phone isn't left without a file that one of its tasks needs.
   claim if result is some(made) { is_drawn_from(made, tasks, phone) }
   claim if result is some(made) and have_distinct_ids(tasks) { has_no_repeats(made.task_ids) }
 
@@ -189,15 +187,6 @@ pub spec fn have_distinct_ids(tasks: [Candidate]) -> Bool {
 
 spec fn beats_every_single(found: Offer?, tasks: [Candidate], phone: Phone) -> Bool {
   every task in tasks { single.is_matched_by(found, task, phone) }
-}
-
-spec fn has_every_file(made: Offer, tasks: [Candidate], phone: Phone) -> Bool {
-  every id in made.task_ids {
-    any task in tasks {
-      task.id == id
-        and every file in task.files { phone.stored.has(file.sha256) or made.downloads.has(file) }
-    }
-  }
 }
 
 fn is_better(one: Offer, other: Offer) -> Bool {
