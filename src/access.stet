@@ -13,19 +13,6 @@ pub fn check_has_deposit(state: State, member: Str) {
   }
 }
 
-// Canceled tasks count, since they cost their requester nothing and are still stored.
-pub fn check_quota(state: State, member: Str, new_tasks: Size, quota: Int) {
-  if state.count_unanswered(member) + new_tasks > quota {
-    fail error.conflict("You may have at most {quota} tasks without an answer.", code: "task_quota")
-  }
-}
-
-pub fn check_file_quota(stored_bytes: Size, new_bytes: Size, quota: Int) {
-  if stored_bytes + new_bytes > quota {
-    fail error.new(403, "Your files may total at most {quota} bytes.", code: "over_quota")
-  }
-}
-
 // A file is for the member who uploaded it, and for a worker while they hold a task that needs it.
 // Returns each copy of it that this member may have, with its owner. The order decides which is
 // sent: the lenders' come first, and the member's own comes last.

@@ -3,7 +3,7 @@ import json { Json }
 import server/http { Request, Response, SignedIn }
 import server/saved_state { Tx }
 import server/verbs { Verbs }
-import ./headroom
+import ./idempotency
 import ./state { State, database }
 import ./task { Answer, AnswerText, Choices, Task }
 
@@ -35,7 +35,7 @@ fn receive(caller: SignedIn<Text>, request: Request, fragment: Fragment) -> Resp
   claim before settle_all(_, _, answers) { answers == fragment.answers.map(sent => sent.decoded()) }
 
   returned = fragment.answers.map(sent => sent.decoded())
-  database.write(request, headroom.without_key(caller), (state, tx) => {
+  database.write(request, idempotency.without_key(caller), (state, tx) => {
     claim settle_all called
     claim succeeds and result.status == 200  // A refusal would undo the payments.
 

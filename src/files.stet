@@ -11,6 +11,7 @@ import ./access
 import ./headroom
 import ./incoming
 import ./policy { Policy, default_file_quota }
+import ./quotas
 import ./spares
 import ./state { State, database }
 import ./units { max_file_bytes }
@@ -70,7 +71,7 @@ fn save(edit state: State, tx: Tx, file: File) -> File {
     if not is_same { panic("files with the same hash have the same bytes") }
   } else {
     quota = settings.Given<Policy>.get().file_quota
-    access.check_file_quota(tx.files.bytes_used_by(tx.user_id), file.blob.size, quota)
+    quotas.check_files(tx.files.bytes_used_by(tx.user_id), file.blob.size, quota)
   }
 
   state.files.put(key, file)

@@ -1,8 +1,6 @@
 // Keeps memory free for the answers to held tasks, since those have to be saved to be paid.
 import error
 import server/config
-import server/http { SignedIn }
-import server/rules
 import ./sizing
 import ./state { database }
 
@@ -22,10 +20,4 @@ pub fn Headroom.check(self) {
   if not @is_enough {
     fail error.new(507, "the memory that's left is kept for answers", code: "memory")
   }
-}
-
-// The caller of a write that may add nothing, and so can be repeated without end. A reply that's
-// stored under an idempotency key takes memory for a day, so this ignores the request's key.
-pub fn without_key(caller: SignedIn<Text>) -> rules.Actor<Text> {
-  rules.caller(caller).ignore_idempotency_key()
 }

@@ -5,7 +5,7 @@ import server/http { Request, Response, SignedIn }
 import server/rate
 import server/verbs { Verbs }
 import ./access
-import ./headroom
+import ./idempotency
 import ./job_views
 import ./state { Job, State, database }
 import ./task { Task }
@@ -18,7 +18,7 @@ pub fn add_routes(edit router: http.Router<Text>) {
 }
 
 fn cancel(caller: SignedIn<Text>, request: Request, id: Str) -> Response {
-  database.write(request, headroom.without_key(caller), (state, tx) => {
+  database.write(request, idempotency.without_key(caller), (state, tx) => {
     job = Job { ..access.job(state, tx.user_id, id), is_canceled: true }
     state.jobs.put((tx.user_id, id), job)
     change_tasks(edit state, tx.user_id, id, after_cancel)
@@ -41,7 +41,7 @@ const changes_of_pay = rate.Rate { name: "changes of pay", n: 30, per: 1m }
 
 fn change_pay(caller: SignedIn<Text>, request: Request, id: Str, new: NewPay) -> Response {
   rate.enforce(changes_of_pay, caller.id)
-  database.write(request, headroom.without_key(caller), (state, tx) => {
+  database.write(request, idempotency.without_key(caller), (state, tx) => {
     job = Job { ..access.job(state, tx.user_id, id), pay: new.pay_kobo }
     if job.is_canceled {
       fail error.conflict("The job has been canceled.", code: "job_canceled")
@@ -78,7 +78,7 @@ fn after_change_of_pay(task: Task, pay: Pay) -> Task? {
 }
 
 fn drop_checks(caller: SignedIn<Text>, request: Request, id: Str) -> Response {
-  database.write(request, headroom.without_key(caller), (state, tx) => {
+  database.write(request, idempotency.without_key(caller), (state, tx) => {
     job = Job { ..access.job(state, tx.user_id, id), checks_dropped: true }
     state.jobs.put((tx.user_id, id), job)
     change_tasks(edit state, tx.user_id, id, after_drop)

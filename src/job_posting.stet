@@ -11,6 +11,7 @@ import ./headroom { Headroom }
 import ./job_views { JobView }
 import ./offer { FileRef }
 import ./policy { Policy }
+import ./quotas
 import ./state { Job, State, database }
 import ./task { Choice, Choices, Prompt, Task, is_a_choice }
 import ./units { FileSize, Pay, Sha256 }
@@ -77,7 +78,7 @@ fn drafts_to_redo(state: State, ids: [Text]) -> List<Draft> {
 
 fn post(edit state: State, edit tx: Tx, memory: Headroom, job: Job, drafts: [Draft]) -> JobView {
   access.check_has_deposit(state, tx.user_id)
-  access.check_quota(state, tx.user_id, drafts.size, settings.Given<Policy>.get().task_quota)
+  quotas.check_tasks(state, tx.user_id, drafts.size, settings.Given<Policy>.get().task_quota)
   memory.check()
   id = tx.new_id()
   state.jobs.insert((tx.user_id, id), job)
