@@ -3,7 +3,7 @@ import json { Json }
 import server/http { Anyone, NoLimit, Request, Response, SignedIn, Staff }
 import server/members
 import server/verbs { Verbs }
-import ./paging { Page, Wanted }
+import ./paging { Page, PageQuery }
 import ./state { State, database }
 import ./units { Kobo }
 
@@ -60,10 +60,10 @@ fn show(caller: SignedIn<Text>) -> AccountView {
 }
 
 // Shows the operator who is owed what.
-fn list(_: Staff<Text>, wanted: Wanted) -> Page<AccountView> {
+fn list(_: Staff<Text>, query: PageQuery) -> Page<AccountView> {
   state = database.state()
   everyone = database.members()  // This is read second, so that it has each account's member.
-  page = state.accounts.all()
-    .page(wanted.from, wanted.limit, (member, _) => view(state, everyone, member))
+  page =
+    state.accounts.all().page(query.from, query.limit, (member, _) => view(state, everyone, member))
   Page { items: page.items, next: page.next }
 }

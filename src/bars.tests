@@ -217,7 +217,7 @@ test "a request that races with the answers that lift a bar isn't told there's n
   })
 }
 
-// A plain model of bars, in the ticket's words. Members and jobs go by their positions.
+// A plain model of bars, as README.md describes them. Members and jobs go by their positions.
 type Side = Int where 0 <= it < 2
 type Word = yes | no
 

@@ -4,7 +4,7 @@ import json { Json }
 import server/http { Request, SignedIn }
 import server/store
 import server/verbs { Verbs }
-import ./paging { Page, Wanted }
+import ./paging { Page, PageQuery }
 import ./state { Pack, State, database }
 import ./units { Kobo }
 
@@ -87,26 +87,26 @@ fn summary(state: State, id: Str, pack: Pack) -> PackSummary {
   PackSummary { id, status, deadline: pack.deadline, tasks: task_ids.size, answered, earnings }
 }
 
-fn by_pack(caller: SignedIn<Text>, request: Request, wanted: Wanted) -> Page<PackSummary> {
+fn by_pack(caller: SignedIn<Text>, request: Request, query: PageQuery) -> Page<PackSummary> {
   claim before own_packs(_, worker, _) { worker == caller.id }
 
-  database.read(request, state => own_packs(state, caller.id, wanted))
+  database.read(request, state => own_packs(state, caller.id, query))
 }
 
-fn own_packs(state: State, worker: Str, wanted: Wanted) -> Page<PackSummary> fails nothing {
+fn own_packs(state: State, worker: Str, query: PageQuery) -> Page<PackSummary> fails nothing {
   claim every item in result.items {
     state.packs.row((worker, item.id)) is some(own) and describes(item, own, state)
   }
 
-  page = newest_first(state, worker, wanted)
+  page = newest_first(state, worker, query)
   Page { items: page.items.map((((_, id), pack)) => summary(state, id, pack)), next: page.next }
 }
 
-fn newest_first(state: State, worker: Str, wanted: Wanted) -> store.Page<((Text, Text), Pack)> {
+fn newest_first(state: State, worker: Str, query: PageQuery) -> store.Page<((Text, Text), Pack)> {
   claim every item in result.items { item.0.0 == worker and state.packs.row(item.0) == item.1 }
 
   state.packs.all()
     .under(worker)
     .reversed()
-    .page(wanted.from, wanted.limit, (key, pack) => (key, pack))
+    .page(query.from, query.limit, (key, pack) => (key, pack))
 }

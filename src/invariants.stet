@@ -18,7 +18,7 @@ pub State is saved_state.Stored {
 
     kept_files = tx.keeps_rule(
       "only its owner stores a file, and its bytes never change",
-      files_are_final(before, after, tx),
+      files_keep_their_bytes(before, after, tx),
     )
     proved require kept_files
 
@@ -173,7 +173,7 @@ fn transfers_are_final(before: State, after: State, tx: Tx) -> Bool {
 }
 
 // A damaged file is repaired by storing another copy in its place.
-fn files_are_final(before: State, after: State, tx: Tx) -> Bool {
+fn files_keep_their_bytes(before: State, after: State, tx: Tx) -> Bool {
   after.files.all_changes(before.files, ((owner, _), was, row) => {
     file = row else return false
     earlier = was else return owner == tx.user_id

@@ -4,7 +4,7 @@ import server/http { Request, SignedIn }
 import server/verbs { Verbs }
 import ./access
 import ./bars
-import ./paging { Page, Wanted }
+import ./paging { Page, PageQuery }
 import ./state { Job, State, database }
 import ./task { Choices, Stage, Task, Verdict }
 import ./units { Pay }
@@ -63,14 +63,11 @@ fn show(caller: SignedIn<Text>, request: Request, id: Str) -> JobView {
   database.read(request, state => view(state, caller.id, id, access.job(state, caller.id, id)))
 }
 
-fn list(caller: SignedIn<Text>, request: Request, wanted: Wanted) -> Page<JobView> {
+fn list(caller: SignedIn<Text>, request: Request, query: PageQuery) -> Page<JobView> {
   database.read(request, state => {
     newest_first = state.jobs.all().under(caller.id).reversed()
-    page = newest_first.page(
-      wanted.from,
-      wanted.limit,
-      ((_, id), job) => view(state, caller.id, id, job),
-    )
+    page =
+      newest_first.page(query.from, query.limit, ((_, id), job) => view(state, caller.id, id, job))
     Page { items: page.items, next: page.next }
   })
 }
@@ -104,12 +101,17 @@ fn task_view(state: State, id: Str, task: Task) -> TaskView {
 }
 
 // Lists a job's tasks in the order that they were posted, with the answers so far.
-fn list_tasks(caller: SignedIn<Text>, request: Request, id: Str, wanted: Wanted) -> Page<TaskView> {
+fn list_tasks(
+  caller: SignedIn<Text>,
+  request: Request,
+  id: Str,
+  query: PageQuery,
+) -> Page<TaskView> {
   database.read(request, state => {
     _ = access.job(state, caller.id, id)
     page = state.tasks
       .all_with_key(it => it.job, id)
-      .page(wanted.from, wanted.limit, (task_id, task) => task_view(state, task_id, task))
+      .page(query.from, query.limit, (task_id, task) => task_view(state, task_id, task))
     Page { items: page.items, next: page.next }
   })
 }

@@ -9,7 +9,7 @@ import ./state { database, operator_role }
 // If the change can't be saved, this fails, so that the service doesn't run with the old password.
 pub fn appoint_from_settings() {
   name = settings.text("OPERATOR_NAME") else return
-  password = allowed_password() else return refuse(
+  password = allowed_password() else return warn_or_stop(
     "OPERATOR_PASSWORD",
     "it needs 8 to 4096 characters, and can't be a common one",
   )
@@ -17,7 +17,7 @@ pub fn appoint_from_settings() {
   database.change(rules.no_caller(), (_, tx) => {
     make_only_operator(edit tx, name, password)
   }) catch error.Error { status: 400 | 409, .. } {
-    refuse("OPERATOR_NAME", "it's an ordinary member's, or isn't an allowed name")
+    warn_or_stop("OPERATOR_NAME", "it's an ordinary member's, or isn't an allowed name")
   }
 }
 
@@ -26,8 +26,9 @@ fn allowed_password() -> PasswordHash? {
   members.hash_password(secret.expose(), database) catch error.Error { status: 400, .. } { none }
 }
 
-// A new service doesn't start without its operator, whose name anyone could then take.
-fn refuse(setting: Literal, reason: LogLine) {
+// A bad setting only gets a warning, unless the service is new. That doesn't start without its
+// operator, whose name anyone could then take.
+fn warn_or_stop(setting: Literal, reason: LogLine) {
   problem = settings.invalid(setting, reason)
   if database.members().list(limit: 1).items.is_empty() { fail problem }
   Log.line("app: WARNING: nobody's role or password has changed. {problem}")

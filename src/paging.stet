@@ -5,7 +5,7 @@ import server/http
 pub type PageSize = Int where 1 <= it <= 200
 
 // `from` is the previous page's `next`.
-pub data Wanted is http.Query { from: Text = "", limit: PageSize = 50 }
+pub data PageQuery is http.Query { from: Text = "", limit: PageSize = 50 }
 
 pub data Page<T> { items: List<T>, next: Text? }
 

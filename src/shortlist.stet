@@ -88,7 +88,7 @@ fn rank(
   barred_by: Set<Text>,
   phone: Phone,
   room: Room,
-  wanted: Wanted,
+  wanted: LeaderCount,
 ) -> List<Leaders> {
   proved require bars.are_against(state, worker, barred_by)
   require room.tasks > 0 and room.bytes == phone.terms.budget() - offer.pack_overhead
@@ -165,10 +165,15 @@ fn counts_after_bars(state: State, barred_by: Set<Text>) -> Map<Text, Int> {
 
 data Entry { id: Text, score: Score }
 
-type Wanted = Int where it > 0
+type LeaderCount = Int where it > 0
 
 // The best tasks so far by one ranking. A task has to beat `cutoff` to join them.
-type Leaders { ranking: Ranking, wanted: Wanted, entries: List<Entry> = [], cutoff: Score? = none }
+type Leaders {
+  ranking: Ranking,
+  wanted: LeaderCount,
+  entries: List<Entry> = [],
+  cutoff: Score? = none,
+}
   claim if @cutoff is some(cutoff) { reaches(@entries, cutoff.0) }
 
 fn Leaders.consider(edit self, id: Str, score: Score) {

@@ -2,8 +2,8 @@
 part of packs
 
 // If any waiting task would make a pack by itself, the phone is offered one that leaves its worker
-// as much. Nothing calls this. It takes the two steps of `POST /packs`, with no change between
-// them.
+// as much. This takes the two steps of `POST /packs`, with no change between them. It's here for
+// its claim and for the search's tests, and the server doesn't call it.
 pub fn search_and_choose(state: State, worker: Str, phone: Phone, limit: TaskLimit) -> Offer? {
   claim if has_sound_files(state) {
     every id: Text {
