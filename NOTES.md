@@ -8,8 +8,8 @@
    however often another member repeats a request, and even if its requester bars me.
 4. A task in my pack is mine alone, at the pay that I was promised, whatever its requester does.
    That lasts until five minutes after its deadline, and for a full hour after the service starts.
-5. I hold only tasks that my pack lists, one pack at a time. I'm never given a task of my own, or one
-   whose requester bars me.
+5. I hold only tasks that my pack lists, one pack at a time. I'm never given a task of my own, or
+   one whose requester bars me.
 6. I'm never told that there's no work while a task that I may take would fit and pay by itself, or
    while a job that I may take would give me a pack if it were the only one waiting.
 7. Nothing that I'm sent as a worker depends on which tasks are checks or what they expect, except

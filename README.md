@@ -1,36 +1,29 @@
 # Task Packs for Small Phones
 
-An HTTP service that puts together packs of paid, offline work to fit a phone's storage and data.
-Requesters post photo and voice checks. A phone reports its free space, its data allowance and the
-files that it has, and gets a pack that reuses those files where it can. Answers come back a few at
-a time, and each is paid into the worker's balance as it arrives. Balances are in kobo. Real money
-moves outside the service, and the operator records each deposit and payout.
+This is an HTTP service that puts together packs of paid, offline work to fit a phone's storage and
+data. It's for workers in Kano who check product photos and voice clips on cheap phones, where every
+megabyte that they download eats into their pay.
+
+A *requester* posts a *job*, which is a list of tasks that each pay the same. A *worker's* phone
+reports its free space, its data allowance and the files that it has, and gets a *pack* of tasks
+that reuses those files where it can. Answers come back a few at a time, and each is paid into the
+worker's balance as it arrives. Anyone may join, and a member may be both a worker and a requester.
+Balances are in kobo. Real money moves outside the service, and the *operator* records each deposit
+and payout.
 
 ## Running it
+
+Build the service, and start it with a name and a password for its operator. It listens on
+127.0.0.1:8080, and keeps its data in the folder `data`.
 
     stet build
     OPERATOR_NAME=operator OPERATOR_PASSWORD='a long password' tmp/main
 
-| Setting | Default | |
-|-|-|-|
-| `HOST`, `PORT`, `DATA` | 127.0.0.1, 8080, data | Where it listens, and the folder for its data |
-| `OPERATOR_NAME`, `OPERATOR_PASSWORD` | none | The one account that records transfers |
-| `MARGIN_KOBO` | 2000 | The least that a pack pays beyond its data cost |
-| `KOBO_PER_MB` | 50 | The price of data, for a phone that reports none |
-| `PACK_HOURS` | 24 | The time from getting a pack to its deadline |
-| `TASK_QUOTA` | 50000 | The most tasks without an answer that a member may have, whether waiting, held or canceled |
-| `FILE_QUOTA_BYTES` | 1073741824 | The most that one requester's files may total, at least 1. Stored files stay usable if it's lowered |
-
-A start with `OPERATOR_NAME` makes that account the only operator, with just that password, and ends
-its sessions. So to shut out a password that has leaked, restart with a new one. Former operators
-become ordinary members, and their transfers stand. If the name is an ordinary member's, or the name
-or the password isn't allowed, nothing changes and the log warns of it. A service with no members
-yet then refuses to start. A password needs 8 characters or more, and can't be a common one.
-
-In another shell, take one task from its requester's deposit to its worker's pay:
+In another shell, take one task from its requester's deposit to its worker's pay. The example needs
+`curl` and `python3`.
 
 ```sh
-call() { token=$1 path=$2; shift 2; curl -s "127.0.0.1:8080$path" -H "Authorization: Bearer $token" "$@"; }
+call() { token=$1 route=$2; shift 2; curl -s "127.0.0.1:8080$route" -H "Authorization: Bearer $token" "$@"; }
 field() { python3 -c "import json, sys; print(json.load(sys.stdin)$1)"; }
 enter() { curl -s "127.0.0.1:8080$1" -d "name=$2&password=a+long+password" | field '["token"]'; }
 
@@ -45,6 +38,9 @@ call $amina /files/$photo
 call $amina /answers --json '{"answers":[{"task":"'$task'","answer":"yes"}]}'
 call $amina /earnings    # {"earned_kobo":2500,"data_cost_kobo":1,"net_kobo":2499}
 ```
+
+The operator recorded the shop's deposit, and the shop posted a task about a photo. Amina got it in
+a pack, downloaded the photo and answered. She earned 2,500 kobo, and her data cost her 1.
 
 ## Routes
 
@@ -75,11 +71,15 @@ A phone that loses the reply can repeat its `Idempotency-Key`, or find the pack 
 
 A job, a redo, a pack and a transfer give their first reply to a repeated key, for a day. The other
 routes ignore keys, including `pay`, `cancel`, `drop-checks`, uploads and answers. They run again,
-which is safe, except that a late repeat of a change of pay undoes any that came after it.
+which is safe, except that a late repeat of a change of pay undoes any that came after it. A very
+large reply isn't kept, so the repeat of a pack of 1.5 MB gets 409 `already_done`.
 
 `POST /jobs` refuses a job whole, with 402 `no_deposit`, 409 `task_quota` or 402 `low_balance`,
 which it checks in that order. Jobs that are already stored carry on, whatever the quota.
 A `redo` is refused in the same ways, but first with 409 `nothing_to_redo`.
+
+A job may have 1,000 tasks, each with 16 files, a prompt of 1,000 bytes and an answer of 2,000. A
+file may have 100 MB. A phone may list about 14,000 files, and ask for a pack 30 times a minute.
 
 ## Changing a job's pay
 
@@ -99,8 +99,8 @@ all of their jobs, and one more gets 429 `too_many`.
 
 A job may have `choices`: 2 to 8 different strings, none blank or over 40 bytes. They reach the
 phone with each task, and an answer has to be exactly one of them. A task that has `expected` is a
-*check*. It looks and pays like any other, whether its answer is right or wrong. To go on from the
-example above, where Amina now gets three checks wrong:
+*check*. It looks and pays like any other, whether its answer is right or wrong. This goes on from
+the example above, and Amina now gets three checks wrong:
 
 ```sh
 call $operator /transfers --json '{"reference":"bank-2","member":"'$member'","direction":"deposit","kobo":10000}'
@@ -147,32 +147,73 @@ clean, and anyone may join.
   No task is taken back in the first hour after the service starts, so that phones can return the
   work that an outage held up. The deadline that's shown doesn't change.
 
-A file may have 100 MB. A new one gets 403 `over_quota` if it would take its requester past
-`FILE_QUOTA_BYTES`, or 507 `too_many_files` past 100,000 files. A file that's uploaded again counts
-once, and a download of it still resumes. It then takes twice its size on disk, since a spare copy is
-kept in `DATA/spares` for that. Losing a spare only makes such a download start again.
+## Operating it
 
-A job may have 1,000 tasks, each with 16 files, a prompt of 1,000 bytes and an answer of 2,000. A
-phone may list about 14,000 files, and ask 30 times a minute. Rows are kept in memory and journaled
-to disk. Each request for a pack looks at every waiting task. With 100,000 of them, a pack or a
-refusal took 0.2 to 0.5 s. Queues built to be slow took 0.8 to 1.4 s: every job nearly made a pack,
-from files shared at random, and either each task had 16 files or the worker's limit was 200. A
+### Settings
+
+The service reads these environment variables when it starts. If a number is out of range, it names
+the setting and exits with code 2.
+
+| Setting | Default | |
+|-|-|-|
+| `HOST`, `PORT`, `DATA` | 127.0.0.1, 8080, data | Where it listens, and the folder for its data |
+| `OPERATOR_NAME`, `OPERATOR_PASSWORD` | none | The one account that records transfers |
+| `MARGIN_KOBO` | 2000 | The least that a pack pays beyond its data cost |
+| `KOBO_PER_MB` | 50 | The price of data, for a phone that reports none |
+| `PACK_HOURS` | 24 | The time from getting a pack to its deadline |
+| `TASK_QUOTA` | 50000 | The most tasks without an answer that a member may have, whether waiting, held or canceled |
+| `FILE_QUOTA_BYTES` | 1073741824 | The most that one requester's files may total, at least 1. Stored files stay usable if it's lowered |
+
+### Replacing the operator or their password
+
+A start with `OPERATOR_NAME` makes that account the only operator, with just that password, and ends
+its sessions. So to shut out a password that has leaked, restart with a new one. Former operators
+become ordinary members, and their transfers stand. If the name is an ordinary member's, or the name
+or the password isn't allowed, nothing changes and the log warns of it. A service with no members
+yet then refuses to start. A password needs 8 characters or more, and can't be a common one.
+
+### Files and the disk
+
+A new file gets 403 `over_quota` if it would take its requester past `FILE_QUOTA_BYTES`, or 507
+`too_many_files` past 100,000 files. A file that's uploaded again counts once, and a download of it
+still resumes. It then takes twice its size on disk, since a spare copy is kept in `DATA/spares` for
+that. Losing a spare only makes such a download start again.
+
+Accounts, files, jobs and answers are never deleted. The operator has to watch the disk, because a
+full one refuses work that's on time.
+
+### Memory
+
+Rows are kept in memory and journaled to disk, and each held task keeps 6 KB of memory free for its
+answer. New files, jobs and packs get 507 once the rows and that room come to 70% of `STET_MEMORY`,
+which is the machine's memory unless it's set. Answered tasks have no quota, so the operator has to
+watch the memory too.
+
+### Speed
+
+Each request for a pack looks at every waiting task. With 100,000 of them, a pack or a refusal took
+0.2 to 0.5 s. Queues that were built to be slow took 0.8 to 1.4 s. In those, every job nearly made a
+pack from files shared at random, and either each task had 16 files or the worker's limit was 200. A
 barred worker waits about as long, or up to half as long again if each of her tasks shares many
-files with those that the bar hides. Counting suspect tasks reads a job's answers, so a page of 200
-jobs with 1,000 answers each took 0.2 s.
+files with those that the bar hides.
 
-Each held task keeps 6 KB of memory free for its answer. New files, jobs and packs get 507 once the
-rows and that room come to 70% of `STET_MEMORY`, which is the machine's memory unless it's set.
-Accounts, files, jobs and answers are never deleted, and answered tasks have no quota, so the
-operator has to watch the memory, as well as the disk. A full disk refuses work that's on time.
+Counting suspect tasks reads a job's answers, so a page of 200 jobs with 1,000 answers each took
+0.2 s.
 
 ## What's proved and what's tested
+
+`stet prove --thorough` checks the proofs, and `stet test --thorough --scripts` runs the tests. The
+rules that they're about are listed in NOTES.md.
 
 The proofs take the store, HTTP and sign-in libraries on trust. They don't rule out a panic, a
 timeout or a failed save, after which a phone has to send its request again. While the memory or the
 disk is full, that may fail too, and work that isn't saved in time goes unpaid.
 
-**Proved for every route and job,** and checked again before each save (src/invariants.stet):
+### Proved for every route
+
+These hold for every route and background job, and are checked again before each save
+(src/invariants.stet).
+
 - A new pack's pay is the sum of its stored tasks' pay, and covers its data cost plus the operator's
   margin. Its bytes add up from those tasks' text and its listed downloads.
 - A pack that goes over its worker's limit has at most 25 tasks. Working out the limit is only
@@ -199,7 +240,10 @@ disk is full, that may fail too, and work that isn't saved in time goes unpaid.
 - A requester is charged just the pay of their tasks that aren't canceled. For a held task, that's
   the larger of its promised pay and the pay that it would come back at. No balance goes below zero.
 
-**Proved of making a pack,** for `POST /packs` alone (src/packs.stet):
+### Proved of making a pack
+
+These hold for `POST /packs` alone (src/packs.stet).
+
 - A pack's bytes, counted as above, are within the free space and the allowance in the phone's
   report. Its data cost is those bytes at the phone's price, or else the operator's, rounded up.
 - Its downloads are just the files that its tasks need and the report doesn't list, each once.
@@ -214,38 +258,58 @@ A pack that takes several tasks to meet the margin can be missed, even within on
 is hidden by others is only tested, by trying drawn jobs alone and together. So is that a pack goes
 over its limit only when none is found within it, and then has no task to spare.
 
-**Proved of `POST /answers`** (src/answers.stet): for each task that the worker holds, the first
-answer in a fragment that isn't blank, too long or outside the task's choices is saved and paid in
-full, whatever its other answers are. That holds for a wrong answer to a check, and for a worker
-who's barred. No other answer is paid. Reading the fragment is only tested. One that's malformed, or
-has over 1,000 answers or 3 MB, is refused whole.
+### Proved of answers, changes of pay and earnings
 
-**Proved of repricing a job's tasks** (src/job_changes.stet): every waiting one gets the new pay, and
-every held one is set to come back at it. No other task changes, and none changes its stage. That
+**`POST /answers`** (src/answers.stet). For each task that the worker holds, the first answer in a
+fragment that isn't blank, too long or outside the task's choices is saved and paid in full,
+whatever its other answers are. That holds for a wrong answer to a check, and for a worker who's
+barred. No other answer is paid. Reading the fragment is only tested. One that's malformed, or has
+over 1,000 answers or 3 MB, is refused whole.
+
+**Repricing a job's tasks** (src/job_changes.stet). Every waiting one gets the new pay, and every
+held one is set to come back at it. No other task changes, and none changes its stage. That
 `POST /jobs/:id/pay` takes this step, with the job and the pay that were sent, is only tested. So is
 when it refuses.
 
-**Proved of `GET /earnings` and `GET /packs`** (src/earnings.stet): each figure comes from the
-caller's own account, one of their packs, or a running total for them or that pack. The totals are
-the worker's data costs, and each pack's answers and earnings. That they're right, and that they and
-a page's cursor give nothing else away, is only tested.
+**`GET /earnings` and `GET /packs`** (src/earnings.stet). Each figure comes from the caller's own
+account, one of their packs, or a running total for them or that pack. The totals are the worker's
+data costs, and each pack's answers and earnings. That they're right, and that they and a page's
+cursor give nothing else away, is only tested.
 
-**Checked on every call:** that a pack's tasks are still waiting as they're handed out, that the
-tasks found for a job that's being canceled, repriced or having its checks dropped are its own, that
-a check expects one of its choices, that a file is replaced only by one with the same hash and size,
-that only a held task has a change of pay still to come, and that no task has a second copy, which
-the store refuses to save.
+### Checked on every call
 
-**Only tested:** reading the settings; the JSON of requests and replies, including the balance
-that's shown; that 1,000 bytes covers the headers; which tasks are favored; sizing from a worker's
-history; that holds do expire; that a job within the quota is accepted, and the order of its
-refusals; the limits on reports and fragments; an upload that takes nearly all of the grace; a job's
-progress; which tasks are suspect, and what a redo copies; that a barred worker's pack is the one
-that she'd get without the hidden tasks; that nothing else that a worker is sent gives a check away;
-resuming a download; repairing a damaged file; the quota of files; replacing the operator or their
-password; the limit on changes of pay; that no route's repeats go on using memory; and crashes,
-power cuts, full memory, a full disk, retries and races. Drawn queues go through the search and the
-planner together, and drawn actions compare the server with a plain list of tasks, and with plain
-models of bars, operators, damaged files and the quota of files. Who may see what is tested route by
-route, and by playing a scene with and without a secret and comparing all that outsiders are sent.
-Those scenes cover `GET /earnings`, which the access test reports as not tested.
+These aren't proved, but a request that would break one fails and saves nothing.
+
+- A pack's tasks are still waiting as they're handed out.
+- The tasks found for a job that's being canceled, repriced or having its checks dropped are its
+  own.
+- A check expects one of its choices.
+- A file is replaced only by one with the same hash and size.
+- Only a held task has a change of pay still to come.
+- No task has a second copy.
+
+### Only tested
+
+These are tested, but not proved.
+
+- **Requests.** Tests cover reading the settings, the JSON of requests and replies, and the balance
+  that's shown. They also cover the limits on reports, fragments and changes of pay.
+- **Packs.** Tests cover which tasks are favored, sizing from a worker's history, and that 1,000
+  bytes is enough for the headers. They show that holds do expire, and that an upload that takes
+  nearly all of the grace is paid.
+- **Jobs.** Tests cover a job's progress, the order of its refusals, and that one within the quota
+  is accepted.
+- **Checks.** Tests cover which tasks are suspect, and what a redo copies. They show that a barred
+  worker's pack is the one that she'd get without the hidden tasks, and that nothing else that a
+  worker is sent gives a check away.
+- **Files.** Tests cover resuming a download, repairing a damaged file, and the quota of files.
+- **The operator.** Tests cover replacing the operator or their password.
+- **Failures.** Tests cover crashes, power cuts, full memory, a full disk, retries and races. They
+  show that no route's repeats go on using memory.
+- **Privacy.** Who may see what is tested route by route, and by playing a scene with and without a
+  secret and comparing all that outsiders are sent. Those scenes cover `GET /earnings`, which the
+  access test reports as not tested.
+
+Some tests draw their input at random. Drawn queues go through the search and the planner together.
+Drawn actions compare the server with a plain list of tasks, and with plain models of bars,
+operators, damaged files and the quota of files.
