@@ -94,7 +94,8 @@ pub fn State.redone_as(self, id: Str) -> Text? { @tasks.find(it => it.copy_of, i
 
 // Saves a task, and moves its requester's balance by the change in what's set aside for it.
 pub fn State.update_task(edit self, id: Str, take task: Task) {
-  change = task.committed() - @task(id).committed()
+  set_aside = @tasks.read(id, was => was.committed()) else panic("tasks are never removed")
+  change = task.committed() - set_aside
   if change != 0 {
     var account = @account(task.requester)
     account.committed += change
